@@ -1,0 +1,43 @@
+// Notices that a coin is stuck, and counts down before giving up on it.
+import ./grid { Point, units_per_mm }
+import ./physics { ticks_per_second }
+
+// A coin is still while it stays this close to one spot.
+const wiggle = 4 * units_per_mm
+
+// These are in ticks. The pause keeps the countdown off a coin that's only turning round.
+const pause = ticks_per_second * 3 / 4
+pub const countdown_length = 3 * ticks_per_second
+
+// After this long, the countdown runs even if the coin is moving, so that every trial ends.
+const longest_roll = 40 * ticks_per_second
+pub const longest_life = longest_roll + pause + countdown_length
+
+pub type Watch { spot: Point, pub readonly age: Int, still_for: Int }
+  claim 0 <= @still_for <= pause + countdown_length
+  claim 0 <= @age <= longest_roll + @still_for
+
+pub fn Watch.new(spot: Point) -> Watch { Watch { spot, age: 0, still_for: 0 } }
+
+// How many ticks of the countdown have passed. It shows whenever this is above zero.
+pub fn Watch.waited(self) -> Int { max(@still_for - pause, 0) }
+
+pub fn Watch.has_run_out(self) -> Bool { @waited() == countdown_length }
+
+pub fn Watch.seconds_left(self) -> Int { (countdown_length - @waited()).ceil_div(ticks_per_second) }
+
+pub fn Watch.tick(edit self, center: Point) {
+  require not @has_run_out()
+  claim @age == old @age + 1
+
+  // No part of the countdown is ever skipped.
+  claim @waited() <= old @waited() + 1
+
+  @age += 1
+  if center.squared_distance(@spot) > wiggle * wiggle and @age <= longest_roll {
+    @spot = center
+    @still_for = 0
+  } else {
+    @still_for += 1
+  }
+}
