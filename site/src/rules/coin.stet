@@ -1,0 +1,67 @@
+// One coin's way from the pig to wherever it ends.
+import ./clearance { may_move }
+import ./coins { Kind }
+import ./grid { Point, Segment }
+import ./physics { Body }
+import ./scene { Fate, Scene }
+import ./vector { Vector }
+import ./watch { Watch, longest_life }
+
+pub type Coin {
+  pub readonly kind: Kind,
+  pub readonly delay: Size,    // The ticks until it leaves the pig.
+  pub readonly center: Point,  // Where it's drawn and judged. The body only proposes where to go.
+  pub readonly body: Body,
+  pub readonly watch: Watch,
+  pub readonly fate: Fate?,
+}
+  // A coin is counted as stuck only once its whole countdown has passed.
+  claim if @fate == :stuck { @watch.has_run_out() }
+  claim if @fate is none { not @watch.has_run_out() }
+
+pub fn Coin.new(kind: Kind, delay: Size, place: Vector, velocity: Vector) -> Coin {
+  center = Point.nearest(place)
+  Coin { kind, delay, center, body: Body(kind, place, velocity), watch: Watch(center), fate: none }
+}
+
+pub fn Coin.is_loose(self) -> Bool { @delay == 0 and @fate is none }
+
+// The most ticks that can pass before it has a fate.
+pub spec fn Coin.time_left(self) -> Int {
+  if @fate is none { @delay + longest_life - @watch.age } else { 0 }
+}
+
+// All that one tick may do to a coin.
+pub spec fn follows(before: Coin, after: Coin, solids: [Segment]) -> Bool {
+  after.kind == before.kind
+    and (after.center == before.center
+      or may_move(before.kind.diameter, before.center, after.center, solids))
+    and after.watch.waited() <= before.watch.waited() + 1
+    and if before.fate is none {
+      after.time_left() < before.time_left()
+    } else {
+      after.fate == before.fate
+    }
+}
+
+// A tick for a coin that's in the pig, or has landed.
+pub fn Coin.rest(edit self) {
+  if @delay > 0 { @delay -= 1 }
+}
+
+// A tick for a loose coin.
+pub fn Coin.roll(edit self, proposed: Body, scene: Scene, solids: [Segment]) {
+  require @is_loose()
+  claim follows(old self, self, solids)
+
+  target = Point.nearest(proposed.place)
+  if may_move(@kind.diameter, @center, target, solids) {
+    @center = target
+    @body = proposed
+  } else {
+    @body = Body { ..@body, velocity: Vector {}, spin: 0.0, knock: 0.0 }
+  }
+
+  @watch.tick(@center)
+  @fate = if @watch.has_run_out() { :stuck } else { scene.landing(@center.place(), @body.radius) }
+}

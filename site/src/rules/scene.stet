@@ -1,0 +1,61 @@
+// The cabinet and what stands in it: the pig, the jars, and any fixed bars. Lengths are in
+// millimeters from its top left corner.
+import ./coins { Kind }
+import ./grid { Segment, line }
+import ./physics { ticks_per_second }
+import ./vector { Vector }
+
+pub const width = 900.0
+pub const height = 640.0
+pub const slot_y = 84.0
+pub const jar_top = 500.0
+pub const floor_y = 606.0
+
+const ticks_per_crossing = 3 * ticks_per_second
+
+pub data Jar { kind: Kind, left: F64, right: F64 }
+
+pub fn Jar.middle(self) -> F64 { (@left + @right) / 2.0 }
+
+// Where a coin has ended. A jar is known by the kind that's on its label. A coin that got stuck is
+// swept onto the floor.
+pub type Fate = jar(Kind) | floor | stuck
+
+pub data Scene {
+  purse: List<Kind>,  // What the pig holds, in the order that it comes out.
+  pig_x: F64,
+  pig_travel: F64 = 0.0,  // How far to the right of there the pig wanders.
+  jars: List<Jar>,
+  bars: List<Segment> = [],
+}
+
+pub fn Scene.cents(self) -> Int { @purse.sum(kind => kind.cents) }
+
+pub fn Scene.slot_at(self, tick: Int) -> Vector {
+  phase = F64(tick % (2 * ticks_per_crossing)) / F64(ticks_per_crossing)
+  out = 1.0 - (phase - 1.0).abs()
+  Vector(@pig_x + @pig_travel * out * out * (3.0 - 2.0 * out), slot_y)
+}
+
+// All that a coin can hit, apart from the player's rails.
+pub fn Scene.solids(self) -> List<Segment> {
+  var solids: List<Segment> = [line(0, 0, 0, height), line(width, 0, width, height)]
+  for jar in @jars {
+    solids.push(line(jar.left, jar_top, jar.left, floor_y))
+    solids.push(line(jar.right, jar_top, jar.right, floor_y))
+  }
+
+  solids + @bars
+}
+
+// A coin has landed once it's wholly below a jar's rim, or touches the floor.
+pub fn Scene.landing(self, center: Vector, radius: F64) -> Fate? {
+  claim result != :stuck
+
+  if center.y - radius < jar_top { return none }
+  if @jars.first_where(jar => jar.left < center.x < jar.right) is some(jar) {
+    return :jar(jar.kind)
+  }
+
+  if center.y + radius >= floor_y { :floor } else { none }
+}

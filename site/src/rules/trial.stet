@@ -1,0 +1,62 @@
+// One emptying of the pig onto a set of rails. The same rails always give the same trial.
+import random
+import ./coin { Coin, follows }
+import ./grid { Segment }
+import ./physics { ticks_per_second }
+import ./scene { Scene }
+import ./vector { Vector }
+
+pub const ticks_between_coins = ticks_per_second * 3 / 4
+
+// The pig's shake throws a coin sideways by up to this many millimeters a second.
+const scatter = 16.0
+
+pub type Trial {
+  pub readonly scene: Scene,
+  pub readonly solids: List<Segment>,
+  pub readonly coins: List<Coin>,
+  pub readonly ticks: Int,
+}
+  // Its coins are just those that the pig held.
+  claim @coins.size == @scene.purse.size
+  claim every i, coin in @coins { coin.kind == @scene.purse[i] }
+
+pub fn Trial.new(scene: Scene, rails: [Segment]) -> Trial {
+  claim every rail in rails { result.solids.has(rail) }
+
+  var shake = random.new(1), coins = List<Coin>()
+  for i, kind in scene.purse {
+    delay = (i + 1) * ticks_between_coins
+    velocity = Vector((shake.float() * 2.0 - 1.0) * scatter, 0.0)
+    coins.push(Coin(kind, delay, scene.slot_at(delay), velocity))
+  }
+
+  Trial { scene, solids: scene.solids() + rails, coins, ticks: 0 }
+}
+
+pub fn Trial.is_over(self) -> Bool {
+  // Each tick takes some time from every coin that has any left, so every trial ends.
+  claim result == every coin in @coins { coin.time_left() <= 0 }
+
+  @coins.all(coin => coin.fate is not none)
+}
+
+pub fn Trial.tick(edit self) {
+  claim @solids == old @solids and @coins.size == old @coins.size
+  claim every i, coin in @coins { follows((old @coins)[i], coin, @solids) }
+
+  var bodies = @coins.filter_map(coin => if coin.is_loose() { some(coin.body) } else { none })
+  physics.step(edit bodies, @solids)
+
+  var next = 0
+  for edit coin in @coins {
+    if coin.is_loose() {
+      coin.roll(bodies[next], @scene, @solids)
+      next += 1
+    } else {
+      coin.rest()
+    }
+  }
+
+  @ticks += 1
+}

@@ -1,0 +1,63 @@
+import ./coins { Kind }
+import ./grid { line }
+import ./scene { Fate, Jar }
+
+fn two_jars(purse: [Kind]) -> Scene {
+  Scene {
+    purse,
+    pig_x: 200.0,
+    jars: [
+      Jar { kind: :dime, left: 140.0, right: 260.0 },
+      Jar { kind: :quarter, left: 260.0, right: 420.0 },
+    ],
+  }
+}
+
+fn fates(scene: Scene, rails: [Segment]) -> List<Fate> {
+  var trial = Trial(scene, rails)
+  while not trial.is_over() { trial.tick() }
+  trial.coins.filter_map(coin => coin.fate)
+}
+
+test "with no rails, every coin falls into the jar under the pig" {
+  expect fates(two_jars([:dime, :quarter]), []) == [:jar(:dime), :jar(:dime)]
+}
+
+test "a coin that rolls past the jars ends on the floor" {
+  expect fates(two_jars([:quarter]), [line(150, 200, 600, 300)]) == [:floor]
+}
+
+test "a coin on a level rail gets stuck" {
+  expect fates(two_jars([:dime]), [line(50, 200, 400, 200)]) == [:stuck]
+}
+
+fn funnel(gap: F64) -> List<Segment> {
+  half = gap / 2.0 + 2.0
+  [line(120, 200, 200.0 - half, 450), line(280, 200, 200.0 + half, 450)]
+}
+
+test "a funnel passes a coin only if it's wider, even with dollars pounding on top" {
+  kind = Kind.all[each(0..5)]
+  scene = two_jars([kind, :dollar, :dollar, :dollar])
+  expect fates(scene, funnel(F64(kind.diameter) - 0.25))[0] == :stuck
+  expect fates(scene, funnel(F64(kind.diameter) + 1.0))[0] != :stuck
+}
+
+type Across = Int where 0 <= it <= 45
+type Down = Int where 7 <= it <= 24
+
+test "among any rails, no coin leaves the cabinet or hangs in the air" (
+  ends: List<(Across, Down, Across, Down)>,
+  kind: Kind,
+) {
+  rails = ends.map(((a, b, c, d)) => line(F64(a * 20), F64(b * 20), F64(c * 20), F64(d * 20)))
+  var trial = Trial(two_jars([kind]), rails)
+  while not trial.is_over() { trial.tick() }
+
+  coin = trial.coins[0]
+  place = coin.center.place()
+  expect 0.0 < place.x < 900.0 and 84.0 < place.y < 606.0
+  if coin.fate == :stuck {
+    expect trial.solids.any(solid => solid.distance(place) < coin.body.radius + 3.0)
+  }
+}
