@@ -1,0 +1,60 @@
+import ./grid { line }
+
+const level_rail = line(100, 200, 300, 200)
+
+fn dragged(tool: Tool, rails: [Segment], drag: Segment, ink: Size = 500) -> List<Segment> {
+  var gesture = Gesture.begin(tool, rails, drag.from.place(), 10.0) else return rails
+  gesture.pointer = drag.to.place()
+  gesture.apply(Layout(rails, ink), []).rails
+}
+
+test "a new rail stops at the paper's edge, or where the ink runs out" {
+  expect dragged(:draw, [], line(100, 20, 200, 600)) == [line(100, 140, 200, 490)]
+  expect dragged(:draw, [], line(0, 150, 400, 450), ink: 100) == [line(0, 150, 80, 210)]
+  expect dragged(:draw, [level_rail], line(0, 300, 50, 300), ink: 200) fails Refusal.out_of_ink
+  expect dragged(:draw, [], line(50, 300, 52, 300)) fails Refusal.too_short
+}
+
+test "a new rail joins an end that it comes close to" {
+  expect dragged(:draw, [level_rail], line(400, 300, 304, 203))[1] == line(400, 300, 300, 200)
+}
+
+test "dragging an end stretches a rail, and dragging its middle slides it" {
+  expect dragged(:draw, [level_rail], line(303, 200, 353, 240)) == [line(100, 200, 350, 240)]
+  expect dragged(:draw, [level_rail], line(200, 200, 20, 250)) == [line(0, 250, 200, 250)]
+}
+
+test "a cut leaves a gap as wide as the drag, in either direction" {
+  pieces = [line(100, 200, 178, 200), line(212, 200, 300, 200)]
+  expect dragged(:cut, [level_rail], line(180, 203, 210, 230)) == pieces
+  expect dragged(:cut, [level_rail], line(210, 200, 180, 200)) == pieces
+}
+
+test "a click cuts 22 mm, and a cut past the end shortens the rail" {
+  expect dragged(:cut, [level_rail], line(200, 200, 200, 200))
+    == [line(100, 200, 187, 200), line(213, 200, 300, 200)]
+  expect dragged(:cut, [level_rail], line(250, 200, 400, 200)) == [line(100, 200, 248, 200)]
+}
+
+test "the eraser takes only a rail within reach" {
+  expect dragged(:erase, [level_rail], line(200, 209, 200, 209)) == []
+  expect dragged(:erase, [level_rail], line(200, 211, 200, 211)) == [level_rail]
+}
+
+type Ink = Size where 8 <= it <= 600
+
+test "a drag that begins with ink is never refused for using too much" (
+  drag: Segment,
+  ink: Ink,
+  to: Point,
+) {
+  rails = dragged(:draw, [], drag, ink) catch :too_short { return }
+  _ = dragged(
+    each(Tool.draw, Tool.cut),
+    rails,
+    Segment.between(rails[0].middle(), to.place()),
+    ink,
+  ) catch :too_short {
+    return
+  }
+}

@@ -1,0 +1,53 @@
+// The player's rails, and the ink that they cost.
+import ./grid { Point, Segment, units_per_mm }
+import ./vector { Vector }
+
+// Rails are drawn on the paper, which lies below the pig and above the jars.
+pub const paper_left = 0
+pub const paper_right = 900
+pub const paper_top = 140
+pub const paper_bottom = 490
+
+pub const shortest_rail = 8
+
+// This keeps a trial quick enough to work out at once.
+pub const max_rails = 40
+
+pub type Layout { pub readonly rails: List<Segment>, pub readonly ink: Size }
+  claim @rails.sum(ink_for) <= @ink
+  claim every rail in @rails { is_on_paper(rail.from) and is_on_paper(rail.to) }
+
+pub type Refusal = out_of_ink | off_the_paper | too_short | too_many
+
+pub fn Layout.new(rails: [Segment], ink: Size) -> Layout {
+  claim if succeeds { result.rails == rails and result.ink == ink }
+
+  if rails.size > max_rails { fail Refusal.too_many }
+  if rails.sum(ink_for) > ink { fail Refusal.out_of_ink }
+  if rails.any(rail => ink_for(rail) < shortest_rail) { fail Refusal.too_short }
+  if not rails.all(rail => is_on_paper(rail.from) and is_on_paper(rail.to)) {
+    fail Refusal.off_the_paper
+  }
+
+  Layout { rails, ink }
+}
+
+pub fn Layout.blank(ink: Size) -> Layout { Layout { rails: [], ink } }
+
+pub fn Layout.ink_used(self) -> Int { @rails.sum(ink_for) }
+
+pub fn Layout.ink_left(self) -> Int { @ink - @ink_used() }
+
+// A rail costs its length, to the nearest millimeter.
+pub fn ink_for(rail: Segment) -> Int {
+  (rail.from.squared_distance(rail.to).isqrt() + units_per_mm / 2) / units_per_mm
+}
+
+fn is_on_paper(point: Point) -> Bool {
+  paper_left * units_per_mm <= point.x <= paper_right * units_per_mm
+    and paper_top * units_per_mm <= point.y <= paper_bottom * units_per_mm
+}
+
+pub fn onto_paper(place: Vector) -> Vector {
+  Vector(place.x.clamp(paper_left, paper_right), place.y.clamp(paper_top, paper_bottom))
+}
