@@ -1,0 +1,42 @@
+import ./gesture { Gesture }
+import ./grid { line }
+import ./layout { Refusal }
+
+fn widths(rails: [Segment], fixed: [Segment] = []) -> List<Int> {
+  find(rails, fixed).map(gap => gap.width())
+}
+
+test "each gap is listed once, from left to right, between the rails' surfaces" {
+  expect widths([line(454, 200, 600, 200), line(100, 200, 200, 200), line(226, 200, 400, 200)])
+    == [22, 50]
+}
+
+test "a gap may be over another rail, or at a wall" {
+  expect widths([line(100, 200, 300, 200), line(200, 234, 500, 234)]) == [30, 30]
+  expect widths([line(44, 200, 300, 200)], fixed: [line(0, 0, 0, 600)]) == [40]
+}
+
+test "there's no gap at a joint, or across open space" {
+  expect widths([line(100, 200, 200, 200), line(200, 200, 300, 250), line(390, 250, 500, 250)])
+    == []
+}
+
+test "a coin fits only a gap that's wider than it is" {
+  [gap] = find([line(100, 200, 200, 200), line(230, 200, 400, 200)], []) else panic("one gap")
+  expect gap.width() == 26 and gap.fits(:dime) and not gap.fits(:penny)
+}
+
+test "on any slope, a clicked gap is 22 mm and changes a millimeter at a time" {
+  whole = Layout([line(100, 150, 500, 150.0 + F64(each(0..30)) * 11.0)], 600)
+  click = Gesture.begin(:cut, whole.rails, whole.rails[0].middle(), 10.0) else panic("missed")
+  var parted = click.apply(whole, [])
+  for (change, width) in [(0, 22), (1, 23), (1, 24), (-1, 23)] {
+    parted = find(parted.rails, [])[0].widened(parted, change)
+    expect widths(parted.rails) == [width]
+  }
+}
+
+test "narrowing a gap takes ink" {
+  dry = Layout([line(100, 200, 200, 200), line(230, 200, 330, 200)], 200)
+  expect find(dry.rails, [])[0].widened(dry, -1) fails Refusal.out_of_ink
+}
