@@ -1,0 +1,25 @@
+import ./layout { Layout }
+import ./tally
+import ./trial { Trial }
+
+fn stars_for(level: Level, rails: [Segment]) -> Int {
+  var trial = Trial(level.scene, rails)
+  while not trial.is_over() { trial.tick() }
+  tally.stars(tally.outcomes(trial), Layout(rails, level.ink).ink_used(), level.par)
+}
+
+test "each level's solution earns three stars, and blank paper earns none" {
+  level = all[each(0..all.size)]
+  expect stars_for(level, level.solution) == 3
+  expect stars_for(level, []) == 0
+}
+
+test "each kind of coin in a level has just one jar, and no jar is spare" {
+  level = all[each(0..all.size)]
+  for kind in Kind.all {
+    expect level.scene.jars.count(jar => jar.kind == kind)
+      == if level.scene.purse.has(kind) { 1 } else { 0 }
+  }
+}
+
+expect Set.of(all.map(level => level.id)).size == all.size
