@@ -1,0 +1,44 @@
+// How each kind of coin looks.
+import browser
+import math { tau }
+import ../rules/coins { Kind }
+import ../rules/vector { Vector }
+import ./pen { Pen, disc, placed, ring, write }
+
+// `tint` stands for the kind wherever it's shown.
+pub data Metal { shine: Literal, tint: Literal, shade: Literal }
+
+pub table metal(kind: Kind) -> Metal {
+  :dime    => Metal { shine: "#e3f2ff", tint: "#3d93dc", shade: "#17456f" }
+  :penny   => Metal { shine: "#ffd9bd", tint: "#e06a2f", shade: "#74290a" }
+  :nickel  => Metal { shine: "#dff7ea", tint: "#2fa67b", shade: "#12513b" }
+  :quarter => Metal { shine: "#f1e9ff", tint: "#9a72dc", shade: "#472a7d" }
+  :dollar  => Metal { shine: "#fff4c2", tint: "#dca513", shade: "#6e4e00" }
+}
+
+pub fn paint_coin(pen: Pen, kind: Kind, center: Vector, angle: F64) {
+  radius = F64(kind.diameter) / 2.0
+  Metal { shine, tint, shade } = metal(kind)
+  disc(pen, center, radius, shade)
+
+  // The light stays at the top left, while the stamp turns with the coin.
+  face = pen.create_linear_gradient(
+    center.x - radius,
+    center.y - radius,
+    center.x + radius,
+    center.y + radius,
+  )
+  face.add_color_stop(0.25, shine)
+  face.add_color_stop(1, tint)
+  pen.fill_style = face
+  pen.begin_path()
+  pen.arc(center.x, center.y, radius - 1.0, 0, tau)
+  pen.fill()
+
+  placed(pen, center, angle, () => {
+    pen.set_line_dash([0.1, 3.0])
+    ring(pen, Vector {}, radius * 0.8, 0.6 + radius / 24.0, tint)
+    stamp = if kind == :dollar { "$1" } else { "{kind.cents}" }
+    write(pen, stamp, Vector {}, radius * 0.8 + 2.0, shade)
+  })
+}

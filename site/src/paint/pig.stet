@@ -1,0 +1,93 @@
+// The china pig, which hangs from the brass rod by a ribbon.
+import browser
+import math { tau }
+import ../rules/vector { Vector }
+import ./pen { Pen, box, brass, disc, ink, join, oval, placed, ring }
+
+const pink = "#efa3ac"
+const deep_pink = "#cf7483"
+const delft = "#4a72b8"
+const ribbon = "#c2415d"
+
+// `shake` is how far it's swung, from -1 to 1.
+pub fn paint_pig(pen: Pen, slot: Vector, shake: F64) {
+  center = slot + Vector(shake * 2.0, -15.0)
+  join(pen, [Vector(slot.x, 12), center], 6, ribbon)
+  ring(pen, Vector(slot.x, 8), 6, 2.5, brass)
+  placed(pen, center, shake * 0.1, () => {
+    paint_limbs(pen)
+    paint_body(pen)
+    paint_flower(pen, Vector(-36, -4), 8)
+    paint_flower(pen, Vector(-20, 22), 5)
+    paint_flower(pen, Vector(-19, -27), 4)
+    paint_face(pen)
+    paint_sash(pen)
+  })
+}
+
+fn shape(pen: Pen, path: Str, color: Str) {
+  pen.fill_style = color
+  pen.fill(Path2D(path))
+}
+
+fn curve(pen: Pen, path: Str, width: F64, color: Str) {
+  pen.stroke_style = color
+  pen.line_width = width
+  pen.stroke(Path2D(path))
+}
+
+fn paint_limbs(pen: Pen) {
+  curve(pen, "M-62 -6 c-14 4 -22 -8 -14 -14 c8 -4 10 12 -10 14", 3.5, pink)
+  shape(pen, "M40 -32 q2 -18 14 -20 q6 14 0 28z", deep_pink)
+  for x in [-46.0, 24.0] {
+    box(pen, x, 24, 21, 34, pink, corner: 7)
+    box(pen, x, 52, 21, 7, brass, corner: 3)
+  }
+}
+
+fn paint_body(pen: Pen) {
+  glaze = pen.create_radial_gradient(-10, -22, 4, 0, 0, 72)
+  glaze.add_color_stop(0, "#fffaf8")
+  glaze.add_color_stop(0.6, "#fbdcdb")
+  glaze.add_color_stop(1, pink)
+  pen.fill_style = glaze
+  pen.begin_path()
+  pen.ellipse(0, 0, 65, 48, 0, 0, tau)
+  pen.fill()
+  curve(pen, "M-52 -19 q7 -13 21 -18", 3.5, "rgb(255 255 255 / 0.9)")
+}
+
+fn paint_flower(pen: Pen, center: Vector, size: F64) {
+  for petal in 0..5 {
+    turn = tau * F64(petal) / 5.0 + size
+    oval(
+      pen,
+      center + Vector(turn.cos(), turn.sin()) * size,
+      size * 0.68,
+      size * 0.46,
+      delft,
+      turn: turn,
+    )
+  }
+
+  disc(pen, center, size * 0.36, brass)
+}
+
+fn paint_face(pen: Pen) {
+  shape(pen, "M18 -34 q0 -20 12 -24 q13 10 11 29 q-12 3 -23 -5z", pink)
+  shape(pen, "M24 -35 q0 -12 6 -16 q7 7 6 18z", deep_pink)
+  box(pen, 55, -10, 22, 29, pink, corner: 9)
+  oval(pen, Vector(74, 4.5), 8, 14.5, "#f8c3c6")
+  oval(pen, Vector(71.5, 4.5), 1.6, 3.6, deep_pink)
+  oval(pen, Vector(77, 4.5), 1.6, 3.6, deep_pink)
+  oval(pen, Vector(32, 8), 10, 7, "rgb(235 120 140 / 0.35)")
+  curve(pen, "M40 21 q6 7 14 4", 1.8, deep_pink)
+  oval(pen, Vector(42, -12), 4, 5, ink)
+  disc(pen, Vector(43.2, -14), 1.5, "white")
+}
+
+fn paint_sash(pen: Pen) {
+  shape(pen, "M-5 -48 q12 48 0 96 h10 q12 -48 0 -96z", ribbon)
+  shape(pen, "M0 -48 l-16 -9 q-4 8 0 15z M0 -48 l16 -9 q4 8 0 15z", "#dd5c78")
+  disc(pen, Vector(0, -48), 4, ribbon)
+}
