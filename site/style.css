@@ -12,7 +12,7 @@ body { background: light-dark(#f6efe3, #14191f) }
 .game {
   display: grid;
   gap: 0.75rem;
-  max-width: 80rem;
+  max-width: 58rem;
   margin: 0 auto;
   padding: 0.75rem 1.25rem;
 }

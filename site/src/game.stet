@@ -1,5 +1,34 @@
-// Which level is being played.
+// Which level is being played, and what's been saved for each.
+import json { Json }
+import storage
+import ./drafting
+import ./rules/grid { Segment }
+import ./rules/layout { Layout }
 import ./rules/levels
+
+data Work { rails: List<Segment> = [] }
+Work is Json
+
+// Levels are known by their ids.
+data Saved { work: Map<Text, Work> = Map() }
+Saved is Json
+
+live saved = storage.slot("piggy-bank", Saved {}, on.outside_change: clear_the_desk())
 
 pub var level_index = 0
 pub live level = levels.all[@level_index]
+
+pub live drawn = restore(@saved.value.work.get(@level.id) else Work {}, @level.ink)
+
+// Saved rails may have been edited by hand, or drawn when the level had more ink.
+fn restore(work: Work, ink: Size) -> Layout {
+  Layout(work.rails, ink) catch _ { Layout.blank(ink) }
+}
+
+pub fn save_rails(rails: [Segment]) {
+  id = @level.id
+  @saved.change(it => it.work.get_or_insert(id, Work {}).rails = rails)
+}
+
+// Drops everything that belongs to the rails that were on the board.
+fn clear_the_desk() { drafting.reset() }

@@ -5,6 +5,23 @@ pub const board = css("canvas")
 
 fn scale(tab: BrowserTab) -> F64 { tab.bounding_box(board).width / 900.0 }
 
+pub fn point(tab: BrowserTab, x: F64, y: F64) {
+  tab.point_at(board, x * scale(tab), y * scale(tab))
+}
+
+pub fn drag(tab: BrowserTab, from_x: F64, from_y: F64, to_x: F64, to_y: F64) {
+  point(tab, from_x, from_y)
+  tab.pointer_down()
+  point(tab, to_x, to_y)
+  tab.pointer_up()
+}
+
+pub fn click_at(tab: BrowserTab, x: F64, y: F64) { drag(tab, x, y, x, y) }
+
+pub fn ink_left(tab: BrowserTab) -> Int? { tab.texts(css(".ink"))[0].cut(' ').0.to_int() }
+
+pub fn has_rail_at(tab: BrowserTab, x: F64, y: F64) -> Bool { shows(tab, x, y, 0x23305c) }
+
 // Whether the board has about this color, given as 0xrrggbb, at a place.
 pub fn shows(tab: BrowserTab, x: F64, y: F64, color: Int) -> Bool {
   found = tab.color_at(board, x * scale(tab), y * scale(tab))

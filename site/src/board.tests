@@ -1,0 +1,89 @@
+import test_tabs { open_blank_tab, open_tab }
+import ./helpers { board, click_at, drag, has_rail_at, ink_left, point }
+
+with test_tabs
+
+test "a rail is drawn where it's dragged, costs its length, and is there after a reload" {
+  tab = open_tab("/")
+  drag(tab, 100, 200, 340, 270)
+  expect ink_left(tab) == 350 and has_rail_at(tab, 220, 235)
+  tab.reload()
+  expect ink_left(tab) == 350 and has_rail_at(tab, 220, 235)
+}
+
+test "cutting, erasing and clearing give ink back, and can be undone and redone" {
+  tab = open_tab("/")
+  drag(tab, 100, 200, 400, 200)
+  tab.click("Cut")
+  drag(tab, 200, 200, 230, 200)
+  expect ink_left(tab) == 334 and not has_rail_at(tab, 205, 200)
+  tab.click("Erase")
+  click_at(tab, 150, 203)
+  expect ink_left(tab) == 432
+  tab.click("Clear the paper")
+  expect ink_left(tab) == 600
+
+  for left in [432, 334, 300, 600] {
+    tab.click("Undo")
+    expect ink_left(tab) == left
+  }
+
+  expect tab.is_disabled("Undo")
+  tab.click("Redo")
+  expect has_rail_at(tab, 205, 200)
+}
+
+test "the pen runs dry, and says so" {
+  tab = open_tab("/")
+  drag(tab, 100, 200, 800, 200)
+  expect ink_left(tab) == 0 and has_rail_at(tab, 695, 200) and not has_rail_at(tab, 710, 200)
+  drag(tab, 100, 300, 200, 300)
+  expect tab.is_visible("You're out of ink. Shorten or erase a rail to get some back.")
+}
+
+test "a click on blank paper leaves nothing to undo" {
+  tab = open_tab("/")
+  click_at(tab, 300, 300)
+  expect tab.is_disabled("Undo")
+}
+
+test "a second finger doesn't disturb a stroke, and an interrupted stroke is dropped" {
+  tab = open_tab("/")
+  tab.finger_down(board, 100, 250)
+  tab.finger_move(board, 200, 250)
+  during = ink_left(tab)
+  tab.finger_down(board, 400, 300, finger: 2)
+  tab.finger_move(board, 500, 300, finger: 2)
+  tab.finger_up(finger: 2)
+  expect during != 600 and ink_left(tab) == during
+  tab.cancel_touch()
+  expect ink_left(tab) == 600
+}
+
+test "a rail that another tab erases while it's held is let go" {
+  tab = open_tab("/")
+  drag(tab, 100, 200, 400, 200)
+  point(tab, 250, 200)
+  tab.pointer_down()
+  tab.store(:local, "piggy-bank", "\{}")
+  point(tab, 250, 300)
+  tab.pointer_up()
+  expect ink_left(tab) == 600 and tab.is_disabled("Undo")
+}
+
+test "saved rails are loaded only if the level has the ink for them" {
+  (end, left) = each((1600, 500), (14000, 600))
+  tab = open_blank_tab()
+  rail = `{"from": {"x": 0, "y": 3200}, "to": {"x": END, "y": 3200}}`.replace("END", "{end}")
+  tab.store(:local, "piggy-bank", `{"work": {"first-roll": {"rails": [` + rail + "]}}}")
+  tab.visit("/")
+  expect ink_left(tab) == left
+}
+
+test "rails can still be drawn when nothing can be saved" {
+  tab = open_tab("/")
+  tab.set_storage_full(true)
+  drag(tab, 100, 200, 200, 200)
+  drag(tab, 100, 300, 200, 300)
+  expect ink_left(tab) == 400
+}

@@ -1,0 +1,78 @@
+// The tool in the player's hand, the gesture that they're making, and Undo.
+import extra/undo { History }
+import widgets/toasts
+import ./game
+import ./rules/gesture { Gesture, Tool }
+import ./rules/layout { Layout, Refusal, max_rails }
+import ./rules/vector { Vector }
+
+pub var tool = Tool.draw
+pub var stroke: Gesture? = none
+pub var history = History<Layout>.new()
+
+// The rails as they'd be if the stroke ended now.
+pub live shown = preview(game.drawn, @stroke)
+
+fn preview(drawn: Layout, unfinished: Gesture?) -> Layout {
+  (unfinished else return drawn).apply(drawn, []) catch _ { drawn }
+}
+
+pub fn choose(chosen: Tool) {
+  cancel()
+  @tool = chosen
+}
+
+pub fn press(place: Vector, reach: F64) {
+  @stroke = Gesture.begin(@tool, game.drawn.rails, place, reach)
+}
+
+pub fn move_to(place: Vector) {
+  if edit @stroke is some(stroke) { stroke.pointer = place }
+}
+
+pub fn release() {
+  finished = @stroke else return
+  commit(finished.apply(game.drawn, [])) catch refusal {
+    cancel()
+
+    // A click that draws nothing isn't worth a message.
+    if refusal != :too_short { explain(refusal) }
+  }
+}
+
+pub fn cancel() { @stroke = none }
+
+pub fn clear() { commit(Layout.blank(game.level.ink)) }
+
+fn commit(next: Layout) {
+  cancel()
+  if next == game.drawn { return }
+  @history.record(game.drawn)
+  game.save_rails(next.rails)
+}
+
+fn explain(refusal: Refusal) {
+  toasts.show(match refusal {
+    :out_of_ink => "You're out of ink. Shorten or erase a rail to get some back."
+    :off_the_paper => "Rails have to stay on the paper."
+    :too_short => "That rail can't get any shorter."
+    :too_many => "There's only room for {max_rails} rails."
+  })
+}
+
+pub fn step_back() {
+  var restored = copy game.drawn
+  cancel()
+  if @history.undo(edit restored) { game.save_rails(restored.rails) }
+}
+
+pub fn step_forward() {
+  var restored = copy game.drawn
+  cancel()
+  if @history.redo(edit restored) { game.save_rails(restored.rails) }
+}
+
+pub fn reset() {
+  choose(:draw)
+  @history.clear()
+}

@@ -1,0 +1,14 @@
+.tools { display: flex; flex-wrap: wrap; align-items: center; gap: 0.5rem }
+.edits { display: flex }
+
+.ink {
+  display: flex;
+  flex: 1 1 14rem;
+  align-items: center;
+  gap: 0.6rem;
+  font-variant-numeric: tabular-nums;
+}
+
+.ink span { min-width: 8.75em; text-align: right; white-space: nowrap }
+.well { flex: 1; height: 0.6rem; overflow: hidden; border-radius: 1rem; background: #8883 }
+.well div { height: 100%; border-radius: inherit; background: light-dark(#23305c, #93a5e8) }
