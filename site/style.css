@@ -9,12 +9,50 @@
 
 body { background: light-dark(#f6efe3, #14191f) }
 
+h1 { margin: 0; font-size: 1.5rem }
+h2 { margin: 0; font-size: 1.3rem }
+
+/* The board is as large as the window's height allows. */
 .game {
   display: grid;
+  grid-template-columns: minmax(0, 1fr);
   gap: 0.75rem;
-  max-width: 58rem;
+  max-width: max(64rem, (100dvh - 9rem) * 900 / 640 + 25rem);
   margin: 0 auto;
   padding: 0.75rem 1.25rem;
 }
 
-h1 { margin: 0; font-size: 1.5rem }
+.game > header { display: flex; flex-wrap: wrap; align-items: center; gap: 0.25rem 1rem }
+
+.level {
+  display: grid;
+  grid-template: "desk brief" auto "desk side" 1fr / minmax(0, 1fr) 21rem;
+  gap: 0.75rem 1.5rem;
+}
+
+.brief { grid-area: brief }
+.brief p { margin: 0.25rem 0 0 }
+.desk { grid-area: desk }
+aside { grid-area: side }
+
+.desk, aside, .sheet {
+  display: grid;
+  grid-template-columns: minmax(0, 1fr);
+  align-content: start;
+  gap: 0.75rem;
+}
+
+.sheet {
+  padding: 0.9rem;
+  border: 1px solid var(--border);
+  border-radius: 12px;
+  background: light-dark(#fffcf5, #1e252d);
+}
+
+.shake { min-height: 2.9rem; font-size: 1.1rem }
+
+@media (width < 56rem) {
+  h1 { font-size: 1.15rem }
+  .game { padding: 0.5rem }
+  .level { grid-template: "brief" "desk" "side" / minmax(0, 1fr) }
+}

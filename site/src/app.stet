@@ -1,14 +1,45 @@
+import icons { Icon }
 import widgets/toasts
 import widgets/tooltips
 import ./board { Board }
+import ./game
+import ./ledger { Totals }
+import ./playback
 import ./toolbar { Toolbar }
 
 view Page() {
   <main class="game">
-    <h1>"Rails Under the Piggy Bank"</h1>
-    <Toolbar/>
-    <Board/>
+    <header><h1>"Rails Under the Piggy Bank"</h1></header>
+    <div class="level">
+      <Brief/>
+      <div class="desk"><Toolbar/><Board/></div>
+      <aside>
+        <ShakeButton/>
+        <section class="sheet" aria-label="Results"><Totals/></section>
+      </aside>
+    </div>
     <toasts.ToastList/>
     <tooltips.Tooltips/>
   </main>
+}
+
+view Brief() {
+  <section class="brief">
+    <h2>"{game.level_index + 1}. {game.level.title}"</h2>
+    <p>{game.level.brief}</p>
+  </section>
+}
+
+view ShakeButton() {
+  <button
+    class="shake"
+    class.primary={not playback.is_playing}
+    on.click={if playback.is_playing { playback.skip_to_the_end() } else { playback.shake() }}
+  >
+    if playback.is_playing {
+      <Icon name={icons.fast_forward}/>"Skip to the end"
+    } else {
+      <Icon name={icons.piggy_bank}/>"Shake the pig"
+    }
+  </button>
 }

@@ -1,11 +1,7 @@
 // The canvas, and the pointer on it.
 import browser
 import ./drafting
-import ./game
-import ./paint/cabinet { paint_bar, paint_cabinet, paint_jar }
-import ./paint/pen { Pen }
-import ./paint/pig { paint_pig }
-import ./paint/rails { paint_handles, paint_rail }
+import ./picture { Painter }
 import ./rules/scene
 import ./rules/vector { Vector }
 
@@ -22,18 +18,6 @@ fn watch_size(canvas: HTMLCanvasElement) {
 }
 
 fn pixels(mm: F64) -> Int { (mm * @pixels_per_mm).round().to_int_clamped(1, 8000) }
-
-fn paint(pen: Pen) {
-  paint_cabinet(pen)
-  for bar in game.level.scene.bars { paint_bar(pen, bar) }
-  for rail in drafting.shown.rails {
-    paint_handles(pen, rail)
-    paint_rail(pen, rail)
-  }
-
-  for jar in game.level.scene.jars { paint_jar(pen, jar) }
-  paint_pig(pen, game.level.scene.slot_at(0), 0.0)
-}
 
 fn place_of(event: PointerEvent) -> Vector {
   Vector(event.x, event.y) * (scene.width / event.width)
@@ -55,15 +39,6 @@ fn press(event: PointerEvent) {
 }
 
 pub view Board() {
-  task repaint {
-    restart on game.level, drafting.shown, @pixels_per_mm
-
-    await next_draw()
-    pen = document.element("canvas#board").get_context("2d") else return
-    pen.set_transform(@pixels_per_mm, 0, 0, @pixels_per_mm, 0, 0)
-    paint(pen)
-  }
-
   <canvas
     id="board"
     width={pixels(scene.width)}
@@ -76,4 +51,5 @@ pub view Board() {
     on.pointercancel={if not is_bystander(event) { drafting.cancel() }}
     on.mount={watch_size(element)}
   ></canvas>
+  <Painter pixels_per_mm={@pixels_per_mm}/>
 }

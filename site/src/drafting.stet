@@ -2,6 +2,7 @@
 import extra/undo { History }
 import widgets/toasts
 import ./game
+import ./playback
 import ./rules/gesture { Gesture, Tool }
 import ./rules/layout { Layout, Refusal, max_rails }
 import ./rules/vector { Vector }
@@ -23,6 +24,7 @@ pub fn choose(chosen: Tool) {
 }
 
 pub fn press(place: Vector, reach: F64) {
+  playback.skip_to_the_end()
   @stroke = Gesture.begin(@tool, game.drawn.rails, place, reach)
 }
 

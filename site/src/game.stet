@@ -2,6 +2,7 @@
 import json { Json }
 import storage
 import ./drafting
+import ./playback
 import ./rules/grid { Segment }
 import ./rules/layout { Layout }
 import ./rules/levels
@@ -25,10 +26,15 @@ fn restore(work: Work, ink: Size) -> Layout {
   Layout(work.rails, ink) catch _ { Layout.blank(ink) }
 }
 
+// A trial is played out first, so that coins are never shown among rails that aren't theirs.
 pub fn save_rails(rails: [Segment]) {
+  playback.skip_to_the_end()
   id = @level.id
   @saved.change(it => it.work.get_or_insert(id, Work {}).rails = rails)
 }
 
 // Drops everything that belongs to the rails that were on the board.
-fn clear_the_desk() { drafting.reset() }
+fn clear_the_desk() {
+  drafting.reset()
+  playback.reset()
+}

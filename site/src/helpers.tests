@@ -28,3 +28,11 @@ pub fn shows(tab: BrowserTab, x: F64, y: F64, color: Int) -> Bool {
   wanted = [(found.r, color >> 16), (found.g, (color >> 8) & 255), (found.b, color & 255)]
   wanted.all(((part, expected)) => (part - expected).abs() <= 40)
 }
+
+pub fn run_trial(tab: BrowserTab) {
+  tab.click("Shake the pig")
+  tab.click("Skip to the end")
+}
+
+// The money in the right jars, in the wrong ones, spilled, and still to come.
+pub fn totals(tab: BrowserTab) -> Text { tab.texts(css(".takings strong, .totals dd")).join(" ") }

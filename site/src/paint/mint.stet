@@ -3,7 +3,7 @@ import browser
 import math { tau }
 import ../rules/coins { Kind }
 import ../rules/vector { Vector }
-import ./pen { Pen, disc, placed, ring, write }
+import ./pen { Pen, disc, oval, placed, ring, write }
 
 // `tint` stands for the kind wherever it's shown.
 pub data Metal { shine: Literal, tint: Literal, shade: Literal }
@@ -41,4 +41,14 @@ pub fn paint_coin(pen: Pen, kind: Kind, center: Vector, angle: F64) {
     stamp = if kind == :dollar { "$1" } else { "{kind.cents}" }
     write(pen, stamp, Vector {}, radius * 0.8 + 2.0, shade)
   })
+}
+
+// A coin that's lying down, seen from a little above.
+pub fn paint_flat_coin(pen: Pen, kind: Kind, center: Vector) {
+  radius = F64(kind.diameter) / 2.0
+  Metal { shine, tint, shade } = metal(kind)
+  depth = 2.0 + radius * 0.18
+  oval(pen, center + Vector(0, 4.5), radius, depth, shade)
+  for edge in [3.0, 1.5, 0.0] { oval(pen, center + Vector(0, edge), radius, depth, tint) }
+  oval(pen, center, radius - 1.5, depth - 1.0, shine)
 }

@@ -1,0 +1,75 @@
+// The coins of a trial: their paths, the ones on their way, and the ones that have landed.
+import browser
+import ../rules/coin { Coin }
+import ../rules/recording { Landing, Recording, settling_ticks }
+import ../rules/scene { Jar, floor_y }
+import ../rules/vector { Vector }
+import ../rules/watch { countdown_length }
+import ./mint { metal, paint_coin, paint_flat_coin }
+import ./pen { Pen, alarm, disc, faded, join, placed, ring, write }
+
+pub fn paint_paths(pen: Pen, recording: Recording) {
+  for i, coin in recording.trial.coins {
+    faded(pen, 0.55, () => join(pen, recording.paths[i], 2.5, metal(coin.kind).tint))
+  }
+}
+
+pub fn paint_coins(pen: Pen, recording: Recording) {
+  for order, landing in recording.landings {
+    rest = resting_place(landing, recording.landings[..order], recording.trial.scene.jars)
+    paint_landing(
+      pen,
+      landing,
+      rest,
+      F64(recording.trial.ticks - landing.tick) / F64(settling_ticks),
+    )
+  }
+
+  loose = recording.trial.coins.filter(coin => coin.is_loose())
+  for coin in loose {
+    paint_coin(pen, coin.kind, coin.center.place(), coin.body.angle)
+  }
+
+  for coin in loose {
+    if coin.watch.waited() > 0 { paint_countdown(pen, coin) }
+  }
+}
+
+fn paint_countdown(pen: Pen, coin: Coin) {
+  center = coin.center.place()
+  left = 1.0 - F64(coin.watch.waited()) / F64(countdown_length)
+  ring(pen, center, coin.body.radius + 4.0, 4, alarm, part: left)
+  disc(pen, center, coin.body.radius * 0.4 + 6.0, alarm)
+  write(pen, "{coin.watch.seconds_left()}", center, coin.body.radius * 0.5 + 10.0, "white")
+}
+
+// Coins make two stacks in a jar, and lie scattered on the floor.
+fn resting_place(landing: Landing, earlier: [Landing], jars: [Jar]) -> Vector {
+  if jars.first_where(jar => landing.fate == :jar(jar.kind)) is some(jar) {
+    below = earlier.count(other => other.fate == landing.fate)
+    side = (jar.right - jar.left) * if below % 2 == 0 { -0.19 } else { 0.19 }
+    return Vector(
+      jar.middle() + side + F64(below * 2 % 5 - 2),
+      floor_y - 16.0 - F64(below / 2) * 5.5,
+    )
+  }
+
+  order = earlier.size
+  Vector(landing.place.x + F64(order * 37 % 61 - 30), floor_y + 8.0 + F64(order * 7 % 17))
+}
+
+fn paint_landing(pen: Pen, landing: Landing, rest: Vector, progress: F64) {
+  if progress >= 1.0 {
+    paint_flat_coin(pen, landing.kind, rest)
+  } else if landing.fate == :stuck {
+    // It fades from one place to the other, since a fall would take it through the rails.
+    faded(pen, 1.0 - progress, () => paint_coin(pen, landing.kind, landing.place, 0.0))
+    faded(pen, progress, () => paint_flat_coin(pen, landing.kind, rest))
+  } else {
+    eased = 1.0 - (1.0 - progress).powi(3)
+    placed(pen, landing.place.toward(rest, eased), 0.0, () => {
+      pen.scale(1, 1.0 - 0.72 * eased)
+      paint_coin(pen, landing.kind, Vector {}, 0.0)
+    })
+  }
+}

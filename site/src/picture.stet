@@ -1,0 +1,49 @@
+// Paints the whole board from the page's state, from back to front.
+import browser
+import math { tau }
+import ./drafting
+import ./game
+import ./paint/cabinet { paint_bar, paint_cabinet, paint_jar }
+import ./paint/pen { Pen }
+import ./paint/pig { paint_pig }
+import ./paint/rails { paint_handles, paint_rail }
+import ./paint/shower { paint_coins, paint_paths }
+import ./playback
+import ./rules/trial { ticks_between_coins }
+
+// Paints the canvas again whenever anything that it shows has changed.
+pub view Painter(pixels_per_mm: F64) {
+  task repaint {
+    restart on pixels_per_mm, game.level, drafting.shown, playback.latest?.trial.ticks
+
+    await next_draw()
+    pen = document.element("canvas#board").get_context("2d") else return
+    pen.set_transform(pixels_per_mm, 0, 0, pixels_per_mm, 0, 0)
+    paint(pen)
+  }
+}
+
+fn paint(pen: Pen) {
+  paint_cabinet(pen)
+  if playback.latest is some(recording) { paint_paths(pen, recording) }
+  for bar in game.level.scene.bars { paint_bar(pen, bar) }
+  paint_drawing(pen)
+  if playback.latest is some(recording) { paint_coins(pen, recording) }
+  for jar in game.level.scene.jars { paint_jar(pen, jar) }
+  paint_shaken_pig(pen)
+}
+
+fn paint_drawing(pen: Pen) {
+  for rail in drafting.shown.rails {
+    if not playback.is_playing { paint_handles(pen, rail) }
+    paint_rail(pen, rail)
+  }
+}
+
+// The pig shakes hardest just before each coin, and stops once it's empty.
+fn paint_shaken_pig(pen: Pen) {
+  scene = game.level.scene
+  tick = min(playback.latest?.trial.ticks else 0, scene.purse.size * ticks_between_coins)
+  phase = F64(tick % ticks_between_coins) / F64(ticks_between_coins)
+  paint_pig(pen, scene.slot_at(tick), (phase * tau * 2.0).sin() * phase)
+}

@@ -1,0 +1,50 @@
+// The trial that's playing, or the latest one.
+import ./drafting
+import ./game
+import ./rules/physics { ticks_per_second }
+import ./rules/recording { Recording }
+import ./rules/tally { Outcome }
+
+// A hidden tab gets no frames. The trial waits for it, so that nothing happens unseen.
+const longest_frame_ms = 250.0
+
+pub var latest: Recording? = none
+
+pub live is_playing = @latest is some(latest) and not latest.is_finished()
+
+pub live outcomes = match @latest {
+  some(latest) => tally.outcomes(latest.trial)
+  none => game.level.scene.purse.map(kind => Outcome { kind, fate: none })
+}
+
+pub fn shake() {
+  drafting.cancel()
+  @latest = Recording(game.level.scene, game.drawn.rails)
+}
+
+// A tick is always the same length, so a trial ends in the same way at any frame rate.
+task play {
+  run while @is_playing
+
+  var last_frame = await Window.next_frame(), ticks_due = 0.0
+  loop {
+    now = await Window.next_frame()
+    ticks_due += min(now - last_frame, longest_frame_ms) * F64(ticks_per_second) / 1000.0
+    last_frame = now
+    while ticks_due >= 1.0 {
+      tick()
+      ticks_due -= 1.0
+    }
+  }
+}
+
+fn tick() {
+  if edit @latest is some(latest) { latest.tick() }
+}
+
+pub fn skip_to_the_end() {
+  if not @is_playing { return }
+  if edit @latest is some(latest) { latest.finish() }
+}
+
+pub fn reset() { @latest = none }

@@ -1,0 +1,73 @@
+import test_tabs { css, open_tab, wait }
+import ./helpers { drag, point, run_trial, shows, totals }
+
+with test_tabs
+
+const quarter_face = 0xf1e9ff
+const quarter_path = 0x9a72dc
+const countdown = 0xd1343f
+
+test "a slope carries the quarters to their jar, where they stack up, and leaves their path" {
+  tab = open_tab("/")
+  tab.set_frame_rate(5)
+  drag(tab, 210, 290, 530, 350)
+  expect totals(tab) == "$0.00 $0.00 $0.00 $1.00"
+  expect not shows(tab, 374.8, 294.2, quarter_path) and not shows(tab, 660, 584.5, quarter_face)
+
+  tab.click("Shake the pig")
+  wait(9s)
+  expect tab.texts(css(".takings")) == ["$1.00 of $1.00 in the right jars"]
+  expect shows(tab, 374.8, 294.2, quarter_path) and shows(tab, 660, 584.5, quarter_face)
+
+  tab.click("Shake the pig")
+  expect totals(tab) == "$0.00 $0.00 $0.00 $1.00"
+}
+
+test "with no rails, the money lies on the floor" {
+  tab = open_tab("/")
+  run_trial(tab)
+  expect totals(tab) == "$0.00 $0.00 $1.00 $0.00"
+  expect [612.0, 615.0, 618.0, 621.0, 628.0].any(y => shows(tab, 240, y, quarter_face))
+}
+
+// The first quarter stops bouncing at 1.75 seconds, so its countdown runs from 2.5 to 5.5.
+test "a stuck coin shows a countdown, and only then is counted as spilled" {
+  tab = open_tab("/")
+  tab.set_frame_rate(5)
+  drag(tab, 180, 320, 240, 400)
+  drag(tab, 300, 320, 240, 400)
+  tab.click("Shake the pig")
+  wait(2.4s)
+  expect not shows(tab, 229, 356, countdown)
+  for _ in 0..3 {
+    wait(900ms)
+    expect shows(tab, 229, 356, countdown) and totals(tab) == "$0.00 $0.00 $0.00 $1.00"
+  }
+
+  wait(800ms)
+  expect totals(tab) == "$0.00 $0.00 $0.25 $0.75"
+}
+
+test "touching the rails in the middle of a trial plays it out first" {
+  tab = open_tab("/")
+  drag(tab, 210, 290, 530, 350)
+  tab.click("Shake the pig")
+  if each(true, false) {
+    tab.click("Undo")
+  } else {
+    point(tab, 370, 320)
+    tab.pointer_down()
+  }
+
+  expect totals(tab) == "$1.00 $0.00 $0.00 $0.00"
+}
+
+test "a trial waits while its tab is hidden" {
+  tab = open_tab("/")
+  tab.click("Shake the pig")
+  tab.hide()
+  wait(1m)
+  tab.show()
+  wait(100ms)
+  expect totals(tab) == "$0.00 $0.00 $0.00 $1.00"
+}
