@@ -1,23 +1,25 @@
 import icons { Icon }
+import widgets/tabs
 import widgets/toasts
 import widgets/tooltips
 import ./board { Board }
 import ./game
 import ./ledger { Totals }
+import ./level_tabs { LevelTabs }
 import ./playback
 import ./toolbar { Toolbar }
 
 view Page() {
   <main class="game">
-    <header><h1>"Rails Under the Piggy Bank"</h1></header>
-    <div class="level">
+    <header><h1>"Rails Under the Piggy Bank"</h1><LevelTabs/></header>
+    <tabs.Panel id="levels" class="level">
       <Brief/>
       <div class="desk"><Toolbar/><Board/></div>
       <aside>
         <ShakeButton/>
         <section class="sheet" aria-label="Results"><Totals/></section>
       </aside>
-    </div>
+    </tabs.Panel>
     <toasts.ToastList/>
     <tooltips.Tooltips/>
   </main>

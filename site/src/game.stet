@@ -11,12 +11,12 @@ data Work { rails: List<Segment> = [] }
 Work is Json
 
 // Levels are known by their ids.
-data Saved { work: Map<Text, Work> = Map() }
+data Saved { work: Map<Text, Work> = Map(), last_opened: Text = "" }
 Saved is Json
 
 live saved = storage.slot("piggy-bank", Saved {}, on.outside_change: clear_the_desk())
 
-pub var level_index = 0
+pub var level_index = levels.all.find_where(other => other.id == @saved.value.last_opened) else 0
 pub live level = levels.all[@level_index]
 
 pub live drawn = restore(@saved.value.work.get(@level.id) else Work {}, @level.ink)
@@ -31,6 +31,13 @@ pub fn save_rails(rails: [Segment]) {
   playback.skip_to_the_end()
   id = @level.id
   @saved.change(it => it.work.get_or_insert(id, Work {}).rails = rails)
+}
+
+pub fn open(index: Size) {
+  if index == @level_index { return }
+  clear_the_desk()
+  @level_index = index
+  @saved.change(it => it.last_opened = levels.all[index].id)
 }
 
 // Drops everything that belongs to the rails that were on the board.

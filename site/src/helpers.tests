@@ -36,3 +36,5 @@ pub fn run_trial(tab: BrowserTab) {
 
 // The money in the right jars, in the wrong ones, spilled, and still to come.
 pub fn totals(tab: BrowserTab) -> Text { tab.texts(css(".takings strong, .totals dd")).join(" ") }
+
+pub fn open_level(tab: BrowserTab, number: Int) { tab.click(css("[role=tab]:nth-child({number})")) }
