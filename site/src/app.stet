@@ -8,6 +8,7 @@ import ./ledger { Totals }
 import ./level_tabs { LevelTabs }
 import ./playback
 import ./toolbar { Toolbar }
+import ./verdict { Verdict }
 
 view Page() {
   <main class="game">
@@ -18,6 +19,7 @@ view Page() {
       <aside>
         <ShakeButton/>
         <section class="sheet" aria-label="Results"><Totals/></section>
+        <div class="sheet"><Verdict/></div>
       </aside>
     </tabs.Panel>
     <toasts.ToastList/>

@@ -5,9 +5,10 @@ import ./drafting
 import ./playback
 import ./rules/grid { Segment }
 import ./rules/layout { Layout }
-import ./rules/levels
+import ./rules/levels { Level }
+import ./rules/tally { Stars }
 
-data Work { rails: List<Segment> = [] }
+data Work { rails: List<Segment> = [], best_stars: Stars = 0 }
 Work is Json
 
 // Levels are known by their ids.
@@ -31,6 +32,16 @@ pub fn save_rails(rails: [Segment]) {
   playback.skip_to_the_end()
   id = @level.id
   @saved.change(it => it.work.get_or_insert(id, Work {}).rails = rails)
+}
+
+pub fn best_stars(level: Level) -> Stars { @saved.value.work.get(level.id)?.best_stars else 0 }
+
+pub fn award(stars: Stars) {
+  id = @level.id
+  @saved.change(it => {
+    edit work = it.work.get_or_insert(id, Work {})
+    work.best_stars = max(work.best_stars, stars)
+  })
 }
 
 pub fn open(index: Size) {

@@ -1,6 +1,7 @@
 import widgets/tabs
 import ./game
 import ./rules/levels
+import ./verdict { StarRow }
 
 const indexes = List.filled_by(levels.all.size, index => Size(index))
 
@@ -14,7 +15,9 @@ pub view LevelTabs() {
     on.select={game.open(value)}
   >
     view label(index) {
-      <span class="tile" data-tip={levels.all[index].title}>"{index + 1}"</span>
+      <span class="tile" data-tip={levels.all[index].title}>
+        "{index + 1}" <small><StarRow stars={game.best_stars(levels.all[index])}/></small>
+      </span>
     }
   </tabs.Tabs>
 }

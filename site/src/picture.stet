@@ -45,5 +45,10 @@ fn paint_shaken_pig(pen: Pen) {
   scene = game.level.scene
   tick = min(playback.latest?.trial.ticks else 0, scene.purse.size * ticks_between_coins)
   phase = F64(tick % ticks_between_coins) / F64(ticks_between_coins)
-  paint_pig(pen, scene.slot_at(tick), (phase * tau * 2.0).sin() * phase)
+  paint_pig(
+    pen,
+    scene.slot_at(tick),
+    (phase * tau * 2.0).sin() * phase,
+    (playback.stars else 0) >= 2,
+  )
 }

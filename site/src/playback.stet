@@ -3,12 +3,15 @@ import ./drafting
 import ./game
 import ./rules/physics { ticks_per_second }
 import ./rules/recording { Recording }
-import ./rules/tally { Outcome }
+import ./rules/tally { Outcome, Stars }
 
 // A hidden tab gets no frames. The trial waits for it, so that nothing happens unseen.
 const longest_frame_ms = 250.0
 
 pub var latest: Recording? = none
+
+// This is for the rails that the trial ran on, which may have been changed since.
+pub var ink_used = 0
 
 pub live is_playing = @latest is some(latest) and not latest.is_finished()
 
@@ -17,8 +20,15 @@ pub live outcomes = match @latest {
   none => game.level.scene.purse.map(kind => Outcome { kind, fate: none })
 }
 
+pub live stars: Stars? = if @latest is none or @is_playing {
+  none
+} else {
+  tally.stars(@outcomes, @ink_used, game.level.par)
+}
+
 pub fn shake() {
   drafting.cancel()
+  @ink_used = game.drawn.ink_used()
   @latest = Recording(game.level.scene, game.drawn.rails)
 }
 
@@ -35,6 +45,8 @@ task play {
       tick()
       ticks_due -= 1.0
     }
+
+    award_if_finished()
   }
 }
 
@@ -45,6 +57,11 @@ fn tick() {
 pub fn skip_to_the_end() {
   if not @is_playing { return }
   if edit @latest is some(latest) { latest.finish() }
+  award_if_finished()
+}
+
+fn award_if_finished() {
+  if @stars is some(stars) { game.award(stars) }
 }
 
 pub fn reset() { @latest = none }

@@ -9,6 +9,6 @@
   font-variant-numeric: tabular-nums;
 }
 
-.ink span { min-width: 8.75em; text-align: right; white-space: nowrap }
+.ink span { min-width: 13em; text-align: right; white-space: nowrap }
 .well { flex: 1; height: 0.6rem; overflow: hidden; border-radius: 1rem; background: #8883 }
 .well div { height: 100%; border-radius: inherit; background: light-dark(#23305c, #93a5e8) }

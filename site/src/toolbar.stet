@@ -47,6 +47,6 @@ view InkWell() {
 
   <div class="ink">
     <div class="well"><div style.width="{left * 100 / game.level.ink}%"></div></div>
-    <span>"{left} mm of ink left"</span>
+    <span>"Ink: {drafting.shown.ink_used()} mm used, {left} left"</span>
   </div>
 }

@@ -10,7 +10,7 @@ const delft = "#4a72b8"
 const ribbon = "#c2415d"
 
 // `shake` is how far it's swung, from -1 to 1.
-pub fn paint_pig(pen: Pen, slot: Vector, shake: F64) {
+pub fn paint_pig(pen: Pen, slot: Vector, shake: F64, is_delighted: Bool) {
   center = slot + Vector(shake * 2.0, -15.0)
   join(pen, [Vector(slot.x, 12), center], 6, ribbon)
   ring(pen, Vector(slot.x, 8), 6, 2.5, brass)
@@ -21,6 +21,7 @@ pub fn paint_pig(pen: Pen, slot: Vector, shake: F64) {
     paint_flower(pen, Vector(-20, 22), 5)
     paint_flower(pen, Vector(-19, -27), 4)
     paint_face(pen)
+    if is_delighted { paint_delight(pen) } else { paint_open_eye(pen) }
     paint_sash(pen)
   })
 }
@@ -82,8 +83,23 @@ fn paint_face(pen: Pen) {
   oval(pen, Vector(77, 4.5), 1.6, 3.6, deep_pink)
   oval(pen, Vector(32, 8), 10, 7, "rgb(235 120 140 / 0.35)")
   curve(pen, "M40 21 q6 7 14 4", 1.8, deep_pink)
+}
+
+fn paint_open_eye(pen: Pen) {
   oval(pen, Vector(42, -12), 4, 5, ink)
   disc(pen, Vector(43.2, -14), 1.5, "white")
+}
+
+fn paint_delight(pen: Pen) {
+  curve(pen, "M36 -10 q6 -9 12 0", 2.6, ink)
+  for (place, turn) in [(Vector(84, -30), 0.2), (Vector(108, -12), 0.5), (Vector(-84, -36), -0.4)] {
+    placed(
+      pen,
+      place,
+      turn,
+      () => shape(pen, "M0 9 c-18 -11 -7 -23 0 -13 c7 -10 18 2 0 13z", "#f4708d"),
+    )
+  }
 }
 
 fn paint_sash(pen: Pen) {

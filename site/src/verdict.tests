@@ -1,0 +1,48 @@
+import test_tabs { BrowserTab, css, open_tab, wait }
+import ./helpers { drag, open_level, run_trial, totals }
+
+with test_tabs
+
+fn stars_on_first_tab(tab: BrowserTab) -> Int { tab.count(css("[role=tab]:first-child .earned")) }
+
+test "a trial that's watched to its end earns its stars, and leads to the next level" {
+  tab = open_tab("/")
+  tab.set_frame_rate(5)
+  drag(tab, 210, 290, 530, 350)
+  tab.click("Shake the pig")
+  expect not tab.is_visible("Next level")
+  wait(9s)
+  expect tab.has_text(css("h3"), "Perfect, and thrifty!") and stars_on_first_tab(tab) == 3
+  tab.click("Next level")
+  expect tab.texts(css("h2")) == ["2. Mind the gap"]
+}
+
+test "too much ink costs a star, which rubbing out the rail afterward doesn't win back" {
+  tab = open_tab("/")
+  drag(tab, 130, 260, 530, 350)
+  expect tab.texts(css(".ink")) == ["Ink: 410 mm used, 190 left"]
+  tab.click("Shake the pig")
+  tab.click("Clear the paper")
+  expect tab.is_visible("That took 410 mm of ink. Do it with 340 mm for the third star.")
+  expect stars_on_first_tab(tab) == 2
+}
+
+test "a worse trial gives advice, and doesn't take saved stars away" {
+  tab = open_tab("/")
+  drag(tab, 210, 290, 530, 350)
+  run_trial(tab)
+  tab.click("Undo")
+  run_trial(tab)
+  expect tab.has_text(css(".verdict p"), "4 quarters fell on the floor.")
+  tab.reload()
+  expect stars_on_first_tab(tab) == 3
+}
+
+test "with no gap, the dimes go in with the quarters, and earn nothing" {
+  tab = open_tab("/")
+  open_level(tab, 2)
+  drag(tab, 120, 290, 600, 357)
+  run_trial(tab)
+  expect totals(tab) == "$1.00 $0.50 $0.00 $0.00" and tab.has_text(css("h3"), "Not yet")
+  expect tab.has_text(css(".verdict p"), "5 dimes went in with the quarters.")
+}
