@@ -5,6 +5,7 @@
 :root {
   --font-heading: Georgia, "Liberation Serif", serif;
   --radius: 10px;
+  --sheet: light-dark(#fffcf5, #1e252d);
 }
 
 body { background: light-dark(#f6efe3, #14191f) }
@@ -17,7 +18,7 @@ h2 { margin: 0; font-size: 1.3rem }
   display: grid;
   grid-template-columns: minmax(0, 1fr);
   gap: 0.75rem;
-  max-width: max(64rem, (100dvh - 9rem) * 900 / 640 + 25rem);
+  max-width: max(64rem, (100dvh - 11.5rem) * 900 / 640 + 25rem);
   margin: 0 auto;
   padding: 0.75rem 1.25rem;
 }
@@ -46,7 +47,7 @@ aside { grid-area: side }
   padding: 0.9rem;
   border: 1px solid var(--border);
   border-radius: 12px;
-  background: light-dark(#fffcf5, #1e252d);
+  background: var(--sheet);
 }
 
 .shake { min-height: 2.9rem; font-size: 1.1rem }

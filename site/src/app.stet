@@ -4,6 +4,7 @@ import widgets/toasts
 import widgets/tooltips
 import ./board { Board }
 import ./game
+import ./gap_list { GapList }
 import ./ledger { Totals }
 import ./level_tabs { LevelTabs }
 import ./playback
@@ -15,7 +16,7 @@ view Page() {
     <header><h1>"Rails Under the Piggy Bank"</h1><LevelTabs/></header>
     <tabs.Panel id="levels" class="level">
       <Brief/>
-      <div class="desk"><Toolbar/><Board/></div>
+      <div class="desk"><Toolbar/><Board/><GapList/></div>
       <aside>
         <ShakeButton/>
         <section class="sheet" aria-label="Results"><Totals/></section>

@@ -3,6 +3,7 @@ import extra/undo { History }
 import widgets/toasts
 import ./game
 import ./playback
+import ./rules/gaps { Gap }
 import ./rules/gesture { Gesture, Tool }
 import ./rules/layout { Layout, Refusal, max_rails }
 import ./rules/vector { Vector }
@@ -13,6 +14,7 @@ pub var history = History<Layout>.new()
 
 // The rails as they'd be if the stroke ended now.
 pub live shown = preview(game.drawn, @stroke)
+pub live openings = gaps.find(@shown.rails, game.level.scene.walls_and_bars())
 
 fn preview(drawn: Layout, unfinished: Gesture?) -> Layout {
   (unfinished else return drawn).apply(drawn, []) catch _ { drawn }
@@ -43,6 +45,12 @@ pub fn release() {
 }
 
 pub fn cancel() { @stroke = none }
+
+pub fn widen(gap: Gap, mm: Int) {
+  // During a stroke, the listed gaps are those of rails that haven't been drawn yet.
+  if @stroke is not none { return }
+  commit(gap.widened(game.drawn, mm)) catch refusal { explain(refusal) }
+}
 
 pub fn clear() { commit(Layout.blank(game.level.ink)) }
 

@@ -3,6 +3,7 @@ import json { Json }
 import storage
 import ./drafting
 import ./playback
+import ./rules/coins { Kind }
 import ./rules/grid { Segment }
 import ./rules/layout { Layout }
 import ./rules/levels { Level }
@@ -19,6 +20,7 @@ live saved = storage.slot("piggy-bank", Saved {}, on.outside_change: clear_the_d
 
 pub var level_index = levels.all.find_where(other => other.id == @saved.value.last_opened) else 0
 pub live level = levels.all[@level_index]
+pub live kinds = Kind.all.filter(kind => @level.scene.purse.has(kind))
 
 pub live drawn = restore(@saved.value.work.get(@level.id) else Work {}, @level.ink)
 

@@ -6,7 +6,7 @@ import ./game
 import ./paint/cabinet { paint_bar, paint_cabinet, paint_jar }
 import ./paint/pen { Pen }
 import ./paint/pig { paint_pig }
-import ./paint/rails { paint_handles, paint_rail }
+import ./paint/rails { paint_gap, paint_handles, paint_rail }
 import ./paint/shower { paint_coins, paint_paths }
 import ./playback
 import ./rules/trial { ticks_between_coins }
@@ -38,6 +38,9 @@ fn paint_drawing(pen: Pen) {
     if not playback.is_playing { paint_handles(pen, rail) }
     paint_rail(pen, rail)
   }
+
+  if playback.is_playing { return }
+  for gap in drafting.openings { paint_gap(pen, gap, game.kinds) }
 }
 
 // The pig shakes hardest just before each coin, and stops once it's empty.

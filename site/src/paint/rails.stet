@@ -1,8 +1,15 @@
 // The player's rails, and the marks that help to draw them.
 import browser
 import ../rules/clearance { thickness }
+import ../rules/coins { Kind }
+import ../rules/gaps { Gap }
 import ../rules/grid { Segment }
-import ./pen { Pen, disc, ink, rule, write }
+import ../rules/scene
+import ../rules/vector { Vector }
+import ./mint { metal }
+import ./pen { Pen, box, disc, ink, join, outline, rule, write }
+
+const pencil = "#66708f"
 
 // A shorter rail has no room for its slope to be written under it.
 const shortest_labeled = 60.0
@@ -15,5 +22,22 @@ pub fn paint_handles(pen: Pen, rail: Segment) {
   if rail.length() < shortest_labeled { return }
 
   side = (rail.to.place() - rail.from.place()).direction().turned()
-  write(pen, "{rail.degrees()}°", rail.middle() + side * 17.0.copysign(side.y), 14, "#66708f")
+  write(pen, "{rail.degrees()}°", rail.middle() + side * 17.0.copysign(side.y), 14, pencil)
+}
+
+// A tag over a gap gives its width, and has a dot for each kind of coin that fits.
+pub fn paint_gap(pen: Pen, gap: Gap, kinds: [Kind]) {
+  fitting = kinds.filter(kind => gap.fits(kind))
+  width = 34.0 + F64(fitting.size) * 12.0
+  left = (gap.middle().x - width / 2.0).clamp(2.0, scene.width - width - 2.0)
+  y = min(gap.end.place().y, gap.far_side.y) - 26.0
+
+  join(pen, [gap.end.place(), gap.far_side], 1, pencil)
+  join(pen, [gap.middle(), Vector(gap.middle().x, y)], 1, pencil)
+  box(pen, left, y - 12.0, width, 24, "white", corner: 12)
+  outline(pen, 1, pencil)
+  write(pen, "{gap.width()}", Vector(left + 17.0, y), 15, ink)
+  for i, kind in fitting {
+    disc(pen, Vector(left + 35.0 + F64(i) * 12.0, y), 5, metal(kind).tint)
+  }
 }

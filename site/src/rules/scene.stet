@@ -37,15 +37,19 @@ pub fn Scene.slot_at(self, tick: Int) -> Vector {
   Vector(@pig_x + @pig_travel * out * out * (3.0 - 2.0 * out), slot_y)
 }
 
+pub fn Scene.walls_and_bars(self) -> List<Segment> {
+  @bars + [line(0, 0, 0, height), line(width, 0, width, height)]
+}
+
 // All that a coin can hit, apart from the player's rails.
 pub fn Scene.solids(self) -> List<Segment> {
-  var solids: List<Segment> = [line(0, 0, 0, height), line(width, 0, width, height)]
+  var solids = @walls_and_bars()
   for jar in @jars {
     solids.push(line(jar.left, jar_top, jar.left, floor_y))
     solids.push(line(jar.right, jar_top, jar.right, floor_y))
   }
 
-  solids + @bars
+  solids
 }
 
 // A coin has landed once it's wholly below a jar's rim, or touches the floor.

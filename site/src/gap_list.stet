@@ -1,0 +1,49 @@
+// Lists the gaps from left to right, with buttons to tune each one.
+import icons
+import ./drafting
+import ./game
+import ./rules/coins { Kind }
+import ./rules/gaps { Gap }
+import ./rules/gesture { Tool, clicked_gap }
+import ./toolbar { IconButton }
+
+pub view GapList() {
+  <div class="gaps" tabindex="-1">
+    for index, gap in drafting.openings key index { <GapTuner gap={gap} number={index + 1}/> }
+    if drafting.openings.is_empty() { <p class="muted">{instructions(drafting.tool)}</p> }
+  </div>
+}
+
+view GapTuner(gap: Gap, number: Int) {
+  <div class="gap">
+    <IconButton
+      label="Narrow gap {number}"
+      icon={icons.minus}
+      disabled={gap.width() <= 1}
+      on.click={drafting.widen(gap, -1)}
+    />
+    <span><strong>"{gap.width()} mm"</strong>" " <small>{what_fits(gap, game.kinds)}</small></span>
+    <IconButton
+      label="Widen gap {number}"
+      icon={icons.plus}
+      disabled={gap.width() >= gaps.widest_gap}
+      on.click={drafting.widen(gap, 1)}
+    />
+  </div>
+}
+
+fn what_fits(gap: Gap, kinds: [Kind]) -> Text {
+  match kinds.filter(kind => gap.fits(kind)) {
+    [] => "fits nothing"
+    [only] => "fits {only.plural}"
+    [.., largest] => "up to {largest.plural}"
+  }
+}
+
+fn instructions(tool: Tool) -> Text {
+  match tool {
+    :draw => "Drag on the paper to draw a rail. Drag a rail's end or its middle to move it."
+    :cut => "Drag along a rail to cut a gap, or click it for one of {clicked_gap} mm."
+    :erase => "Click a rail to erase it, and get its ink back."
+  }
+}

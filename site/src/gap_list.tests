@@ -1,0 +1,36 @@
+import test_tabs { css, open_tab }
+import ./helpers { click_at, drag, open_level, run_trial, shows, totals }
+
+with test_tabs
+
+test "coins do what a gap's label says, down to the last millimeter" {
+  tab = open_tab("/")
+  open_level(tab, 2)
+  drag(tab, 120, 290, 600, 340)
+  tab.click("Cut")
+  click_at(tab, 360, 315)
+  expect tab.texts(css(".gap")) == ["22 mm fits dimes"]
+  expect shows(tab, 372, 287.7, 0x3d93dc)
+
+  for _ in 0..3 { tab.click("Narrow gap 1") }
+  expect tab.texts(css(".gap")) == ["19 mm fits dimes"]
+  run_trial(tab)
+  expect totals(tab) == "$1.50 $0.00 $0.00 $0.00"
+
+  tab.click("Narrow gap 1")
+  expect tab.texts(css(".gap")) == ["18 mm fits nothing"]
+  run_trial(tab)
+  expect totals(tab) == "$1.00 $0.50 $0.00 $0.00"
+}
+
+test "a gap that's too wide takes the quarters too" {
+  tab = open_tab("/")
+  open_level(tab, 2)
+  drag(tab, 120, 290, 600, 340)
+  tab.click("Cut")
+  drag(tab, 330, 312, 390, 318)
+  tab.click("Widen gap 1")
+  expect tab.texts(css(".gap")) == ["61 mm up to quarters"]
+  run_trial(tab)
+  expect totals(tab) == "$0.50 $1.00 $0.00 $0.00"
+}
