@@ -3,6 +3,7 @@ import widgets/tabs
 import widgets/toasts
 import widgets/tooltips
 import ./board { Board }
+import ./coin_table { CoinTable }
 import ./game
 import ./gap_list { GapList }
 import ./ledger { Totals }
@@ -19,7 +20,7 @@ view Page() {
       <div class="desk"><Toolbar/><Board/><GapList/></div>
       <aside>
         <ShakeButton/>
-        <section class="sheet" aria-label="Results"><Totals/></section>
+        <section class="sheet" aria-label="Results"><Totals/><CoinTable/></section>
         <div class="sheet"><Verdict/></div>
       </aside>
     </tabs.Panel>

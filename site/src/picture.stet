@@ -14,7 +14,11 @@ import ./rules/trial { ticks_between_coins }
 // Paints the canvas again whenever anything that it shows has changed.
 pub view Painter(pixels_per_mm: F64) {
   task repaint {
-    restart on pixels_per_mm, game.level, drafting.shown, playback.latest?.trial.ticks
+    restart on pixels_per_mm,
+      game.level,
+      drafting.shown,
+      playback.latest?.trial.ticks,
+      playback.spotlight
 
     await next_draw()
     pen = document.element("canvas#board").get_context("2d") else return
@@ -25,7 +29,7 @@ pub view Painter(pixels_per_mm: F64) {
 
 fn paint(pen: Pen) {
   paint_cabinet(pen)
-  if playback.latest is some(recording) { paint_paths(pen, recording) }
+  if playback.latest is some(recording) { paint_paths(pen, recording, playback.spotlight) }
   for bar in game.level.scene.bars { paint_bar(pen, bar) }
   paint_drawing(pen)
   if playback.latest is some(recording) { paint_coins(pen, recording) }

@@ -1,6 +1,7 @@
 // The trial that's playing, or the latest one.
 import ./drafting
 import ./game
+import ./rules/coins { Kind }
 import ./rules/physics { ticks_per_second }
 import ./rules/recording { Recording }
 import ./rules/tally { Outcome, Stars }
@@ -12,6 +13,9 @@ pub var latest: Recording? = none
 
 // This is for the rails that the trial ran on, which may have been changed since.
 pub var ink_used = 0
+
+// If this is set, only the paths of that kind of coin are shown.
+pub var spotlight: Kind? = none
 
 pub live is_playing = @latest is some(latest) and not latest.is_finished()
 
@@ -64,4 +68,11 @@ fn award_if_finished() {
   if @stars is some(stars) { game.award(stars) }
 }
 
-pub fn reset() { @latest = none }
+pub fn toggle_spotlight(kind: Kind) {
+  @spotlight = if @spotlight == kind { none } else { kind }
+}
+
+pub fn reset() {
+  @latest = none
+  @spotlight = none
+}

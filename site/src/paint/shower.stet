@@ -1,6 +1,7 @@
 // The coins of a trial: their paths, the ones on their way, and the ones that have landed.
 import browser
 import ../rules/coin { Coin }
+import ../rules/coins { Kind }
 import ../rules/recording { Landing, Recording, settling_ticks }
 import ../rules/scene { Jar, floor_y }
 import ../rules/vector { Vector }
@@ -8,8 +9,9 @@ import ../rules/watch { countdown_length }
 import ./mint { metal, paint_coin, paint_flat_coin }
 import ./pen { Pen, alarm, disc, faded, join, placed, ring, write }
 
-pub fn paint_paths(pen: Pen, recording: Recording) {
+pub fn paint_paths(pen: Pen, recording: Recording, only: Kind?) {
   for i, coin in recording.trial.coins {
+    if only is some(kind) and kind != coin.kind { continue }
     faded(pen, 0.55, () => join(pen, recording.paths[i], 2.5, metal(coin.kind).tint))
   }
 }
