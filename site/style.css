@@ -8,7 +8,7 @@
   --sheet: light-dark(#fffcf5, #1e252d);
 }
 
-body { background: light-dark(#f6efe3, #14191f) }
+html, body { background: light-dark(#f6efe3, #14191f) }
 
 h1 { margin: 0; font-size: 1.5rem }
 h2 { margin: 0; font-size: 1.3rem }

@@ -10,7 +10,7 @@ test "coins do what a gap's label says, down to the last millimeter" {
   tab.click("Cut")
   click_at(tab, 360, 315)
   expect tab.texts(css(".gap")) == ["22 mm fits dimes"]
-  expect shows(tab, 372, 287.7, 0x3d93dc)
+  expect shows(tab, 372, 348.3, 0x3d93dc)
 
   for _ in 0..3 { tab.click("Narrow gap 1") }
   expect tab.texts(css(".gap")) == ["19 mm fits dimes"]

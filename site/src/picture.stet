@@ -6,6 +6,7 @@ import ./game
 import ./paint/cabinet { paint_bar, paint_cabinet, paint_jar }
 import ./paint/pen { Pen }
 import ./paint/pig { paint_pig }
+import ./paint/purse { paint_drop_zone, paint_purse }
 import ./paint/rails { paint_gap, paint_handles, paint_rail }
 import ./paint/shower { paint_coins, paint_paths }
 import ./playback
@@ -29,6 +30,8 @@ pub view Painter(pixels_per_mm: F64) {
 
 fn paint(pen: Pen) {
   paint_cabinet(pen)
+  paint_drop_zone(pen, game.level.scene)
+  paint_purse(pen, game.level.scene, game.kinds, playback.still_in_the_pig())
   if playback.latest is some(recording) { paint_paths(pen, recording, playback.spotlight) }
   for bar in game.level.scene.bars { paint_bar(pen, bar) }
   paint_drawing(pen)

@@ -30,6 +30,11 @@ pub live stars: Stars? = if @latest is none or @is_playing {
   tally.stars(@outcomes, @ink_used, game.level.par)
 }
 
+pub fn still_in_the_pig() -> List<Kind> {
+  coins = (@latest else return game.level.scene.purse).trial.coins
+  coins.filter(coin => coin.delay > 0).map(coin => coin.kind)
+}
+
 pub fn shake() {
   drafting.cancel()
   @ink_used = game.drawn.ink_used()

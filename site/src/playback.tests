@@ -23,9 +23,11 @@ test "a slope carries the quarters to their jar, where they stack up, and leaves
   expect totals(tab) == "$0.00 $0.00 $0.00 $1.00"
 }
 
-test "with no rails, the money lies on the floor" {
+test "with no rails, the money leaves the pig and lies on the floor" {
   tab = open_tab("/")
+  expect shows(tab, 845, 58, quarter_face)
   run_trial(tab)
+  expect not shows(tab, 845, 58, quarter_face)
   expect totals(tab) == "$0.00 $0.00 $1.00 $0.00"
   expect [612.0, 615.0, 618.0, 621.0, 628.0].any(y => shows(tab, 240, y, quarter_face))
 }

@@ -25,12 +25,12 @@ pub fn paint_handles(pen: Pen, rail: Segment) {
   write(pen, "{rail.degrees()}°", rail.middle() + side * 17.0.copysign(side.y), 14, pencil)
 }
 
-// A tag over a gap gives its width, and has a dot for each kind of coin that fits.
+// A tag under a gap gives its width, and has a dot for each kind of coin that fits.
 pub fn paint_gap(pen: Pen, gap: Gap, kinds: [Kind]) {
   fitting = kinds.filter(kind => gap.fits(kind))
   width = 34.0 + F64(fitting.size) * 12.0
   left = (gap.middle().x - width / 2.0).clamp(2.0, scene.width - width - 2.0)
-  y = min(gap.end.place().y, gap.far_side.y) - 26.0
+  y = max(gap.end.place().y, gap.far_side.y) + 32.0
 
   join(pen, [gap.end.place(), gap.far_side], 1, pencil)
   join(pen, [gap.middle(), Vector(gap.middle().x, y)], 1, pencil)

@@ -7,7 +7,7 @@ import ./layout { Layout }
 import ./vector { Vector }
 
 // A wider opening than this many millimeters is just open space.
-pub const widest_gap = 80
+pub const widest_gap = 70
 
 pub data Gap {
   rail: Int,  // The index of the rail whose end it's at.
