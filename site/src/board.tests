@@ -33,6 +33,15 @@ test "cutting, erasing and clearing give ink back, and can be undone and redone"
   expect has_rail_at(tab, 205, 200)
 }
 
+test "Move stretches a rail by its end, and draws nothing on blank paper" {
+  tab = open_tab("/")
+  drag(tab, 100, 200, 400, 200)
+  tab.click("Move")
+  drag(tab, 400, 200, 500, 290)
+  drag(tab, 100, 400, 200, 400)
+  expect ink_left(tab) == 190 and has_rail_at(tab, 300, 245)
+}
+
 test "the pen runs dry, and says so" {
   tab = open_tab("/")
   drag(tab, 100, 200, 800, 200)
@@ -63,6 +72,7 @@ test "a second finger doesn't disturb a stroke, and an interrupted stroke is dro
 test "a rail that another tab erases while it's held is let go" {
   tab = open_tab("/")
   drag(tab, 100, 200, 400, 200)
+  tab.click("Move")
   point(tab, 250, 200)
   tab.pointer_down()
   tab.store(:local, "piggy-bank", "\{}")

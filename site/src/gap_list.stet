@@ -42,7 +42,8 @@ fn what_fits(gap: Gap, kinds: [Kind]) -> Text {
 
 fn instructions(tool: Tool) -> Text {
   match tool {
-    :draw => "Drag on the paper to draw a rail. Drag a rail's end or its middle to move it."
+    :draw => "Drag on the paper to draw a rail. A slope of 6° to 10° is a gentle one."
+    :move => "Drag a rail's end to tilt or stretch it, or its middle to slide it."
     :cut => "Drag along a rail to cut a gap, or click it for one of {clicked_gap} mm."
     :erase => "Click a rail to erase it, and get its ink back."
   }

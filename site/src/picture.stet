@@ -7,7 +7,7 @@ import ./paint/cabinet { paint_bar, paint_cabinet, paint_jar }
 import ./paint/pen { Pen }
 import ./paint/pig { paint_pig }
 import ./paint/purse { paint_drop_zone, paint_purse }
-import ./paint/rails { paint_gap, paint_handles, paint_rail }
+import ./paint/rails { paint_gap, paint_handles, paint_rail, paint_slope }
 import ./paint/shower { paint_coins, paint_paths }
 import ./playback
 import ./rules/trial { ticks_between_coins }
@@ -19,7 +19,8 @@ pub view Painter(pixels_per_mm: F64) {
       game.level,
       drafting.shown,
       playback.latest?.trial.ticks,
-      playback.spotlight
+      playback.spotlight,
+      drafting.tool
 
     await next_draw()
     pen = document.element("canvas#board").get_context("2d") else return
@@ -42,7 +43,8 @@ fn paint(pen: Pen) {
 
 fn paint_drawing(pen: Pen) {
   for rail in drafting.shown.rails {
-    if not playback.is_playing { paint_handles(pen, rail) }
+    if drafting.tool == :move { paint_handles(pen, rail) }
+    if not playback.is_playing { paint_slope(pen, rail) }
     paint_rail(pen, rail)
   }
 

@@ -7,6 +7,7 @@ pub view Toolbar() {
   <div class="tools">
     <div class="segmented" role="group" aria-label="Tool">
       <ToolButton tool={:draw}><Icon name={icons.pen_line}/>"Draw"</ToolButton>
+      <ToolButton tool={:move}><Icon name={icons.move}/>"Move"</ToolButton>
       <ToolButton tool={:cut}><Icon name={icons.scissors}/>"Cut"</ToolButton>
       <ToolButton tool={:erase}><Icon name={icons.eraser}/>"Erase"</ToolButton>
     </div>

@@ -16,9 +16,11 @@ const shortest_labeled = 60.0
 
 pub fn paint_rail(pen: Pen, rail: Segment) { rule(pen, rail, thickness, ink) }
 
-// Marks the ends that can be dragged, and writes the slope.
 pub fn paint_handles(pen: Pen, rail: Segment) {
-  for end in [rail.from, rail.to] { disc(pen, end.place(), 7, "rgb(35 48 92 / 0.16)") }
+  for end in [rail.from, rail.to] { disc(pen, end.place(), 9, "rgb(35 48 92 / 0.22)") }
+}
+
+pub fn paint_slope(pen: Pen, rail: Segment) {
   if rail.length() < shortest_labeled { return }
 
   side = (rail.to.place() - rail.from.place()).direction().turned()

@@ -10,7 +10,7 @@ const snap_distance = 8.0
 const shortest_drag = 6.0
 pub const clicked_gap = 22
 
-pub type Tool = draw | cut | erase
+pub type Tool = draw | move | cut | erase
 
 // Each index is that of a rail. When one end is stretched, the other is its anchor.
 type Grip =
@@ -26,7 +26,8 @@ pub type Gesture { grip: Grip, start: Vector, pub pointer: Vector }
 pub fn Gesture.begin(tool: Tool, rails: [Segment], place: Vector, reach: F64) -> Gesture? {
   index = rail_near(rails, place, reach)
   grip: Grip = match tool {
-    :draw => if index is some(found) { grab(found, rails[found], place, reach) } else { :new_rail }
+    :draw => :new_rail
+    :move => grab(rails, try index, place, reach)
     :cut => :cut(try index)
     :erase => :erase(try index)
   }
@@ -40,7 +41,8 @@ pub fn rail_near(rails: [Segment], place: Vector, reach: F64) -> Int? {
   try rails.find(nearest)
 }
 
-fn grab(index: Int, rail: Segment, place: Vector, reach: F64) -> Grip {
+fn grab(rails: [Segment], index: Int, place: Vector, reach: F64) -> Grip {
+  rail = rails[index]
   is_nearer_start = rail.from.place().distance(place) < rail.to.place().distance(place)
   (end, anchor) = if is_nearer_start { (rail.from, rail.to) } else { (rail.to, rail.from) }
   if end.place().distance(place) <= reach { :stretch(index, anchor, end) } else { :slide(index) }

@@ -17,11 +17,12 @@ test "a new rail stops at the paper's edge, or where the ink runs out" {
 
 test "a new rail joins an end that it comes close to" {
   expect dragged(:draw, [level_rail], line(400, 300, 304, 203))[1] == line(400, 300, 300, 200)
+  expect dragged(:draw, [level_rail], line(304, 203, 400, 300))[1] == line(300, 200, 400, 300)
 }
 
 test "dragging an end stretches a rail, and dragging its middle slides it" {
-  expect dragged(:draw, [level_rail], line(303, 200, 353, 240)) == [line(100, 200, 350, 240)]
-  expect dragged(:draw, [level_rail], line(200, 200, 20, 250)) == [line(0, 250, 200, 250)]
+  expect dragged(:move, [level_rail], line(303, 200, 353, 240)) == [line(100, 200, 350, 240)]
+  expect dragged(:move, [level_rail], line(200, 200, 20, 250)) == [line(0, 250, 200, 250)]
 }
 
 test "a cut leaves a gap as wide as the drag, in either direction" {
@@ -50,7 +51,7 @@ test "a drag that begins with ink is never refused for using too much" (
 ) {
   rails = dragged(:draw, [], drag, ink) catch :too_short { return }
   _ = dragged(
-    each(Tool.draw, Tool.cut),
+    each(Tool.move, Tool.cut),
     rails,
     Segment.between(rails[0].middle(), to.place()),
     ink,
