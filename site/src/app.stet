@@ -4,6 +4,7 @@ import widgets/toasts
 import widgets/tooltips
 import ./board { Board }
 import ./coin_table { CoinTable }
+import ./drafting
 import ./game
 import ./gap_list { GapList }
 import ./ledger { Totals }
@@ -22,6 +23,7 @@ view Page() {
         <ShakeButton/>
         <section class="sheet" aria-label="Results"><Totals/><CoinTable/></section>
         <div class="sheet"><Verdict/></div>
+        <GuideButton/>
       </aside>
     </tabs.Panel>
     <toasts.ToastList/>
@@ -47,5 +49,12 @@ view ShakeButton() {
     } else {
       <Icon name={icons.piggy_bank}/>"Shake the pig"
     }
+  </button>
+}
+
+view GuideButton() {
+  <button class="ghost" on.click={drafting.toggle_guides()}>
+    <Icon name={icons.lightbulb}/>
+    if drafting.has_guides { "Hide the solution" } else { "Show a solution to trace" }
   </button>
 }

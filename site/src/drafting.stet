@@ -5,6 +5,7 @@ import ./game
 import ./playback
 import ./rules/gaps { Gap }
 import ./rules/gesture { Gesture, Tool }
+import ./rules/grid { Segment }
 import ./rules/layout { Layout, Refusal, max_rails }
 import ./rules/vector { Vector }
 
@@ -12,12 +13,20 @@ pub var tool = Tool.draw
 pub var stroke: Gesture? = none
 pub var history = History<Layout>.new()
 
+// The solution is offered unasked only to someone who has yet to pass the first level.
+var wants_guides: Bool? = none
+
+pub live has_guides =
+  @wants_guides else (game.level_index == 0 and game.best_stars(game.level) == 0)
+
+pub live guides: List<Segment> = if @has_guides { game.level.solution } else { [] }
+
 // The rails as they'd be if the stroke ended now.
-pub live shown = preview(game.drawn, @stroke)
+pub live shown = preview(game.drawn, @stroke, @guides)
 pub live openings = gaps.find(@shown.rails, game.level.scene.walls_and_bars())
 
-fn preview(drawn: Layout, unfinished: Gesture?) -> Layout {
-  (unfinished else return drawn).apply(drawn, []) catch _ { drawn }
+fn preview(drawn: Layout, unfinished: Gesture?, magnets: [Segment]) -> Layout {
+  (unfinished else return drawn).apply(drawn, magnets) catch _ { drawn }
 }
 
 pub fn choose(chosen: Tool) {
@@ -36,7 +45,7 @@ pub fn move_to(place: Vector) {
 
 pub fn release() {
   finished = @stroke else return
-  commit(finished.apply(game.drawn, [])) catch refusal {
+  commit(finished.apply(game.drawn, @guides)) catch refusal {
     cancel()
 
     // A click that draws nothing isn't worth a message.
@@ -82,7 +91,10 @@ pub fn step_forward() {
   if @history.redo(edit restored) { game.save_rails(restored.rails) }
 }
 
+pub fn toggle_guides() { @wants_guides = not @has_guides }
+
 pub fn reset() {
+  @wants_guides = none
   choose(:draw)
   @history.clear()
 }

@@ -4,13 +4,14 @@ import math { tau }
 import ./drafting
 import ./game
 import ./paint/cabinet { paint_bar, paint_cabinet, paint_jar }
-import ./paint/pen { Pen }
+import ./paint/pen { Pen, ribbon, write }
 import ./paint/pig { paint_pig }
 import ./paint/purse { paint_drop_zone, paint_purse }
-import ./paint/rails { paint_gap, paint_handles, paint_rail, paint_slope }
+import ./paint/rails { paint_gap, paint_guide, paint_handles, paint_rail, paint_slope }
 import ./paint/shower { paint_coins, paint_paths }
 import ./playback
 import ./rules/trial { ticks_between_coins }
+import ./rules/vector { Vector }
 
 // Paints the canvas again whenever anything that it shows has changed.
 pub view Painter(pixels_per_mm: F64) {
@@ -18,6 +19,7 @@ pub view Painter(pixels_per_mm: F64) {
     restart on pixels_per_mm,
       game.level,
       drafting.shown,
+      drafting.guides,
       playback.latest?.trial.ticks,
       playback.spotlight,
       drafting.tool
@@ -41,7 +43,15 @@ fn paint(pen: Pen) {
   paint_shaken_pig(pen)
 }
 
+fn paint_guides(pen: Pen) {
+  for guide in drafting.guides { paint_guide(pen, guide) }
+  if drafting.guides is [only] and drafting.shown.rails.is_empty() {
+    write(pen, "Drag from dot to dot to draw a rail", only.middle() + Vector(0, 62), 22, ribbon)
+  }
+}
+
 fn paint_drawing(pen: Pen) {
+  if not playback.is_playing { paint_guides(pen) }
   for rail in drafting.shown.rails {
     if drafting.tool == :move { paint_handles(pen, rail) }
     if not playback.is_playing { paint_slope(pen, rail) }

@@ -9,6 +9,7 @@ pub type Pen = CanvasRenderingContext2D
 pub const ink = "#23305c"
 pub const cream = "#fbf5e6"
 pub const brass = "#c39a48"
+pub const ribbon = "#c2415d"
 pub const alarm = "#d1343f"
 
 pub fn disc(pen: Pen, center: Vector, radius: F64, color: Str) {

@@ -2,12 +2,11 @@
 import browser
 import math { tau }
 import ../rules/vector { Vector }
-import ./pen { Pen, box, brass, disc, ink, join, oval, placed, ring }
+import ./pen { Pen, box, brass, disc, ink, join, oval, placed, ribbon, ring }
 
 const pink = "#efa3ac"
 const deep_pink = "#cf7483"
 const delft = "#4a72b8"
-const ribbon = "#c2415d"
 
 // `shake` is how far it's swung, from -1 to 1.
 pub fn paint_pig(pen: Pen, slot: Vector, shake: F64, is_delighted: Bool) {

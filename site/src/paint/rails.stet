@@ -7,7 +7,7 @@ import ../rules/grid { Segment }
 import ../rules/scene
 import ../rules/vector { Vector }
 import ./mint { metal }
-import ./pen { Pen, box, disc, ink, join, outline, rule, write }
+import ./pen { Pen, box, disc, ink, join, outline, ribbon, rule, write }
 
 const pencil = "#66708f"
 
@@ -42,4 +42,13 @@ pub fn paint_gap(pen: Pen, gap: Gap, kinds: [Kind]) {
   for i, kind in fitting {
     disc(pen, Vector(left + 35.0 + F64(i) * 12.0, y), 5, metal(kind).tint)
   }
+}
+
+// A dashed line to trace over.
+pub fn paint_guide(pen: Pen, guide: Segment) {
+  pen.save()
+  pen.set_line_dash([7.0, 8.0])
+  rule(pen, guide, 2.5, ribbon)
+  pen.restore()
+  for end in [guide.from, guide.to] { disc(pen, end.place(), 5, ribbon) }
 }
