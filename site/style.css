@@ -11,7 +11,7 @@
 html, body { background: light-dark(#f6efe3, #14191f) }
 
 h1 { margin: 0; font-size: 1.5rem }
-h2 { margin: 0; font-size: 1.3rem }
+h2 { margin: 0; font-size: 1.3rem; outline: none }
 
 /* The board is as large as the window's height allows. */
 .game {
@@ -23,7 +23,7 @@ h2 { margin: 0; font-size: 1.3rem }
   padding: 0.75rem 1.25rem;
 }
 
-.game > header { display: flex; flex-wrap: wrap; align-items: center; gap: 0.25rem 1rem }
+.game > header { display: flex; flex-wrap: wrap; align-items: center; gap: 0.25rem }
 
 .level {
   display: grid;

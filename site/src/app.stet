@@ -4,18 +4,27 @@ import widgets/toasts
 import widgets/tooltips
 import ./board { Board }
 import ./coin_table { CoinTable }
+import ./commands { Help }
 import ./drafting
 import ./game
 import ./gap_list { GapList }
 import ./ledger { Totals }
 import ./level_tabs { LevelTabs }
 import ./playback
-import ./toolbar { Toolbar }
+import ./toolbar { IconButton, Toolbar }
 import ./verdict { Verdict }
 
 view Page() {
-  <main class="game">
-    <header><h1>"Rails Under the Piggy Bank"</h1><LevelTabs/></header>
+  <main class="game" on.keydown={commands.hear(event)}>
+    <header>
+      <h1>"Rails Under the Piggy Bank"</h1>
+      <IconButton
+        label="How to play"
+        icon={icons.circle_question_mark}
+        on.click={commands.open_help()}
+      />
+      <LevelTabs/>
+    </header>
     <tabs.Panel id="levels" class="level">
       <Brief/>
       <div class="desk"><Toolbar/><Board/><GapList/></div>
@@ -26,6 +35,7 @@ view Page() {
         <GuideButton/>
       </aside>
     </tabs.Panel>
+    <Help/>
     <toasts.ToastList/>
     <tooltips.Tooltips/>
   </main>
@@ -38,11 +48,12 @@ view Brief() {
   </section>
 }
 
+// A double click counts as one, or it would skip the trial that it had just begun.
 view ShakeButton() {
   <button
     class="shake"
     class.primary={not playback.is_playing}
-    on.click={if playback.is_playing { playback.skip_to_the_end() } else { playback.shake() }}
+    on.click={if event.click_count <= 1 { playback.shake_or_skip() }}
   >
     if playback.is_playing {
       <Icon name={icons.fast_forward}/>"Skip to the end"

@@ -3,11 +3,14 @@ import browser
 import math { tau }
 import ./drafting
 import ./game
+import ./hands
 import ./paint/cabinet { paint_bar, paint_cabinet, paint_jar }
 import ./paint/pen { Pen, ribbon, write }
 import ./paint/pig { paint_pig }
 import ./paint/purse { paint_drop_zone, paint_purse }
-import ./paint/rails { paint_gap, paint_guide, paint_handles, paint_rail, paint_slope }
+import ./paint/rails {
+  paint_crosshair, paint_gap, paint_guide, paint_handles, paint_rail, paint_slope,
+}
 import ./paint/shower { paint_coins, paint_paths }
 import ./playback
 import ./rules/trial { ticks_between_coins }
@@ -22,7 +25,8 @@ pub view Painter(pixels_per_mm: F64) {
       drafting.guides,
       playback.latest?.trial.ticks,
       playback.spotlight,
-      drafting.tool
+      drafting.tool,
+      hands.crosshair
 
     await next_draw()
     pen = document.element("canvas#board").get_context("2d") else return
@@ -41,6 +45,7 @@ fn paint(pen: Pen) {
   if playback.latest is some(recording) { paint_coins(pen, recording) }
   for jar in game.level.scene.jars { paint_jar(pen, jar) }
   paint_shaken_pig(pen)
+  if hands.crosshair is some(place) { paint_crosshair(pen, place) }
 }
 
 fn paint_guides(pen: Pen) {

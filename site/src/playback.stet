@@ -35,7 +35,11 @@ pub fn still_in_the_pig() -> List<Kind> {
   coins.filter(coin => coin.delay > 0).map(coin => coin.kind)
 }
 
-pub fn shake() {
+pub fn shake_or_skip() {
+  if @is_playing { skip_to_the_end() } else { shake() }
+}
+
+fn shake() {
   drafting.cancel()
   @ink_used = game.drawn.ink_used()
   @latest = Recording(game.level.scene, game.drawn.rails)

@@ -52,3 +52,7 @@ pub fn paint_guide(pen: Pen, guide: Segment) {
   pen.restore()
   for end in [guide.from, guide.to] { disc(pen, end.place(), 5, ribbon) }
 }
+
+pub fn paint_crosshair(pen: Pen, place: Vector) {
+  for arm in [Vector(12, 0), Vector(0, 12)] { join(pen, [place - arm, place + arm], 2, ribbon) }
+}

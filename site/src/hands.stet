@@ -1,0 +1,71 @@
+// Turns what a mouse, a finger or the keyboard does on the board into strokes.
+import ./drafting
+import ./rules/layout { onto_paper }
+import ./rules/scene
+import ./rules/vector { Vector }
+
+// These say how near, in millimeters, a press has to be to pick up a rail.
+const pen_reach = 14.0
+const finger_reach = 36.0
+
+const first_crosshair = Vector(450, 300)
+
+// The pointer that began the stroke, or none if the keyboard did. Nothing else can move or end it.
+var owner: Int? = none
+
+// Where the keyboard's pen is, while that's in use.
+pub var crosshair: Vector? = none
+
+fn place_of(event: PointerEvent) -> Vector {
+  Vector(event.x, event.y) * (scene.width / event.width)
+}
+
+pub fn pointer_down(event: PointerEvent) {
+  is_second_finger = drafting.stroke is not none and @owner is some(id) and id != event.id
+  if event.button != 0 or is_second_finger { return }
+  @owner = event.id
+  @crosshair = none
+  drafting.press(place_of(event), if event.touch { finger_reach } else { pen_reach })
+}
+
+pub fn pointer_move(event: PointerEvent) {
+  if @owner == event.id { drafting.move_to(place_of(event)) }
+}
+
+pub fn pointer_up(event: PointerEvent) {
+  if @owner == event.id { drafting.release() }
+}
+
+pub fn pointer_cancel(event: PointerEvent) {
+  if @owner == event.id { drafting.cancel() }
+}
+
+table heading(key: Str) -> Vector? {
+  "ArrowLeft"  => Vector(-1, 0)
+  "ArrowRight" => Vector(1, 0)
+  "ArrowUp"    => Vector(0, -1)
+  "ArrowDown"  => Vector(0, 1)
+  else         => none
+}
+
+pub fn key_down(event: KeyEvent) {
+  if drafting.stroke is not none and @owner is not none { return }
+  var place = @crosshair else first_crosshair
+  if heading(event.key) is some(direction) {
+    place = onto_paper(place + direction * if event.shift { 1.0 } else { 10.0 })
+    drafting.move_to(place)
+  } else if event.key == "Enter" and not event.repeat {
+    @owner = none
+    if drafting.stroke is none { drafting.press(place, pen_reach) } else { drafting.release() }
+  } else {
+    return
+  }
+
+  @crosshair = place
+  event.prevent_default()
+}
+
+pub fn leave() {
+  if @owner is none { drafting.cancel() }
+  @crosshair = none
+}
