@@ -11,8 +11,12 @@ import ./gap_list { GapList }
 import ./ledger { Totals }
 import ./level_tabs { LevelTabs }
 import ./playback
+import ./sound { Speaker }
 import ./toolbar { IconButton, Toolbar }
 import ./verdict { Verdict }
+import ./web_audio { WebAudio }
+
+with Speaker = WebAudio {}
 
 view Page() {
   <main class="game" on.keydown={commands.hear(event)}>
@@ -23,6 +27,7 @@ view Page() {
         icon={icons.circle_question_mark}
         on.click={commands.open_help()}
       />
+      <SoundButton/>
       <LevelTabs/>
     </header>
     <tabs.Panel id="levels" class="level">
@@ -68,4 +73,12 @@ view GuideButton() {
     <Icon name={icons.lightbulb}/>
     if drafting.has_guides { "Hide the solution" } else { "Show a solution to trace" }
   </button>
+}
+
+view SoundButton() {
+  <IconButton
+    label={if sound.is_muted { "Turn sound on" } else { "Turn sound off" }}
+    icon={if sound.is_muted { icons.volume_x } else { icons.volume_2 }}
+    on.click={sound.toggle()}
+  />
 }

@@ -5,6 +5,7 @@ import ./rules/coins { Kind }
 import ./rules/physics { ticks_per_second }
 import ./rules/recording { Recording }
 import ./rules/tally { Outcome, Stars }
+import ./sound
 
 // A hidden tab gets no frames. The trial waits for it, so that nothing happens unseen.
 const longest_frame_ms = 250.0
@@ -41,6 +42,7 @@ pub fn shake_or_skip() {
 
 fn shake() {
   drafting.cancel()
+  sound.wake()
   @ink_used = game.drawn.ink_used()
   @latest = Recording(game.level.scene, game.drawn.rails)
 }
@@ -65,6 +67,7 @@ task play {
 
 fn tick() {
   if edit @latest is some(latest) { latest.tick() }
+  if @latest is some(latest) { sound.play_latest_tick(latest) }
 }
 
 pub fn skip_to_the_end() {
@@ -74,7 +77,9 @@ pub fn skip_to_the_end() {
 }
 
 fn award_if_finished() {
-  if @stars is some(stars) { game.award(stars) }
+  earned = @stars else return
+  game.award(earned)
+  sound.play_stars(earned)
 }
 
 pub fn toggle_spotlight(kind: Kind) {
