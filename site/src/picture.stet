@@ -5,7 +5,7 @@ import ./drafting
 import ./game
 import ./hands
 import ./paint/cabinet { paint_bar, paint_cabinet, paint_jar }
-import ./paint/pen { Pen, ribbon, write }
+import ./paint/pen { Pen, faded, ribbon, write }
 import ./paint/pig { paint_pig }
 import ./paint/purse { paint_drop_zone, paint_purse }
 import ./paint/rails {
@@ -39,13 +39,20 @@ fn paint(pen: Pen) {
   paint_cabinet(pen)
   paint_drop_zone(pen, game.level.scene)
   paint_purse(pen, game.level.scene, game.kinds, playback.still_in_the_pig())
-  if playback.latest is some(recording) { paint_paths(pen, recording, playback.spotlight) }
+  paint_latest_paths(pen)
   for bar in game.level.scene.bars { paint_bar(pen, bar) }
   paint_drawing(pen)
   if playback.latest is some(recording) { paint_coins(pen, recording) }
   for jar in game.level.scene.jars { paint_jar(pen, jar) }
   paint_shaken_pig(pen)
   if hands.crosshair is some(place) { paint_crosshair(pen, place) }
+}
+
+// Once the rails have changed, the paths are only a faint reminder.
+fn paint_latest_paths(pen: Pen) {
+  recording = playback.latest else return
+  opacity = if drafting.shown == playback.tried { 1.0 } else { 0.25 }
+  faded(pen, opacity, () => paint_paths(pen, recording, playback.spotlight))
 }
 
 fn paint_guides(pen: Pen) {

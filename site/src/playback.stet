@@ -2,6 +2,7 @@
 import ./drafting
 import ./game
 import ./rules/coins { Kind }
+import ./rules/layout { Layout }
 import ./rules/physics { ticks_per_second }
 import ./rules/recording { Recording }
 import ./rules/tally { Outcome, Stars }
@@ -12,8 +13,8 @@ const longest_frame_ms = 250.0
 
 pub var latest: Recording? = none
 
-// This is for the rails that the trial ran on, which may have been changed since.
-pub var ink_used = 0
+// The rails that the trial ran on, which may have been changed since.
+pub var tried = Layout.blank(0)
 
 // If this is set, only the paths of that kind of coin are shown.
 pub var spotlight: Kind? = none
@@ -28,7 +29,7 @@ pub live outcomes = match @latest {
 pub live stars: Stars? = if @latest is none or @is_playing {
   none
 } else {
-  tally.stars(@outcomes, @ink_used, game.level.par)
+  tally.stars(@outcomes, @tried.ink_used(), game.level.par)
 }
 
 pub fn still_in_the_pig() -> List<Kind> {
@@ -43,7 +44,7 @@ pub fn shake_or_skip() {
 fn shake() {
   drafting.cancel()
   sound.wake()
-  @ink_used = game.drawn.ink_used()
+  @tried = game.drawn
   @latest = Recording(game.level.scene, game.drawn.rails)
 }
 

@@ -19,6 +19,10 @@ test "a slope carries the quarters to their jar, where they stack up, and leaves
   expect tab.texts(css(".takings")) == ["$1.00 of $1.00 in the right jars"]
   expect shows(tab, 374.8, 294.2, quarter_path) and shows(tab, 660, 584.5, quarter_face)
 
+  // The path fades once it no longer goes with the rails.
+  tab.click("Undo")
+  expect not shows(tab, 374.8, 294.2, quarter_path)
+
   tab.click("Shake the pig")
   expect totals(tab) == "$0.00 $0.00 $0.00 $1.00"
 }
@@ -48,6 +52,10 @@ test "a stuck coin shows a countdown, and only then is counted as spilled" {
 
   wait(800ms)
   expect totals(tab) == "$0.00 $0.00 $0.25 $0.75"
+
+  // A cross is left where its center was.
+  tab.click("Skip to the end")
+  expect shows(tab, 240, 356, countdown) and not shows(tab, 229, 356, countdown)
 }
 
 test "touching the rails in the middle of a trial plays it out first" {

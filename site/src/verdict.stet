@@ -20,7 +20,7 @@ pub view Verdict() {
       if advise(playback.outcomes) is some(tip) { <p>{tip}</p> }
       if stars == 2 {
         <p>
-          "That took {playback.ink_used} mm of ink. Do it with {game.level.par} mm for the third star."
+          "That took {playback.tried.ink_used()} mm of ink. Do it with {game.level.par} mm for the third star."
         </p>
       }
       if stars >= 2 { <Onward/> }

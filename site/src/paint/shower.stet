@@ -13,7 +13,12 @@ pub fn paint_paths(pen: Pen, recording: Recording, only: Kind?) {
   for i, coin in recording.trial.coins {
     if only is some(kind) and kind != coin.kind { continue }
     faded(pen, 0.55, () => join(pen, recording.paths[i], 2.5, metal(coin.kind).tint))
+    if coin.fate == :stuck { paint_cross(pen, coin.center.place()) }
   }
+}
+
+fn paint_cross(pen: Pen, place: Vector) {
+  for arm in [Vector(6, 6), Vector(6, -6)] { join(pen, [place - arm, place + arm], 3.5, alarm) }
 }
 
 pub fn paint_coins(pen: Pen, recording: Recording) {
