@@ -56,3 +56,17 @@ test "tracing a level's solution with a shaky hand sorts every cent" {
 
   expect tab.is_visible("That was the last pig. You have 27 of the 27 stars.")
 }
+
+test "the largest level fits a phone" {
+  tab = open_tab("/")
+  tab.resize(360, 740, pixel_ratio: 3.0)
+  open_level(tab, 9)
+  drag(tab, 50, 200, 850, 300)
+  run_trial(tab)
+  expect not tab.overflows_horizontally(css("html, .sheet, .coins, [role=tablist]"))
+}
+
+test "pressing things at random breaks nothing" {
+  set_time_limit(120s)
+  open_tab("/").run_random_steps(60)
+}
