@@ -31,7 +31,8 @@ pub spec fn Coin.time_left(self) -> Int {
   if @fate is none { @delay + longest_life - @watch.age } else { 0 }
 }
 
-// All that one tick may do to a coin.
+// All that one tick may do to a coin. It makes only an allowed move, skips none of its countdown,
+// and either gets nearer to its end or keeps the fate that it has.
 pub spec fn follows(before: Coin, after: Coin, solids: [Segment]) -> Bool {
   after.kind == before.kind
     and (after.center == before.center

@@ -22,7 +22,9 @@ pub type Trial {
   claim every i, coin in @coins { coin.kind == @scene.purse[i] }
 
 pub fn Trial.new(scene: Scene, rails: [Segment]) -> Trial {
+  claim identical(result.scene, scene)
   claim every rail in rails { result.solids.has(rail) }
+  claim every coin in result.coins { coin.fate is none and coin.watch.waited() == 0 }
 
   var shake = random.new(1), coins = List<Coin>()
   for i, kind in scene.purse {
@@ -42,7 +44,8 @@ pub fn Trial.is_over(self) -> Bool {
 }
 
 pub fn Trial.tick(edit self) {
-  claim @solids == old @solids and @coins.size == old @coins.size
+  claim identical(@scene, old @scene) and @solids == old @solids
+  claim @coins.size == old @coins.size
   claim every i, coin in @coins { follows((old @coins)[i], coin, @solids) }
 
   var bodies = @coins.filter_map(coin => if coin.is_loose() { some(coin.body) } else { none })
