@@ -110,12 +110,10 @@ proof fn clear_of_every_part(center: Point, solid: Segment, distance: Int, part:
 
   spec span = Spot { x: solid.to.x - solid.from.x, y: solid.to.y - solid.from.y }
   spec offset = Spot { x: center.x - solid.from.x, y: center.y - solid.from.y }
-  prove found == squared_distance(times(offset, whole), times(span, part))
   if dot(offset, span) <= 0 {
     clear_past_an_end(offset, span, square(distance), part, whole)
   } else if dot(offset, span) >= dot(span, span) {
     spec beyond = Spot { x: center.x - solid.to.x, y: center.y - solid.to.y }
-    prove found == squared_distance(times(beyond, whole), times(times(span, -1), whole - part))
     clear_past_an_end(beyond, times(span, -1), square(distance), whole - part, whole)
   } else {
     clear_alongside(offset, span, square(distance), part, whole)
@@ -134,8 +132,6 @@ proof fn clear_past_an_end(offset: Spot, span: Spot, least: Int, part: Int, whol
       - 2 * dot(offset, span) * (part * whole)
       + square(span.x * part)
       + square(span.y * part)
-  mul_monotonic(least, dot(offset, offset), square(whole))
-  mul_nonnegative(-dot(offset, span), part * whole)
 }
 
 // No part of a line is closer than the foot of the perpendicular.
@@ -151,7 +147,6 @@ proof fn clear_alongside(offset: Spot, span: Spot, least: Int, part: Int, whole:
   prove found * dot(span, span) == square(across) * square(whole) + square(from_foot)
   mul_monotonic(least * dot(span, span), square(across), square(whole))
   square_is_not_negative(from_foot)
-  cancel(least * square(whole), found, dot(span, span))
 }
 
 // A short line whose ends are far from a spot can't come close to it in between.
@@ -169,6 +164,8 @@ proof fn clear_between_ends(from: Spot, to: Spot, spot: Spot, least: Int, part: 
   spec rest = whole - part
   prove found == first * (whole * rest) + last * (whole * part) - length * (part * rest)
   mul_monotonic(4 * least + length, 4 * first, whole * rest)
+
+  // The same goes for the other end.
   mul_monotonic(4 * least + length, 4 * last, whole * part)
   mul_nonnegative(length, square(part - rest))
 }
@@ -186,14 +183,7 @@ proof fn near_one_side(left: Spot, right: Spot, half: Int, part: Int, whole: Int
   prove to_left == width * square(part)
   prove to_right == width * square(whole - part)
   spec nearer = min(part, whole - part)
-  prove 4 * square(nearer) <= square(whole)
   mul_monotonic(4 * square(nearer), square(whole), width)
-  if width < 4 * square(half) { mul_monotonic(width + 1, 4 * square(half), square(whole)) }
 }
 
 proof fn square_is_not_negative(n: Int) { claim square(n) >= 0 }
-
-proof fn cancel(a: Int, b: Int, factor: Int) {
-  require factor > 0 and a * factor <= b * factor
-  claim a <= b
-}
