@@ -20,7 +20,8 @@ pub view Verdict() {
       if advise(playback.outcomes) is some(tip) { <p>{tip}</p> }
       if stars == 2 {
         <p>
-          "That took {playback.tried.ink_used()} mm of ink. Do it with {game.level.par} mm for the third star."
+          "That took {playback.tried.ink_used()} mm of ink. "
+          "Do it with {game.level.par} mm for the third star."
         </p>
       }
       if stars >= 2 { <Onward/> }
@@ -41,7 +42,8 @@ view Onward() {
     </button>
   } else {
     <p>
-      "That was the last pig. You have {levels.all.sum(level => game.best_stars(level))} of the {levels.all.size * 3} stars."
+      "That was the last pig. "
+      "You have {levels.all.sum(level => game.best_stars(level))} of the {levels.all.size * 3} stars."
     </p>
   }
 }

@@ -15,7 +15,9 @@ fn mishap(kind: Kind, fate: Fate) -> Text {
   match fate {
     :stuck => "got stuck. Try a steeper slope, a narrower gap, or a step down across the gap."
     :floor => "fell on the floor. Follow the paths to see where a rail should begin or end."
-    :jar(label) if label.diameter > kind.diameter => "went in with the {label.plural}. To drop out sooner, a {kind.name} needs a gentle slope and a gap of over {kind.diameter} mm."
-    :jar(label) => "went in with the {label.plural}. To roll on, a {kind.name} needs a rail whose gaps are under {kind.diameter} mm."
+    :jar(label) if label.diameter > kind.diameter => "went in with the {label.plural}. "
+      + "To drop out sooner, a {kind.name} needs a gentle slope and a gap of over {kind.diameter} mm."
+    :jar(label) => "went in with the {label.plural}. "
+      + "To roll on, a {kind.name} needs a rail whose gaps are under {kind.diameter} mm."
   }
 }

@@ -5,5 +5,6 @@ test "the advice is about the most common mishap, and there's none for a perfect
   expect advise([sorted]) is none
   expect advise([sorted, sorted, stuck])?.starts_with("1 dollar got stuck.") == true
   expect advise([stuck, early, early])
-    == "2 pennies went in with the dimes. To roll on, a penny needs a rail whose gaps are under 26 mm."
+    == "2 pennies went in with the dimes. "
+      + "To roll on, a penny needs a rail whose gaps are under 26 mm."
 }

@@ -21,7 +21,8 @@ pub const all: List<Level> = [
 const first_roll = Level {
   id: "first-roll",
   title: "First roll",
-  brief: "Drag across the paper to draw a slope, from under the pig to the jar. Then shake the pig.",
+  brief: "Drag across the paper to draw a slope, from under the pig to the jar. "
+    + "Then shake the pig.",
   scene: Scene { purse: mixed([(:quarter, 4)]), pig_x: 240, jars: [jar(:quarter, 540, 720)] },
   ink: 600,
   par: 340,
@@ -31,7 +32,8 @@ const first_roll = Level {
 const mind_the_gap = Level {
   id: "mind-the-gap",
   title: "Mind the gap",
-  brief: "Draw one gentle slope, then use Cut to open a gap that's wider than a dime and narrower than a quarter.",
+  brief: "Draw one gentle slope, "
+    + "then use Cut to open a gap that's wider than a dime and narrower than a quarter.",
   scene: Scene {
     purse: mixed([(:dime, 5), (:quarter, 4)]),
     pig_x: 150,
@@ -45,7 +47,8 @@ const mind_the_gap = Level {
 const small_change = Level {
   id: "small-change",
   title: "Small change",
-  brief: "Three sizes need two gaps. Let the smallest coins out first, and watch where their speed carries them.",
+  brief: "Three sizes need two gaps. "
+    + "Let the smallest coins out first, and watch where their speed carries them.",
   scene: Scene {
     purse: mixed([(:dime, 4), (:penny, 4), (:nickel, 4)]),
     pig_x: 770,
@@ -74,7 +77,8 @@ const easy_does_it = Level {
 const wandering_pig = Level {
   id: "wandering-pig",
   title: "The wandering pig",
-  brief: "This pig won't keep still. Gather its coins wherever they fall, and then turn them round.",
+  brief: "This pig won't keep still. "
+    + "Gather its coins wherever they fall, and then turn them round.",
   scene: Scene {
     purse: mixed([(:penny, 5), (:nickel, 4), (:quarter, 4)]),
     pig_x: 200,
@@ -92,7 +96,8 @@ const wandering_pig = Level {
 const piggy_in_the_middle = Level {
   id: "piggy-in-the-middle",
   title: "Piggy in the middle",
-  brief: "There's a jar on either side, and one below. A coin that has dropped through one gap can meet another.",
+  brief: "There's a jar on either side, and one below. "
+    + "A coin that has dropped through one gap can meet another.",
   scene: Scene {
     purse: mixed([(:dime, 4), (:nickel, 4), (:dollar, 4)]),
     pig_x: 450,
@@ -123,7 +128,8 @@ const running_dry = Level {
 const leap_of_faith = Level {
   id: "leap-of-faith",
   title: "Leap of faith",
-  brief: "The pennies drop first, but their jar comes last. For once, you want them fast enough to skip a gap.",
+  brief: "The pennies drop first, but their jar comes last. "
+    + "For once, you want them fast enough to skip a gap.",
   scene: Scene {
     purse: mixed([(:penny, 5), (:quarter, 4)]),
     pig_x: 170,
