@@ -1,5 +1,5 @@
 import test_tabs { BrowserTab, css, open_tab, wait }
-import ./helpers { drag, open_level, run_trial, totals }
+import ./helpers { drag, open_level, run_trial, shows, totals }
 
 with test_tabs
 
@@ -45,4 +45,8 @@ test "with no gap, the dimes go in with the quarters, and earn nothing" {
   run_trial(tab)
   expect totals(tab) == "$1.00 $0.50 $0.00 $0.00" and tab.has_text(css("h3"), "Not yet")
   expect tab.has_text(css(".verdict p"), "5 dimes went in with the quarters.")
+
+  // The dimes' jar is empty, and the quarters' has a stack that's five coins high.
+  glass = 0x3b626d
+  expect shows(tab, 336, 587, glass) and not shows(tab, 649, 568, glass)
 }
