@@ -45,8 +45,15 @@ test "with no gap, the dimes go in with the quarters, and earn nothing" {
   run_trial(tab)
   expect totals(tab) == "$1.00 $0.50 $0.00 $0.00" and tab.has_text(css("h3"), "Not yet")
   expect tab.has_text(css(".verdict p"), "5 dimes went in with the quarters.")
+  expect has_dime_stacked_at(tab, [650.0, 710.0]) and not has_dime_stacked_at(tab, [336.0, 394.0])
+}
 
-  // The dimes' jar is empty, and the quarters' has a stack that's five coins high.
-  glass = 0x3b626d
-  expect shows(tab, 336, 587, glass) and not shows(tab, 649, 568, glass)
+fn has_dime_stacked_at(tab: BrowserTab, stacks: [F64]) -> Bool {
+  for x in stacks {
+    for y in 566..598 by 2 {
+      if shows(tab, x, F64(y), 0x3d93dc) { return true }
+    }
+  }
+
+  false
 }
