@@ -70,3 +70,4 @@ but nobody has listened to them.
 - game, drafting, hands and playback hold the page's state, and app.stet lays out its views.
 
 It uses Stet's look, icons, tabs, dialog, toasts, tooltips, shortcuts, extra/data_table and extra/undo.
+It leaves out extra/zoomable, which pans by the same drags and arrow keys that draw rails here.
