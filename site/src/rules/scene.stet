@@ -41,8 +41,23 @@ pub fn Scene.walls_and_bars(self) -> List<Segment> {
   @bars + [line(0, 0, 0, height), line(width, 0, width, height)]
 }
 
+// Whether the segment is a wall, a bar or the side of a jar.
+pub spec fn Scene.has_fixture(self, segment: Segment) -> Bool {
+  segment == line(0, 0, 0, height)
+    or segment == line(width, 0, width, height)
+    or @bars.has(segment)
+    or any jar in @jars { jar.has_side(segment) }
+}
+
+spec fn Jar.has_side(self, segment: Segment) -> Bool {
+  segment == line(@left, jar_top, @left, floor_y)
+    or segment == line(@right, jar_top, @right, floor_y)
+}
+
 // All that a coin can hit, apart from the player's rails.
 pub fn Scene.solids(self) -> List<Segment> {
+  claim every segment: Segment { result.has(segment) == @has_fixture(segment) }
+
   var solids = @walls_and_bars()
   for jar in @jars {
     solids.push(line(jar.left, jar_top, jar.left, floor_y))

@@ -23,8 +23,12 @@ pub type Trial {
 
 pub fn Trial.new(scene: Scene, rails: [Segment]) -> Trial {
   claim identical(result.scene, scene)
-  claim every rail in rails { result.solids.has(rail) }
   claim every coin in result.coins { coin.fate is none and coin.watch.waited() == 0 }
+
+  // Every rail, wall, bar and side of a jar is solid, and nothing else is.
+  claim every segment: Segment {
+    result.solids.has(segment) == (rails.has(segment) or scene.has_fixture(segment))
+  }
 
   var shake = random.new(1), coins = List<Coin>()
   for i, kind in scene.purse {

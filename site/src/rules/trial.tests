@@ -43,6 +43,24 @@ test "a funnel passes a coin only if it's wider, even with dollars pounding on t
   expect fates(scene, funnel(F64(kind.diameter) + 1.0))[0] != :stuck
 }
 
+test "a coin falls between two jars only if they stand further apart than it's wide" {
+  kind = Kind.all[each(0..5)]
+  (spare, fate) = each((-0.25, Fate.stuck), (4.0, Fate.floor))
+  half = (F64(kind.diameter) + spare) / 2.0 + 2.0
+  jars = [
+    Jar { kind: :dime, left: 20.0, right: 200.0 - half },
+    Jar { kind: :quarter, left: 200.0 + half, right: 380.0 },
+  ]
+  scene = Scene { purse: [kind], pig_x: 200.0, jars }
+  expect fates(scene, funnel(F64(kind.diameter) + 1.0)) == [fate]
+}
+
+// The dime is flying to the right, and drops below the rim at x = 426.
+test "a coin that hits the outside of a jar doesn't get in" {
+  scene = Scene { purse: [:dime], pig_x: 200, jars: [Jar { kind: :dime, left: 445, right: 600 }] }
+  expect fates(scene, [line(180, 200, 290, 260)]) == [:floor]
+}
+
 type Across = Int where 0 <= it <= 45
 type Down = Int where 7 <= it <= 24
 
