@@ -31,9 +31,15 @@ pub spec fn Coin.time_left(self) -> Int {
   if @fate is none { @delay + longest_life - @watch.age } else { 0 }
 }
 
+// A stuck coin may be anywhere, since it's the watch that judges that.
+pub spec fn Coin.is_where_its_fate_says(self, scene: Scene) -> Bool {
+  @fate == :stuck or scene.bears_out(@fate, @kind, @center)
+}
+
 // All that one tick may do to a coin. It makes only an allowed move, skips none of its countdown,
-// and either gets nearer to its end or keeps the fate that it has.
-pub spec fn follows(before: Coin, after: Coin, solids: [Segment]) -> Bool {
+// and either gets nearer to its end or keeps the fate that it has. Only a loose coin moves or takes
+// a fate, and that's the fate of the place that it has reached.
+pub spec fn follows(before: Coin, after: Coin, scene: Scene, solids: [Segment]) -> Bool {
   after.kind == before.kind
     and (after.center == before.center
       or may_move(before.kind.diameter, before.center, after.center, solids))
@@ -42,6 +48,11 @@ pub spec fn follows(before: Coin, after: Coin, solids: [Segment]) -> Bool {
       after.time_left() < before.time_left()
     } else {
       after.fate == before.fate
+    }
+    and if before.is_loose() {
+      after.is_where_its_fate_says(scene)
+    } else {
+      after.center == before.center and after.fate == before.fate
     }
 }
 
@@ -53,7 +64,7 @@ pub fn Coin.rest(edit self) {
 // A tick for a loose coin.
 pub fn Coin.roll(edit self, proposed: Body, scene: Scene, solids: [Segment]) {
   require @is_loose()
-  claim follows(old self, self, solids)
+  claim follows(old self, self, scene, solids)
 
   target = Point.nearest(proposed.place)
   if may_move(@kind.diameter, @center, target, solids) {
@@ -64,5 +75,5 @@ pub fn Coin.roll(edit self, proposed: Body, scene: Scene, solids: [Segment]) {
   }
 
   @watch.tick(@center)
-  @fate = if @watch.has_run_out() { :stuck } else { scene.landing(@center.place(), @body.radius) }
+  @fate = if @watch.has_run_out() { :stuck } else { scene.landing(@kind, @center) }
 }

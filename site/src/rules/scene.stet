@@ -1,7 +1,7 @@
 // The cabinet and what stands in it: the pig, the jars, and any fixed bars. Lengths are in
 // millimeters from its top left corner.
 import ./coins { Kind }
-import ./grid { Segment, line }
+import ./grid { Point, Segment, line }
 import ./physics { ticks_per_second }
 import ./vector { Vector }
 
@@ -67,10 +67,30 @@ pub fn Scene.solids(self) -> List<Segment> {
   solids
 }
 
-// A coin has landed once it's wholly below a jar's rim, or touches the floor.
-pub fn Scene.landing(self, center: Vector, radius: F64) -> Fate? {
-  claim result != :stuck
+// Whether a coin is between the jar's sides, and wholly below its rim.
+spec fn Jar.holds(self, kind: Kind, center: Vector) -> Bool {
+  @left < center.x < @right and center.y - F64(kind.diameter) / 2.0 >= jar_top
+}
 
+// Whether a coin at that point is where the fate says: in a jar with that label, on the floor
+// outside the jars, or in neither. A place alone never makes a coin stuck.
+pub spec fn Scene.bears_out(self, fate: Fate?, kind: Kind, point: Point) -> Bool {
+  center = point.place()
+  is_in_a_jar = any jar in @jars { jar.holds(kind, center) }
+  touches_floor = center.y + F64(kind.diameter) / 2.0 >= floor_y
+  match fate {
+    some(:jar(label)) => any jar in @jars { jar.kind == label and jar.holds(kind, center) }
+    some(:floor) => touches_floor and not is_in_a_jar
+    some(:stuck) => false
+    none => not touches_floor and not is_in_a_jar
+  }
+}
+
+// A coin has landed once it's wholly below a jar's rim, or touches the floor.
+pub fn Scene.landing(self, kind: Kind, point: Point) -> Fate? {
+  claim @bears_out(result, kind, point)
+
+  (center, radius) = (point.place(), F64(kind.diameter) / 2.0)
   if center.y - radius < jar_top { return none }
   if @jars.first_where(jar => jar.left < center.x < jar.right) is some(jar) {
     return :jar(jar.kind)

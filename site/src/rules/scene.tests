@@ -1,14 +1,16 @@
 const one_jar = Scene { purse: [], pig_x: 200, jars: [Jar { kind: :dime, left: 100, right: 200 }] }
 
+fn dime_at(x: F64, y: F64) -> Fate? { one_jar.landing(:dime, Point.nearest(Vector(x, y))) }
+
 test "a coin is in a jar only once it's wholly below the rim" {
-  expect one_jar.landing(Vector(150, 508), 9.0) is none
-  expect one_jar.landing(Vector(150, 509), 9.0) == :jar(:dime)
+  expect dime_at(150, 508) is none
+  expect dime_at(150, 509) == :jar(:dime)
 }
 
 test "beside a jar, a coin falls on until it touches the floor" {
   x = each(88.0, 212.0)
-  expect one_jar.landing(Vector(x, 596), 9.0) is none
-  expect one_jar.landing(Vector(x, 597), 9.0) == :floor
+  expect dime_at(x, 596) is none
+  expect dime_at(x, 597) == :floor
 }
 
 test "both walls and both sides of a jar are solid" {

@@ -20,6 +20,7 @@ pub type Trial {
   // Its coins are just those that the pig held.
   claim @coins.size == @scene.purse.size
   claim every i, coin in @coins { coin.kind == @scene.purse[i] }
+  claim every coin in @coins { coin.is_where_its_fate_says(@scene) }
 
 pub fn Trial.new(scene: Scene, rails: [Segment]) -> Trial {
   claim identical(result.scene, scene)
@@ -50,7 +51,7 @@ pub fn Trial.is_over(self) -> Bool {
 pub fn Trial.tick(edit self) {
   claim identical(@scene, old @scene) and @solids == old @solids
   claim @coins.size == old @coins.size
-  claim every i, coin in @coins { follows((old @coins)[i], coin, @solids) }
+  claim every i, coin in @coins { follows((old @coins)[i], coin, @scene, @solids) }
 
   var bodies = @coins.filter_map(coin => if coin.is_loose() { some(coin.body) } else { none })
   physics.step(edit bodies, @solids)
