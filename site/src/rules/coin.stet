@@ -1,5 +1,5 @@
 // One coin's way from the pig to wherever it ends.
-import ./clearance { may_move }
+import ./clearance { has_room, may_move }
 import ./coins { Kind }
 import ./grid { Point, Segment }
 import ./physics { Body }
@@ -65,6 +65,10 @@ pub fn Coin.rest(edit self) {
 pub fn Coin.roll(edit self, proposed: Body, scene: Scene, solids: [Segment]) {
   require @is_loose()
   claim follows(old self, self, scene, solids)
+
+  // Nothing but the check holds a coin back.
+  spec wanted = Point.nearest(proposed.place)
+  claim if may_move(@kind.diameter, old @center, wanted, solids) { @center == wanted }
 
   target = Point.nearest(proposed.place)
   if may_move(@kind.diameter, @center, target, solids) {

@@ -43,7 +43,7 @@ pub fn ink_for(rail: Segment) -> Int {
   (rail.from.squared_distance(rail.to).isqrt() + units_per_mm / 2) / units_per_mm
 }
 
-fn is_on_paper(point: Point) -> Bool {
+pub fn is_on_paper(point: Point) -> Bool {
   paper_left * units_per_mm <= point.x <= paper_right * units_per_mm
     and paper_top * units_per_mm <= point.y <= paper_bottom * units_per_mm
 }

@@ -11,7 +11,7 @@ pub data Level {
   ink: Size,
   par: Size,  // The most ink that earns the third star.
   solution: List<Segment>,
-}
+} where scene.has_clear_slot()
 
 pub const all: List<Level> = [
   first_roll, mind_the_gap, small_change, easy_does_it, wandering_pig,

@@ -14,6 +14,14 @@ test "each level's solution earns three stars, and blank paper earns none" {
   expect stars_for(level, []) == 0
 }
 
+test "every coin gets out of the slot, even with a rail along the top of the paper" {
+  level = all[each(0..all.size)]
+  var trial = Trial(level.scene, [line(0, 140, 900, 140)])
+  slots = trial.coins.map(coin => coin.center)
+  while not trial.is_over() { trial.tick() }
+  for i, coin in trial.coins { expect coin.center != slots[i] }
+}
+
 test "each kind of coin in a level has just one jar, and no jar is spare" {
   level = all[each(0..all.size)]
   for kind in Kind.all {

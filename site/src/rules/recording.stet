@@ -1,6 +1,7 @@
 // A trial, with the paths that its coins have taken and the order in which they landed.
 import ./coins { Kind }
 import ./grid { Segment }
+import ./layout { is_on_paper }
 import ./physics { ticks_per_second }
 import ./scene { Fate, Scene }
 import ./trial { Trial }
@@ -21,6 +22,9 @@ pub type Recording {
 }
 
 pub fn Recording.new(scene: Scene, rails: [Segment]) -> Recording {
+  proved require scene.has_clear_slot()
+  proved require every rail in rails { is_on_paper(rail.from) and is_on_paper(rail.to) }
+
   trial = Trial(scene, rails)
   paths = trial.coins.map(coin => List.filled(1, coin.center.place()))
   Recording { trial, paths, landings: [] }

@@ -1,7 +1,8 @@
 // The cabinet and what stands in it: the pig, the jars, and any fixed bars. Lengths are in
 // millimeters from its top left corner.
 import ./coins { Kind }
-import ./grid { Point, Segment, line }
+import ./grid { Point, Segment, line, units_per_mm }
+import ./layout { paper_top }
 import ./physics { ticks_per_second }
 import ./vector { Vector }
 
@@ -11,6 +12,7 @@ pub const slot_y = 84.0
 pub const jar_top = 500.0
 pub const floor_y = 606.0
 
+const pig_margin = 40.0
 const ticks_per_crossing = 3 * ticks_per_second
 
 pub data Jar { kind: Kind, left: F64, right: F64 }
@@ -31,7 +33,21 @@ pub data Scene {
 
 pub fn Scene.cents(self) -> Int { @purse.sum(kind => kind.cents) }
 
+// Whether the pig keeps away from the walls, and no bar rises above the paper.
+pub fn Scene.has_clear_slot(self) -> Bool {
+  pig_margin <= @pig_x <= width - pig_margin
+    and 0.0 <= @pig_travel <= width - pig_margin - @pig_x
+    and @bars.all(bar => min(bar.from.y, bar.to.y) >= paper_top * units_per_mm)
+}
+
+// Wherever the pig wanders, its slot is within these bounds, which allow for rounding.
+pub spec fn is_at_the_slot(point: Point) -> Bool {
+  38 * units_per_mm <= point.x <= 862 * units_per_mm and point.y <= 85 * units_per_mm
+}
+
 pub fn Scene.slot_at(self, tick: Int) -> Vector {
+  claim if @has_clear_slot() and tick >= 0 { is_at_the_slot(Point.nearest(result)) }
+
   phase = F64(tick % (2 * ticks_per_crossing)) / F64(ticks_per_crossing)
   out = 1.0 - (phase - 1.0).abs()
   Vector(@pig_x + @pig_travel * out * out * (3.0 - 2.0 * out), slot_y)

@@ -1,9 +1,12 @@
 // One emptying of the pig onto a set of rails. The same rails always give the same trial.
 import random
+import ./clearance { has_room }
+import ./layout { is_on_paper }
 import ./coin { Coin, follows }
 import ./grid { Segment }
 import ./physics { ticks_per_second }
-import ./scene { Scene }
+import ./scene { Scene, is_at_the_slot }
+import ./slot_proof { starts_with_room }
 import ./vector { Vector }
 
 pub const ticks_between_coins = ticks_per_second * 3 / 4
@@ -21,8 +24,12 @@ pub type Trial {
   claim @coins.size == @scene.purse.size
   claim every i, coin in @coins { coin.kind == @scene.purse[i] }
   claim every coin in @coins { coin.is_where_its_fate_says(@scene) }
+  // A coin without room could never move.
+  claim every coin in @coins { has_room(coin.kind.diameter, coin.center, @solids) }
 
 pub fn Trial.new(scene: Scene, rails: [Segment]) -> Trial {
+  proved require scene.has_clear_slot()
+  proved require every rail in rails { is_on_paper(rail.from) and is_on_paper(rail.to) }
   claim identical(result.scene, scene)
   claim every coin in result.coins { coin.fate is none and coin.watch.waited() == 0 }
 
@@ -33,12 +40,19 @@ pub fn Trial.new(scene: Scene, rails: [Segment]) -> Trial {
 
   var shake = random.new(1), coins = List<Coin>()
   for i, kind in scene.purse {
+    invariant every coin in coins { is_at_the_slot(coin.center) }
+
     delay = (i + 1) * ticks_between_coins
     velocity = Vector((shake.float() * 2.0 - 1.0) * scatter, 0.0)
     coins.push(Coin(kind, delay, scene.slot_at(delay), velocity))
   }
 
-  Trial { scene, solids: scene.solids() + rails, coins, ticks: 0 }
+  solids = scene.solids() + rails
+  prove every coin in coins { has_room(coin.kind.diameter, coin.center, solids) } by {
+    starts_with_room(scene, solids, coin.kind, coin.center)
+  }
+
+  Trial { scene, solids, coins, ticks: 0 }
 }
 
 pub fn Trial.is_over(self) -> Bool {
