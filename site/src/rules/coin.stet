@@ -37,10 +37,11 @@ pub spec fn Coin.is_where_its_fate_says(self, scene: Scene) -> Bool {
 }
 
 // All that one tick may do to a coin. It makes only an allowed move, skips none of its countdown,
-// and either gets nearer to its end or keeps the fate that it has. Only a loose coin moves or takes
-// a fate, and that's the fate of the place that it has reached.
+// and either gets nearer to its end or keeps the fate that it has. Only a loose coin moves, is
+// watched or takes a fate, and that's the fate of the place that it has reached.
 pub spec fn follows(before: Coin, after: Coin, scene: Scene, solids: [Segment]) -> Bool {
   after.kind == before.kind
+    and after.delay == max(before.delay - 1, 0)
     and (after.center == before.center
       or may_move(before.kind.diameter, before.center, after.center, solids))
     and after.watch.waited() <= before.watch.waited() + 1
@@ -50,9 +51,9 @@ pub spec fn follows(before: Coin, after: Coin, scene: Scene, solids: [Segment]) 
       after.fate == before.fate
     }
     and if before.is_loose() {
-      after.is_where_its_fate_says(scene)
+      after.is_where_its_fate_says(scene) and after.watch.has_seen(before.watch, after.center)
     } else {
-      after.center == before.center and after.fate == before.fate
+      after.center == before.center and after.fate == before.fate and after.watch == before.watch
     }
 }
 

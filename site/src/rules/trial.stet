@@ -8,6 +8,7 @@ import ./physics { ticks_per_second }
 import ./scene { Scene, is_at_the_slot }
 import ./slot_proof { starts_with_room }
 import ./vector { Vector }
+import ./watch { Watch }
 
 pub const ticks_between_coins = ticks_per_second * 3 / 4
 
@@ -32,6 +33,7 @@ pub fn Trial.new(scene: Scene, rails: [Segment]) -> Trial {
   proved require every rail in rails { is_on_paper(rail.from) and is_on_paper(rail.to) }
   claim identical(result.scene, scene)
   claim every coin in result.coins { coin.fate is none and coin.watch.waited() == 0 }
+  claim every coin in result.coins { coin.watch == Watch(coin.center) }
 
   // Every rail, wall, bar and side of a jar is solid, and nothing else is.
   claim every segment: Segment {

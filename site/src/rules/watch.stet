@@ -17,18 +17,46 @@ pub type Watch { spot: Point, pub readonly age: Int, still_for: Int }
   claim 0 <= @still_for <= pause + countdown_length
   claim 0 <= @age <= longest_roll + @still_for
 
-pub fn Watch.new(spot: Point) -> Watch { Watch { spot, age: 0, still_for: 0 } }
+pub fn Watch.new(spot: Point) -> Watch {
+  claim result.spot == spot and result.age == 0 and result.still_for == 0
+
+  Watch { spot, age: 0, still_for: 0 }
+}
 
 // How many ticks of the countdown have passed. It shows whenever this is above zero.
-pub fn Watch.waited(self) -> Int { max(@still_for - pause, 0) }
+pub fn Watch.waited(self) -> Int {
+  claim (result > 0) == (@still_for * 4 > 3 * ticks_per_second)
 
-pub fn Watch.has_run_out(self) -> Bool { @waited() == countdown_length }
+  max(@still_for - pause, 0)
+}
 
-pub fn Watch.seconds_left(self) -> Int { (countdown_length - @waited()).ceil_div(ticks_per_second) }
+pub fn Watch.has_run_out(self) -> Bool {
+  claim result == (@waited() >= 3 * ticks_per_second)
+
+  @waited() == countdown_length
+}
+
+pub fn Watch.seconds_left(self) -> Int {
+  claim result == 3 - @waited() / ticks_per_second
+
+  (countdown_length - @waited()).ceil_div(ticks_per_second)
+}
+
+// What a tick that ends at `center` does to a watch. A coin is still while it stays within 4 mm of
+// one spot, or once it has been out for 40 seconds. Any other move calls its countdown off.
+pub spec fn Watch.has_seen(self, before: Watch, center: Point) -> Bool {
+  has_strayed = center.squared_distance(before.spot) > (4 * units_per_mm) * (4 * units_per_mm)
+  @age == before.age + 1
+    and if has_strayed and @age <= 40 * ticks_per_second {
+      @spot == center and @still_for == 0
+    } else {
+      @spot == before.spot and @still_for == before.still_for + 1
+    }
+}
 
 pub fn Watch.tick(edit self, center: Point) {
   require not @has_run_out()
-  claim @age == old @age + 1
+  claim @has_seen(old self, center)
 
   // No part of the countdown is ever skipped.
   claim @waited() <= old @waited() + 1
