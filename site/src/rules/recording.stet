@@ -1,4 +1,5 @@
 // A trial, with the paths that its coins have taken and the order in which they landed.
+import ./coin { Coin, follows }
 import ./coins { Kind }
 import ./grid { Segment }
 import ./layout { is_on_paper }
@@ -13,17 +14,37 @@ pub const settling_ticks = ticks_per_second / 3
 // A path has a point for about every so many millimeters.
 const path_spacing = 3.0
 
-pub data Landing { kind: Kind, fate: Fate, place: Vector, tick: Int }
+pub data Landing {
+  coin: Size,  // Its index among the trial's coins.
+  kind: Kind,
+  fate: Fate,
+  place: Vector,
+  tick: Int,
+}
+
+spec fn Landing.describes(self, coin: Coin) -> Bool {
+  @kind == coin.kind and coin.fate == @fate and identical(@place, coin.center.place())
+}
 
 pub type Recording {
   pub readonly trial: Trial,
   pub readonly paths: List<List<Vector>>,  // There's one for each of the trial's coins.
   pub readonly landings: List<Landing>,
 }
+  claim @paths.size == @trial.coins.size
+  // A coin that has ended has just one landing, which says what it is and where it ended.
+  claim every i, coin in @trial.coins {
+    @landings.count(landing => landing.coin == i) == if coin.fate is none { 0 } else { 1 }
+  }
+  claim every landing in @landings {
+    landing.coin < @trial.coins.size and landing.describes(@trial.coins[landing.coin])
+  }
+  claim every landing in @landings { landing.tick <= @trial.ticks }
 
 pub fn Recording.new(scene: Scene, rails: [Segment]) -> Recording {
   proved require scene.has_clear_slot()
   proved require every rail in rails { is_on_paper(rail.from) and is_on_paper(rail.to) }
+  claim identical(result.trial, Trial(scene, rails))
 
   trial = Trial(scene, rails)
   paths = trial.coins.map(coin => List.filled(1, coin.center.place()))
@@ -35,9 +56,27 @@ pub fn Recording.is_finished(self) -> Bool {
 }
 
 pub fn Recording.tick(edit self) {
+  claim identical(@trial.scene, old @trial.scene) and @trial.solids == old @trial.solids
+  claim @trial.ticks == old @trial.ticks + 1
+  claim every i, coin in @trial.coins {
+    follows((old @trial.coins)[i], coin, @trial.scene, @trial.solids)
+  }
+
   was_loose = @trial.coins.map(coin => coin.is_loose())
   @trial.tick()
   for i, coin in @trial.coins {
+    invariant @paths.size == @trial.coins.size
+    invariant every j, other in @trial.coins {
+      is_recorded = other.fate is not none and (j < i or not was_loose[j])
+      @landings.count(landing => landing.coin == j) == if is_recorded { 1 } else { 0 }
+    }
+
+    invariant every landing in @landings {
+      landing.coin < @trial.coins.size and landing.describes(@trial.coins[landing.coin])
+    }
+
+    invariant every landing in @landings { landing.tick <= @trial.ticks }
+
     if not was_loose[i] { continue }
     place = coin.center.place()
     if @paths[i].last() is some(last) and last.distance(place) >= path_spacing {
@@ -45,7 +84,7 @@ pub fn Recording.tick(edit self) {
     }
 
     if coin.fate is some(fate) {
-      @landings.push(Landing { kind: coin.kind, fate, place, tick: @trial.ticks })
+      @landings.push(Landing { coin: i, kind: coin.kind, fate, place, tick: @trial.ticks })
     }
   }
 }

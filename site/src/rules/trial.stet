@@ -66,7 +66,7 @@ pub fn Trial.is_over(self) -> Bool {
 
 pub fn Trial.tick(edit self) {
   claim identical(@scene, old @scene) and @solids == old @solids
-  claim @coins.size == old @coins.size
+  claim @coins.size == old @coins.size and @ticks == old @ticks + 1
   claim every i, coin in @coins { follows((old @coins)[i], coin, @scene, @solids) }
 
   var bodies = @coins.filter_map(coin => if coin.is_loose() { some(coin.body) } else { none })
