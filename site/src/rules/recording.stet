@@ -39,7 +39,7 @@ pub type Recording {
   claim every landing in @landings {
     landing.coin < @trial.coins.size and landing.describes(@trial.coins[landing.coin])
   }
-  claim every landing in @landings { landing.tick <= @trial.ticks }
+  claim every landing in @landings { landing.tick <= min(@trial.ticks, @trial.deadline()) }
 
 pub fn Recording.new(scene: Scene, rails: [Segment]) -> Recording {
   proved require scene.has_clear_slot()
@@ -75,7 +75,7 @@ pub fn Recording.tick(edit self) {
       landing.coin < @trial.coins.size and landing.describes(@trial.coins[landing.coin])
     }
 
-    invariant every landing in @landings { landing.tick <= @trial.ticks }
+    invariant every landing in @landings { landing.tick <= min(@trial.ticks, @trial.deadline()) }
 
     if not was_loose[i] { continue }
     place = coin.center.place()
@@ -90,5 +90,13 @@ pub fn Recording.tick(edit self) {
 }
 
 pub fn Recording.finish(edit self) {
-  while not @is_finished() { @tick() }
+  claim terminates
+  claim @trial.is_over()
+  claim identical(@trial.scene, old @trial.scene) and @trial.solids == old @trial.solids
+
+  while not @is_finished() {
+    decreases @trial.deadline() + settling_ticks - @trial.ticks
+
+    @tick()
+  }
 }

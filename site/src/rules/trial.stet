@@ -8,7 +8,7 @@ import ./physics { ticks_per_second }
 import ./scene { Scene, is_at_the_slot }
 import ./slot_proof { starts_with_room }
 import ./vector { Vector }
-import ./watch { Watch }
+import ./watch { Watch, longest_life }
 
 pub const ticks_between_coins = ticks_per_second * 3 / 4
 
@@ -27,6 +27,12 @@ pub type Trial {
   claim every coin in @coins { coin.is_where_its_fate_says(@scene) }
   // A coin without room could never move.
   claim every coin in @coins { has_room(coin.kind.diameter, coin.center, @solids) }
+  claim every coin in @coins {
+    coin.fate is not none or @ticks + coin.time_left() <= @deadline()
+  }
+
+// The tick by which every coin has ended.
+pub spec fn Trial.deadline(self) -> Int { @coins.size * ticks_between_coins + longest_life }
 
 pub fn Trial.new(scene: Scene, rails: [Segment]) -> Trial {
   proved require scene.has_clear_slot()
@@ -43,6 +49,7 @@ pub fn Trial.new(scene: Scene, rails: [Segment]) -> Trial {
   var shake = random.new(1), coins = List<Coin>()
   for i, kind in scene.purse {
     invariant every coin in coins { is_at_the_slot(coin.center) }
+    invariant every coin in coins { coin.time_left() <= i * ticks_between_coins + longest_life }
 
     delay = (i + 1) * ticks_between_coins
     velocity = Vector((shake.float() * 2.0 - 1.0) * scatter, 0.0)
@@ -60,6 +67,9 @@ pub fn Trial.new(scene: Scene, rails: [Segment]) -> Trial {
 pub fn Trial.is_over(self) -> Bool {
   // Each tick takes some time from every coin that has any left, so every trial ends.
   claim result == every coin in @coins { coin.time_left() <= 0 }
+
+  // None takes longer than 44 seconds, and one more for each coin.
+  claim if @ticks >= (44 + @coins.size) * ticks_per_second { result }
 
   @coins.all(coin => coin.fate is not none)
 }
