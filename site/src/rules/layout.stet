@@ -16,11 +16,19 @@ pub const max_rails = 40
 pub type Layout { pub readonly rails: List<Segment>, pub readonly ink: Size }
   claim @rails.sum(ink_for) <= @ink
   claim every rail in @rails { is_on_paper(rail.from) and is_on_paper(rail.to) }
+  claim @rails.size <= 40 and every rail in @rails { ink_for(rail) >= 8 }
 
 pub type Refusal = out_of_ink | off_the_paper | too_short | too_many
 
 pub fn Layout.new(rails: [Segment], ink: Size) -> Layout {
   claim if succeeds { result.rails == rails and result.ink == ink }
+
+  // Rails that keep to the rules are never refused.
+  spec are_all_fair = every rail in rails {
+    ink_for(rail) >= 8 and is_on_paper(rail.from) and is_on_paper(rail.to)
+  }
+
+  claim if are_all_fair and rails.size <= 40 and rails.sum(ink_for) <= ink { succeeds }
 
   if rails.size > max_rails { fail Refusal.too_many }
   if rails.sum(ink_for) > ink { fail Refusal.out_of_ink }
@@ -40,6 +48,10 @@ pub fn Layout.ink_left(self) -> Int { @ink - @ink_used() }
 
 // A rail costs its length, to the nearest millimeter.
 pub fn ink_for(rail: Segment) -> Int {
+  spec least = max(result * units_per_mm - units_per_mm / 2, 0)
+  spec limit = result * units_per_mm + units_per_mm / 2
+  claim result >= 0 and least * least <= rail.from.squared_distance(rail.to) < limit * limit
+
   (rail.from.squared_distance(rail.to).isqrt() + units_per_mm / 2) / units_per_mm
 }
 

@@ -12,6 +12,9 @@ pub data Tally { sorted: Int = 0, misplaced: Int = 0, spilled: Int = 0, to_come:
 pub fn Tally.total(self) -> Int { @sorted + @misplaced + @spilled + @to_come }
 
 pub fn outcomes(trial: Trial) -> List<Outcome> {
+  claim result.size == trial.coins.size
+  claim every i, coin in trial.coins { result[i].kind == coin.kind and result[i].fate == coin.fate }
+
   trial.coins.map(coin => Outcome { kind: coin.kind, fate: coin.fate })
 }
 
@@ -57,6 +60,7 @@ pub type Stars = Int where 0 <= it <= 3
 pub fn stars(coins: [Outcome], ink_used: Int, par: Int) -> Stars {
   claim (result >= 2) == every coin in coins { coin.fate == :jar(coin.kind) }
   claim (result == 3) == (result >= 2 and ink_used <= par)
+  claim (result >= 1) == (coins.count(coin => coin.fate == :jar(coin.kind)) * 3 >= coins.size * 2)
 
   if coins.all(coin => coin.is_sorted()) {
     return if ink_used <= par { 3 } else { 2 }
