@@ -10,12 +10,14 @@ import ./game
 import ./gap_list { GapList }
 import ./ledger { Totals }
 import ./level_tabs { LevelTabs }
+import ./paint/pen { CanvasLettering, Lettering }
 import ./playback
 import ./sound { Speaker }
 import ./toolbar { IconButton, Toolbar }
 import ./verdict { Verdict }
 import ./web_audio { WebAudio }
 
+with Lettering = CanvasLettering {}
 with Speaker = WebAudio {}
 
 view Page() {

@@ -11,6 +11,11 @@ test "the pig hangs over the paper, and the jar has its coin's color" {
   expect shows(tab, 630, 521, 0x9a72dc)
 }
 
+test "a jar's label has lettering on it" {
+  tab = open_tab("/")
+  expect List.filled_by(40, i => 610.0 + F64(i)).any(x => shows(tab, x, 534, 0x472a7d))
+}
+
 test "each level has its own rails, and no trial or Undo carries over to another" {
   tab = open_tab("/")
   drag(tab, 100, 200, 400, 200)

@@ -52,6 +52,11 @@ pub fn paint_bar(pen: Pen, bar: Segment) {
 
 // The glass is painted over the coins that are in it.
 pub fn paint_jar(pen: Pen, jar: Jar) {
+  claim write.calls.size == 1
+  claim before write(_, text, center, _, _) {
+    text == jar.kind.plural.upper_ascii() and identical(center.x, (jar.left + jar.right) / 2.0)
+  }
+
   base = floor_y - 2.0
   pen.begin_path()
   pen.move_to(jar.left, jar_top)

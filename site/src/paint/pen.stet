@@ -55,12 +55,25 @@ pub fn outline(pen: Pen, width: F64, color: Str) {
   pen.stroke()
 }
 
+// A test can't read words back from a canvas, so they all go through this port, where it can.
+pub port Lettering {
+  write(pen: Pen, text: Str, center: Vector, size: F64, color: Str)
+}
+
+pub data CanvasLettering {}
+
+pub CanvasLettering is Lettering {
+  fn write(self, pen: Pen, text: Str, center: Vector, size: F64, color: Str) {
+    pen.font = "700 {size}px ui-rounded, 'Trebuchet MS', 'Liberation Sans', sans-serif"
+    pen.text_align = :center
+    pen.text_baseline = :alphabetic
+    pen.fill_style = color
+    pen.fill_text(text, center.x, center.y + size * 0.35)
+  }
+}
+
 pub fn write(pen: Pen, text: Str, center: Vector, size: F64, color: Str) {
-  pen.font = "700 {size}px ui-rounded, 'Trebuchet MS', 'Liberation Sans', sans-serif"
-  pen.text_align = :center
-  pen.text_baseline = :alphabetic
-  pen.fill_style = color
-  pen.fill_text(text, center.x, center.y + size * 0.35)
+  Lettering.write(pen, text, center, size, color)
 }
 
 // Paints with the origin moved to a place, and turned.

@@ -29,6 +29,9 @@ pub fn paint_slope(pen: Pen, rail: Segment) {
 
 // A tag under a gap gives its width, and has a dot for each kind of coin that fits.
 pub fn paint_gap(pen: Pen, gap: Gap, kinds: [Kind]) {
+  claim write.calls.size == 1
+  claim before write(_, text, _, _, _) { text == "{gap.width()}" }
+
   fitting = kinds.filter(kind => gap.fits(kind))
   width = 34.0 + F64(fitting.size) * 12.0
   left = (gap.middle().x - width / 2.0).clamp(2.0, scene.width - width - 2.0)

@@ -1,0 +1,62 @@
+// Reads the words that are painted on the board.
+import test_tabs { css, open_tab }
+import ./helpers { click_at, drag, open_level, run_trial }
+import ./paint/pen { Lettering }
+
+data Word { text: Text, center: Vector }
+
+shared type Reader { words: List<Word> = [] }
+
+Reader is Lettering {
+  fn write(edit self, _pen: Pen, text: Str, center: Vector, _size: F64, _color: Str) {
+    @words.push(Word { text, center })
+  }
+}
+
+with test_tabs, Lettering = Reader {}
+
+// All that has been written at a place, oldest first.
+fn written_at(words: [Word], place: Vector) -> List<Text> {
+  words.filter(word => word.center.distance(place) < 3.0).map(word => word.text)
+}
+
+// The latest word at each of some places in a row.
+fn row(words: [Word], xs: [F64], y: F64) -> Text {
+  xs.map(x => Text(written_at(words, Vector(x, y)).last() else "-")).join(" ")
+}
+
+test "each jar is labeled with the coins that belong in it" {
+  tab = open_tab("/")
+  open_level(tab, 9)
+  expect row(Lettering.words, [115, 280, 445, 610, 780], 533)
+    == "PENNIES DIMES NICKELS QUARTERS DOLLARS"
+}
+
+test "each gap's tag gives its width, as the list does, and follows it as it's tuned" {
+  tab = open_tab("/")
+  drag(tab, 100, 200, 600, 200)
+  tab.click("Cut")
+  click_at(tab, 200, 200)
+  drag(tab, 400, 200, 440, 200)
+  expect row(Lettering.words, [200, 420], 232) == "22 40"
+
+  tab.click("Narrow gap 1")
+  tab.click("Widen gap 2")
+  expect row(Lettering.words, [200, 420], 232) == "21 41"
+  expect tab.texts(css(".gap strong")) == ["21 mm", "41 mm"]
+}
+
+test "a rail's slope is written under it" {
+  tab = open_tab("/")
+  drag(tab, 100, 200, 600, 270)
+  expect row(Lettering.words, [348], 252) == "8°"
+}
+
+test "the board says how many coins of each kind are still in the pig" {
+  middles = [633.0, 671.0, 718.0, 776.0, 847.0]
+  tab = open_tab("/")
+  open_level(tab, 9)
+  expect row(Lettering.words, middles, 112) == "×4 ×4 ×4 ×4 ×3"
+  run_trial(tab)
+  expect row(Lettering.words, middles, 112) == "×0 ×0 ×0 ×0 ×0"
+}
