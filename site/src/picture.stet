@@ -11,7 +11,7 @@ import ./paint/purse { paint_drop_zone, paint_purse }
 import ./paint/rails {
   paint_crosshair, paint_gap, paint_guide, paint_handles, paint_rail, paint_slope,
 }
-import ./paint/shower { paint_coins, paint_paths }
+import ./paint/shower { paint_coins, paint_countdowns, paint_crosses, paint_paths }
 import ./playback
 import ./rules/trial { ticks_between_coins }
 import ./rules/vector { Vector }
@@ -45,14 +45,25 @@ fn paint(pen: Pen) {
   if playback.latest is some(recording) { paint_coins(pen, recording) }
   for jar in game.level.scene.jars { paint_jar(pen, jar) }
   paint_shaken_pig(pen)
+  paint_stuck_marks(pen)
   if hands.crosshair is some(place) { paint_crosshair(pen, place) }
 }
 
 // Once the rails have changed, the paths are only a faint reminder.
+fn path_opacity() -> F64 {
+  if drafting.shown == playback.tried { 1.0 } else { 0.25 }
+}
+
 fn paint_latest_paths(pen: Pen) {
   recording = playback.latest else return
-  opacity = if drafting.shown == playback.tried { 1.0 } else { 0.25 }
-  faded(pen, opacity, () => paint_paths(pen, recording, playback.spotlight))
+  faded(pen, path_opacity(), () => paint_paths(pen, recording, playback.spotlight))
+}
+
+// These go over everything else, since a coin can get stuck behind the pig.
+fn paint_stuck_marks(pen: Pen) {
+  coins = (playback.latest else return).trial.coins
+  faded(pen, path_opacity(), () => paint_crosses(pen, coins, playback.spotlight))
+  paint_countdowns(pen, coins)
 }
 
 fn paint_guides(pen: Pen) {

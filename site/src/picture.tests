@@ -1,7 +1,11 @@
 // Reads the words that are painted on the board.
-import test_tabs { css, open_tab }
+import test_tabs { css, open_tab, wait }
 import ./helpers { click_at, drag, open_level, run_trial }
 import ./paint/pen { Lettering }
+import ./rules/coins { Kind }
+import ./rules/grid { line }
+import ./rules/levels
+import ./rules/recording { Recording }
 
 data Word { text: Text, center: Vector }
 
@@ -59,4 +63,23 @@ test "the board says how many coins of each kind are still in the pig" {
   expect row(Lettering.words, middles, 112) == "×4 ×4 ×4 ×4 ×3"
   run_trial(tab)
   expect row(Lettering.words, middles, 112) == "×0 ×0 ×0 ×0 ×0"
+}
+
+// On a level rail, most of the last level's coins come to a stop.
+test "every kind of coin counts 3, 2, 1 where it's stuck, and shows each for a second" {
+  set_time_limit(120s)
+  tab = open_tab("/")
+  tab.set_frame_rate(4)
+  open_level(tab, 9)
+  drag(tab, 10, 300, 890, 300)
+  tab.click("Shake the pig")
+  wait(26s)
+
+  var recording = Recording(levels.all[8].scene, [line(10, 300, 890, 300)])
+  recording.finish()
+  stuck = recording.landings.filter(landing => landing.fate == :stuck)
+  expect Kind.all.all(kind => stuck.any(landing => landing.kind == kind))
+  for landing in stuck {
+    expect written_at(Lettering.words, landing.place).join("").contains("333322221111")
+  }
 }

@@ -58,6 +58,20 @@ test "a stuck coin shows a countdown, and only then is counted as spilled" {
   expect shows(tab, 240, 356, countdown) and not shows(tab, 229, 356, countdown)
 }
 
+// The first quarter lodges with its center at (240, 115), and is given up on at 5.4 seconds.
+test "the pig doesn't hide the countdown or the cross of a coin that's stuck behind it" {
+  tab = open_tab("/")
+  tab.set_frame_rate(5)
+  drag(tab, 140, 140, 232, 140)
+  drag(tab, 248, 140, 340, 140)
+  expect not shows(tab, 229, 112, countdown) and not shows(tab, 234.5, 109.5, countdown)
+  tab.click("Shake the pig")
+  wait(4s)
+  expect shows(tab, 229, 112, countdown)
+  tab.click("Skip to the end")
+  expect shows(tab, 234.5, 109.5, countdown)
+}
+
 test "touching the rails in the middle of a trial plays it out first" {
   tab = open_tab("/")
   drag(tab, 210, 290, 530, 350)

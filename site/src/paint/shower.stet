@@ -13,6 +13,12 @@ pub fn paint_paths(pen: Pen, recording: Recording, only: Kind?) {
   for i, coin in recording.trial.coins {
     if only is some(kind) and kind != coin.kind { continue }
     faded(pen, 0.55, () => join(pen, recording.paths[i], 2.5, metal(coin.kind).tint))
+  }
+}
+
+pub fn paint_crosses(pen: Pen, coins: [Coin], only: Kind?) {
+  for coin in coins {
+    if only is some(kind) and kind != coin.kind { continue }
     if coin.fate == :stuck { paint_cross(pen, coin.center.place()) }
   }
 }
@@ -32,13 +38,23 @@ pub fn paint_coins(pen: Pen, recording: Recording) {
     )
   }
 
-  loose = recording.trial.coins.filter(coin => coin.is_loose())
-  for coin in loose {
-    paint_coin(pen, coin.kind, coin.center.place(), coin.body.angle)
+  for coin in recording.trial.coins {
+    if coin.is_loose() { paint_coin(pen, coin.kind, coin.center.place(), coin.body.angle) }
+  }
+}
+
+pub fn paint_countdowns(pen: Pen, coins: [Coin]) {
+  // Each coin whose countdown is running has the seconds that are left written on it.
+  claim every coin in coins {
+    if coin.is_loose() and coin.watch.waited() > 0 {
+      any write(_, text, center, _, _) returned _ {
+        text == "{coin.watch.seconds_left()}" and identical(center, coin.center.place())
+      }
+    }
   }
 
-  for coin in loose {
-    if coin.watch.waited() > 0 { paint_countdown(pen, coin) }
+  for coin in coins {
+    if coin.is_loose() and coin.watch.waited() > 0 { paint_countdown(pen, coin) }
   }
 }
 
