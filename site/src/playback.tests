@@ -58,6 +58,17 @@ test "a stuck coin shows a countdown, and only then is counted as spilled" {
   expect shows(tab, 240, 356, countdown) and not shows(tab, 229, 356, countdown)
 }
 
+test "stuck coins are swept onto the floor" {
+  tab = open_tab("/")
+  drag(tab, 180, 320, 240, 400)
+  drag(tab, 300, 320, 240, 400)
+  floor = [612.0, 615.0, 618.0, 621.0, 628.0]
+  expect not floor.any(y => shows(tab, 225, y, quarter_face))
+  run_trial(tab)
+  expect tab.has_text(css(".verdict p"), "4 quarters got stuck.")
+  expect floor.any(y => shows(tab, 225, y, quarter_face))
+}
+
 // The first quarter lodges with its center at (240, 115), and is given up on at 5.4 seconds.
 test "the pig doesn't hide the countdown or the cross of a coin that's stuck behind it" {
   tab = open_tab("/")

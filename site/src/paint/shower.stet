@@ -3,7 +3,7 @@ import browser
 import ../rules/coin { Coin }
 import ../rules/coins { Kind }
 import ../rules/recording { Landing, Recording, settling_ticks }
-import ../rules/scene { Jar, floor_y }
+import ../rules/scene { Jar, floor_y, width }
 import ../rules/vector { Vector }
 import ../rules/watch { countdown_length }
 import ./mint { metal, paint_coin, paint_flat_coin }
@@ -28,6 +28,19 @@ fn paint_cross(pen: Pen, place: Vector) {
 }
 
 pub fn paint_coins(pen: Pen, recording: Recording) {
+  // No coin that has left the pig is left out.
+  claim every landing in recording.landings {
+    any paint_landing(_, painted, _, _) returned _ { identical(painted, landing) }
+  }
+
+  claim every coin in recording.trial.coins {
+    if coin.is_loose() {
+      any paint_coin(_, kind, center, _) returned _ {
+        kind == coin.kind and identical(center, coin.center.place())
+      }
+    }
+  }
+
   for order, landing in recording.landings {
     rest = resting_place(landing, recording.landings[..order], recording.trial.scene.jars)
     paint_landing(
@@ -39,7 +52,9 @@ pub fn paint_coins(pen: Pen, recording: Recording) {
   }
 
   for coin in recording.trial.coins {
-    if coin.is_loose() { paint_coin(pen, coin.kind, coin.center.place(), coin.body.angle) }
+    if coin.is_loose() {
+      paint_coin(pen, coin.kind, coin.center.place(), coin.body.angle)
+    }
   }
 }
 
@@ -78,7 +93,9 @@ fn resting_place(landing: Landing, earlier: [Landing], jars: [Jar]) -> Vector {
   }
 
   order = earlier.size
-  Vector(landing.place.x + F64(order * 37 % 61 - 30), floor_y + 8.0 + F64(order * 7 % 17))
+  radius = F64(landing.kind.diameter) / 2.0
+  x = landing.place.x + F64(order * 37 % 61 - 30)
+  Vector(x.clamp(radius, width - radius), floor_y + 8.0 + F64(order * 7 % 17))
 }
 
 fn paint_landing(pen: Pen, landing: Landing, rest: Vector, progress: F64) {
