@@ -1,5 +1,5 @@
 // Steps that the page tests share. Places on the board are in its millimeters.
-import test_tabs { BrowserTab, css }
+import test_tabs { BrowserTab, TestColor, css }
 
 pub const board = css("canvas")
 
@@ -23,9 +23,13 @@ pub fn ink_left(tab: BrowserTab) -> Int? { tab.texts(css(".ink"))[0].split(' ').
 
 pub fn has_rail_at(tab: BrowserTab, x: F64, y: F64) -> Bool { shows(tab, x, y, 0x23305c) }
 
+pub fn color_at(tab: BrowserTab, x: F64, y: F64) -> TestColor {
+  tab.color_at(board, x * scale(tab), y * scale(tab))
+}
+
 // Whether the board has about this color, given as 0xrrggbb, at a place.
 pub fn shows(tab: BrowserTab, x: F64, y: F64, color: Int) -> Bool {
-  found = tab.color_at(board, x * scale(tab), y * scale(tab))
+  found = color_at(tab, x, y)
   wanted = [(found.r, color >> 16), (found.g, (color >> 8) & 255), (found.b, color & 255)]
   wanted.all(((part, expected)) => (part - expected).abs() <= 40)
 }

@@ -1,5 +1,5 @@
-import test_tabs { css, open_tab, wait }
-import ./helpers { drag, point, run_trial, shows, totals }
+import test_tabs { BrowserTab, TestColor, css, open_tab, wait }
+import ./helpers { color_at, drag, ink_left, open_level, point, run_trial, shows, totals }
 
 with test_tabs
 
@@ -104,5 +104,54 @@ test "a trial waits while its tab is hidden" {
   wait(1m)
   tab.show()
   wait(100ms)
+  expect totals(tab) == "$0.00 $0.00 $0.00 $1.00"
+}
+
+// A row of pixels across the paths, and one across the coins on the floor.
+fn traces(tab: BrowserTab) -> List<TestColor> {
+  [480.0, 620.0].flat_map(y => List.filled_by(50, i => color_at(tab, 350.0 + F64(i) * 6.0, y)))
+}
+
+// These rails are on a knife's edge. Four dimes and a quarter get in, two quarters jam, and the
+// other two coins fall on the floor.
+test "a trial ends in the same way whether it's skipped, watched, or watched in part" {
+  set_time_limit(120s)
+  tab = open_tab("/")
+  open_level(tab, 2)
+  drag(tab, 120, 290, 350, 306)
+  drag(tab, 394, 310, 545, 325)
+  run_trial(tab)
+  expect totals(tab) == "$0.65 $0.00 $0.85 $0.00"
+  skipped = (tab.texts(css(".sheet")), traces(tab))
+
+  for (rate, is_cut_short) in [(4, false), (7, false), (11, true)] {
+    tab.set_frame_rate(rate)
+    tab.click("Shake the pig")
+    wait(5s)
+    if is_cut_short { tab.click("Skip to the end") } else { wait(15s) }
+    expect (tab.texts(css(".sheet")), traces(tab)) == skipped
+  }
+}
+
+// It leaves the pig at 0.75 seconds, and falls for 1.03.
+test "the first coin lands at the same time on a slow screen and a fast one" {
+  set_time_limit(120s)
+  tab = open_tab("/")
+  tab.set_frame_rate(each(25, 144))
+  tab.click("Shake the pig")
+  wait(1.7s)
+  expect totals(tab) == "$0.00 $0.00 $0.00 $1.00"
+  wait(200ms)
+  expect totals(tab) == "$0.00 $0.00 $0.25 $0.75"
+}
+
+test "when another tab saves, this one takes its rails, and drops its trial and its Undo" {
+  tab = open_tab("/")
+  drag(tab, 100, 200, 200, 200)
+  other = open_tab("/")
+  tab.click("Shake the pig")
+  expect tab.is_visible("Skip to the end")
+  drag(other, 500, 200, 700, 200)
+  expect ink_left(tab) == 300 and tab.is_visible("Shake the pig") and tab.is_disabled("Undo")
   expect totals(tab) == "$0.00 $0.00 $0.00 $1.00"
 }

@@ -1,4 +1,5 @@
 import test_tabs { open_tab, wait }
+import ./helpers { drag }
 
 shared type FakeSpeaker { notes: List<Note> = [] }
 
@@ -20,4 +21,23 @@ test "each spilled coin thuds once, until the sound is turned off for good"
   tab.click("Shake the pig")
   wait(3s)
   expect Speaker.notes.size == 4
+}
+
+// A knock's volume is in proportion to its speed, so this compares the physics to the last bit.
+test "a trial has just the same knocks at any frame rate" with test_tabs, Speaker = FakeSpeaker {} {
+  set_time_limit(120s)
+  tab = open_tab("/")
+  drag(tab, 200, 250, 300, 330)
+  drag(tab, 450, 350, 330, 470)
+
+  var heard = List<List<Note>>()
+  for rate in [2, 7, 50] {
+    start = Speaker.notes.size
+    tab.set_frame_rate(rate)
+    tab.click("Shake the pig")
+    wait(20s)
+    heard.push(Speaker.notes[start..])
+  }
+
+  expect heard[0].size >= 12 and heard[1] == heard[0] and heard[2] == heard[0]
 }
