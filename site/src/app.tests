@@ -1,5 +1,5 @@
 import test_tabs { css, open_tab }
-import ./helpers { drag, ink_left, open_level, run_trial, shows, totals }
+import ./helpers { drag, has_rail_at, ink_left, open_level, run_trial, shows, totals }
 import ./rules/levels
 
 with test_tabs
@@ -14,6 +14,20 @@ test "the pig hangs over the paper, and the jar has its coin's color" {
 test "a jar's label has lettering on it" {
   tab = open_tab("/")
   expect List.filled_by(40, i => 610.0 + F64(i)).any(x => shows(tab, x, 534, 0x472a7d))
+}
+
+// The coins in the corner stand on y = 94.
+test "coins and rails are painted at the sizes that they're judged by" {
+  wallpaper = 0x1f4550
+  tab = open_tab("/")
+  open_level(tab, 9)
+  for (x, top) in [(633.0, 76.0), (671.0, 68.0), (718.0, 58.0), (776.0, 46.0), (847.0, 32.0)] {
+    expect shows(tab, x, top - 2.0, wallpaper) and not shows(tab, x, top + 2.5, wallpaper)
+  }
+
+  drag(tab, 100, 205, 300, 205)
+  expect [202.0, 204.0, 206.0, 208.0].map(y => has_rail_at(tab, 155, y))
+    == [false, true, true, false]
 }
 
 test "each level has its own rails, and no trial or Undo carries over to another" {

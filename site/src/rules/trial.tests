@@ -1,4 +1,5 @@
 import ./coins { Kind }
+import ./gaps
 import ./grid { line }
 import ./scene { Fate, Jar }
 
@@ -43,6 +44,13 @@ test "a funnel passes a coin only if it's wider, even with dollars pounding on t
   expect fates(scene, funnel(F64(kind.diameter) + 1.0))[0] != :stuck
 }
 
+test "a coin gets through a funnel just when its tag says that it fits, despite the rounding" {
+  kind = Kind.all[each(0..5)]
+  rails = funnel(F64(kind.diameter) + F64(each(-8..9)) / 8.0)
+  [gap] = gaps.find(rails, []) else panic("one gap")
+  expect gap.fits(kind) == (fates(two_jars([kind]), rails) != [:stuck])
+}
+
 test "a coin falls between two jars only if they stand further apart than it's wide" {
   kind = Kind.all[each(0..5)]
   (spare, fate) = each((-0.25, Fate.stuck), (4.0, Fate.floor))
@@ -77,5 +85,24 @@ test "among any rails, no coin leaves the cabinet or hangs in the air" (
   expect 0.0 < place.x < 900.0 and 84.0 < place.y < 606.0
   if coin.fate == :stuck {
     expect trial.solids.any(solid => solid.distance(place) < coin.body.radius + 3.0)
+  }
+}
+
+type Crowd = List<Kind> where 2 <= it.size <= 6
+type Spread = Int where 20 <= it <= 120
+
+test "coins that pile up in a cup under the pig all end in view, and none in a rail" (
+  purse: Crowd,
+  half: Spread,
+  depth: Spread,
+) {
+  cup = [-half, half].map(side => line(F64(200 + side), 140, 200, F64(120 + depth)))
+  var trial = Trial(two_jars(purse), cup)
+  while not trial.is_over() { trial.tick() }
+
+  for coin in trial.coins {
+    (place, radius) = (coin.center.place(), F64(coin.kind.diameter) / 2.0)
+    expect radius < place.x < 900.0 - radius and 10.0 < place.y < 606.0
+    expect cup.all(rail => rail.distance(place) >= radius + 2.0)
   }
 }
