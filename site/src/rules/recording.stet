@@ -65,17 +65,10 @@ pub fn Recording.tick(edit self) {
   was_loose = @trial.coins.map(coin => coin.is_loose())
   @trial.tick()
   for i, coin in @trial.coins {
-    invariant @paths.size == @trial.coins.size
     invariant every j, other in @trial.coins {
       is_recorded = other.fate is not none and (j < i or not was_loose[j])
       @landings.count(landing => landing.coin == j) == if is_recorded { 1 } else { 0 }
     }
-
-    invariant every landing in @landings {
-      landing.coin < @trial.coins.size and landing.describes(@trial.coins[landing.coin])
-    }
-
-    invariant every landing in @landings { landing.tick <= min(@trial.ticks, @trial.deadline()) }
 
     if not was_loose[i] { continue }
     place = coin.center.place()

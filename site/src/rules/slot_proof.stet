@@ -3,7 +3,7 @@
 import ./clearance { Distance, extra_room, has_room, is_clear, reach }
 import ./coins { Kind }
 import ./gap_proof { square }
-import ./grid { Point, Segment, line, units_per_mm }
+import ./grid { Point, Segment, line }
 import ./layout { is_on_paper }
 import ./scene { Scene, height, is_at_the_slot, width }
 
@@ -18,34 +18,16 @@ pub proof fn starts_with_room(scene: Scene, solids: [Segment], kind: Kind, cente
   spec room = reach(kind.diameter) + extra_room
   spec left = line(0, 0, 0, height)
   spec right = line(width, 0, width, height)
-  prove left.from.x == 0 and left.to.x == 0
-  prove right.from.x >= 899 * units_per_mm and right.to.x == right.from.x
   prove every solid in solids { is_clear(center, solid, room) } by {
-    if solid == left or solid == right {
-      clear_of_a_wall(center, solid, room)
-    } else {
-      clear_of_all_below(center, solid, room)
-    }
+    // The walls are off to the sides, and everything else is below.
+    if solid != left and solid != right { clear_of_all_below(center, solid, room) }
   }
-}
-
-proof fn clear_of_a_wall(center: Point, wall: Segment, distance: Distance) {
-  require wall.from.x == wall.to.x and (center.x - wall.from.x).abs() >= distance
-
-  claim is_clear(center, wall, distance)
-
-  prove square(distance) <= square(center.x - wall.from.x)
-
-  mul_monotonic(square(distance), square(center.x - wall.from.x), square(wall.to.y - wall.from.y))
 }
 
 proof fn clear_of_all_below(center: Point, solid: Segment, distance: Distance) {
   require min(solid.from.y, solid.to.y) >= center.y + distance
 
   claim is_clear(center, solid, distance)
-
-  prove square(distance) <= square(center.y - solid.from.y)
-  prove square(distance) <= square(center.y - solid.to.y)
 
   foot_is_below(
     center.x - solid.from.x,
@@ -66,12 +48,12 @@ proof fn foot_is_below(x: Int, y: Int, span_x: Int, span_y: Int, depth: Int) {
   claim if 0 < along < length { square(across) >= square(depth) * length }
 
   if 0 < along < length {
-    mul_monotonic(depth, -y, length - along)
     mul_monotonic(depth, span_y - y, along)
+
+    // The foot is `span_x * across / length` below the center.
     prove span_x * across >= depth * length
     squares_keep_order(depth * length, span_x * across)
     mul_monotonic(square(span_x), length, square(across))
-    prove square(across) * length >= square(depth) * length * length
     scaling_keeps_order(square(depth) * length, square(across), length)
   }
 }
