@@ -24,30 +24,57 @@ browser.
 
 ## The rules that it keeps
 
-**Every coin ends in one jar or on the floor.** It's proved that a trial has just the pig's coins,
-that each tick takes some of a limited time from every coin that hasn't ended, and that a coin's fate
-never changes once it has one. Working out which jar a coin is in is only tested.
+**Every coin ends in one jar or on the floor.** It's proved that:
 
-**The totals match the pig's contents to the cent.** It's proved that the money in the right jars, in
-the wrong jars, spilled and still to come always adds up to what the pig held, and that none is still
-to come at the end.
+- A trial has just the pig's coins, and each ends once and for good. That takes at most 44 seconds of
+  play and one more for each coin, and skipping to the end can't hang.
+- A coin is counted in a jar only if it's between the sides of a jar with that label, and wholly below
+  its rim. It's counted as on the floor only if it touches the floor outside the jars. A coin in
+  either place has always ended.
+- Every coin has room where it leaves the pig, and keeps it, on any level and with any rails.
+- The recording that the page draws from has just one landing for each coin that has ended, stuck or
+  not, with that coin's kind, fate and place. Painting the coins leaves out no landing or loose coin.
+
+The paths, how a landed coin is painted, and where it lies in its jar or on the floor are only tested.
+
+**The totals match the pig's contents to the cent.** It's proved that each coin is added to the total
+that its fate calls for, that the money in the right jars, in the wrong jars, spilled and still to come
+always adds up to what the pig held, and that none is still to come at the end. What each coin is
+worth, and the figures on the page, are only tested.
 
 **A coin never passes through a gap narrower than itself.** This is checked on every move. The physics
 proposes a move, and an exact check in whole numbers allows it or leaves the coin where it is. It's
-proved that a coin makes only allowed moves, and that no part of an allowed move takes its center
-across such a gap, between any two places on the rails. That coins do get through wider gaps is only
-tested, and so is the width that's shown for a gap.
+proved that:
 
-**Stuck coins are counted as spilled after a visible wait.** It's proved that a coin is counted as
-stuck only after the whole of its countdown, and that it's then added to the spilled money. That the
-countdown is drawn, and lasts three seconds, is only tested. Skipping to the end skips that wait too.
+- The check is against all the rails, walls, bars and sides of jars, and nothing else.
+- A coin makes a proposed move just when it's allowed.
+- No part of an allowed move takes its center across such a gap, between any two places on those.
 
-It's also proved that a layout's rails stay on the paper and within its ink, and that a trial earns at
-least two stars just when every coin is in its own jar. Measuring a rail's ink is only tested.
+That coins do get through wider gaps is only tested. So is measuring a gap, and that coins and rails
+are painted at their true sizes.
 
-The rest is only tested: the physics, that each level's solution earns three stars, the tools, saving,
-and what the page shows. The proofs don't rule out a panic. One test checks when sounds are played,
-but nobody has listened to them.
+**Stuck coins are counted as spilled after a visible wait.** It's proved that:
+
+- A countdown runs just when its coin has been still for long enough, as defined below.
+- A coin is counted as stuck only after all three seconds of it, and is then added to the spilled money.
+- Painting the countdowns writes the seconds that are left on every coin that has one.
+
+That the page plays those seconds in real time, and that the pig doesn't hide them, is only tested.
+Skipping to the end skips that wait too.
+
+**It's also proved** that a layout keeps to the paper, its ink and the limits on rails below, and that
+one which does is never refused; that a rail costs its length; that stars follow the rule above from
+the coins' fates and the ink used; and that a jar is painted with its own kind's name, and a gap with
+its measured width. Where the paper's edges lie is only tested.
+
+**Where the proofs stop.** They don't rule out a panic. They share the code's conversions between
+millimeters and its grid, and those that reach into the page assume Stet's experimental model of pages.
+The ones about painting say what a painter asks for when it's called. That the page calls it with the
+current level and trial, and that the result shows on the canvas, is only tested.
+
+**The rest is only tested:** the physics, that each level's solution earns three stars, that a trial is
+the same at several frame rates and when it's skipped, the tools, saving, a second tab, and what else
+the page shows. Tests check when sounds are played, but nobody has listened to them.
 
 ## What was decided
 
@@ -58,15 +85,18 @@ but nobody has listened to them.
   of a second of that. A knock that frees it calls the countdown off. After 40 seconds out of the pig,
   a coin counts as still even if it's moving.
 - A stuck coin fades and reappears on the floor, and a cross marks where it was.
+- A gap gets a tag if it's at most 70 mm wide, and lies between a rail's end and another rail, a bar or
+  a wall. One at a jar's rim has none, though it stops coins like any other.
 - Pressing the board or changing the rails during a trial skips to its end first.
 - A level can have up to 40 rails, each at least 8 mm long.
 - If another tab saves, this one takes its rails, and drops its own trial and Undo.
 
 ## The code
 
-- site/src/rules has the rules, with no vars or views. The claims are in trial, coin, watch, tally,
-  layout, scene and gap_proof.
-- site/src/paint draws the parts of the board, and picture.stet puts them together.
+- site/src/rules has the rules, with no vars or views. The claims are in trial, recording, coin,
+  watch, tally, layout, scene, gap_proof and slot_proof.
+- site/src/paint draws the parts of the board, and picture.stet puts them together. The claims are in
+  cabinet, rails and shower. Words go through the port `Lettering`, where picture.tests reads them.
 - game, drafting, hands and playback hold the page's state, and app.stet lays out its views.
 
 It uses Stet's look, icons, tabs, dialog, toasts, tooltips, shortcuts, extra/data_table and extra/undo.
