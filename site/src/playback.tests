@@ -69,7 +69,7 @@ test "stuck coins are swept onto the floor" {
   expect floor.any(y => shows(tab, 225, y, quarter_face))
 }
 
-// The first quarter lodges with its center at (240, 115), and is given up on at 5.4 seconds.
+// The third quarter lodges at (240, 115), and its countdown runs from 3.9 seconds to 6.9.
 test "the pig doesn't hide the countdown or the cross of a coin that's stuck behind it" {
   tab = open_tab("/")
   tab.set_frame_rate(5)
@@ -77,7 +77,7 @@ test "the pig doesn't hide the countdown or the cross of a coin that's stuck beh
   drag(tab, 248, 140, 340, 140)
   expect not shows(tab, 229, 112, countdown) and not shows(tab, 234.5, 109.5, countdown)
   tab.click("Shake the pig")
-  wait(4s)
+  wait(5.4s)
   expect shows(tab, 229, 112, countdown)
   tab.click("Skip to the end")
   expect shows(tab, 234.5, 109.5, countdown)
