@@ -1,6 +1,7 @@
 import ./coins { Kind }
 import ./gaps
 import ./grid { line }
+import ./levels
 import ./scene { Fate, Jar }
 
 fn two_jars(purse: [Kind]) -> Scene {
@@ -105,4 +106,28 @@ test "coins that pile up in a cup under the pig all end in view, and none in a r
     expect radius < place.x < 900.0 - radius and 10.0 < place.y < 606.0
     expect cup.all(rail => rail.distance(place) >= radius + 2.0)
   }
+}
+
+// The most that two loose coins ever overlap, in millimeters. The pig may drop a coin into the top
+// of a pile, so each has until a countdown could begin to get clear.
+fn deepest_overlap(scene: Scene, rails: [Segment]) -> F64 {
+  var trial = Trial(scene, rails), deepest = 0.0
+  while not trial.is_over() {
+    trial.tick()
+    for i, coin in trial.coins {
+      if not coin.is_loose() or coin.watch.age < 180 { continue }
+      for older in trial.coins[..i] {
+        if not older.is_loose() { continue }
+        touching = F64(coin.kind.diameter + older.kind.diameter) / 2.0
+        deepest = max(deepest, touching - coin.center.place().distance(older.center.place()))
+      }
+    }
+  }
+
+  deepest
+}
+
+test "quarters don't press two dimes into the same spot at the bottom of a cup" {
+  cup = [line(90, 320, 150, 400), line(210, 320, 150, 400)]
+  expect deepest_overlap(levels.all[1].scene, cup) < 3.0
 }
