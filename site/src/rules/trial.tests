@@ -131,3 +131,17 @@ test "quarters don't press two dimes into the same spot at the bottom of a cup" 
   cup = [line(90, 320, 150, 400), line(210, 320, 150, 400)]
   expect deepest_overlap(levels.all[1].scene, cup) < 3.0
 }
+
+// That's half of the smallest coin, so no coin's center is ever inside another coin.
+test "however coins pile up, none sinks 9 mm into another" (
+  purse: Crowd,
+  left: Spread,
+  right: Spread,
+  depth: Spread,
+  drop: Spread,
+) {
+  set_time_limit(120s)
+  rim = F64(120 + drop)
+  cup = [-left, right].map(side => line(F64(200 + side), rim, 200, rim + F64(depth * 2)))
+  expect deepest_overlap(two_jars(purse), cup) < 9.0
+}
