@@ -31,7 +31,8 @@ browser.
 - A coin is counted in a jar only if it's between the sides of a jar with that label, and wholly below
   its rim. It's counted as on the floor only if it touches the floor outside the jars. A coin in
   either place has always ended.
-- Every coin has room where it leaves the pig, and keeps it, on any level and with any rails.
+- Every coin is clear of the rails, walls, bars and jars' sides where it leaves the pig, and stays
+  so, on any level and with any rails.
 - The recording that the page draws from has just one landing for each coin that has ended, stuck or
   not, with that coin's kind, fate and place. Painting the coins leaves out no landing or loose coin.
 
@@ -59,8 +60,8 @@ are painted at their true sizes.
 - A coin is counted as stuck only after all three seconds of it, and is then added to the spilled money.
 - Painting the countdowns writes the seconds that are left on every coin that has one.
 
-That the page plays those seconds in real time, and that the pig doesn't hide them, is only tested.
-Skipping to the end skips that wait too.
+That the page plays those seconds in real time, that the pig doesn't hide them, and that no coin sinks
+into another, is only tested. Skipping to the end skips that wait too.
 
 **It's also proved** that a layout keeps to the paper, its ink and the limits on rails below, and that
 one which does is never refused; that a rail costs its length; that stars follow the rule above from
@@ -81,6 +82,8 @@ the page shows. Tests check when sounds are played, but nobody has listened to t
 - The same rails always give the same trial, at any frame rate.
 - Coins are in the order of the real ones' sizes, but further apart: 18, 26, 36, 48 and 62 mm.
 - A rolling coin keeps its speed as it climbs out of a gap. A real one would jam far too often.
+- Coins in a pile may overlap by a few millimeters. The pig doesn't wait for a pile that reaches its
+  slot, so a new coin may begin inside another, and is then pushed out.
 - A coin is still while it stays within 4 mm of one spot, and its countdown starts after three quarters
   of a second of that. A knock that frees it calls the countdown off. After 40 seconds out of the pig,
   a coin counts as still even if it's moving.

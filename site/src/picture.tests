@@ -20,8 +20,8 @@ Reader is Lettering {
 with test_tabs, Lettering = Reader {}
 
 // All that has been written at a place, oldest first.
-fn written_at(words: [Word], place: Vector) -> List<Text> {
-  words.filter(word => word.center.distance(place) < 3.0).map(word => word.text)
+fn written_at(words: [Word], place: Vector, within: F64 = 3.0) -> List<Text> {
+  words.filter(word => word.center.distance(place) < within).map(word => word.text)
 }
 
 // The latest word at each of some places in a row.
@@ -80,6 +80,7 @@ test "every kind of coin counts 3, 2, 1 where it's stuck, and shows each for a s
   stuck = recording.landings.filter(landing => landing.fate == :stuck)
   expect Kind.all.all(kind => stuck.any(landing => landing.kind == kind))
   for landing in stuck {
-    expect written_at(Lettering.words, landing.place).join("").contains("333322221111")
+    // A still coin stays within 4 mm of one spot, so a nudge can move it by twice that.
+    expect written_at(Lettering.words, landing.place, within: 8.0).join("").contains("333322221111")
   }
 }

@@ -26,9 +26,16 @@ const cushion = 0.25
 // A coin can climb out of a gap only if the far lip pushes it upward at least this steeply.
 const least_lift = 0.45
 
+// Coins that overlap by more than this are shoved apart. The shoves are short and few, so that a
+// tick's move is still allowed.
+const deepest_dent = 2.0
+const shove_length = 0.15
+const spreading_rounds = 8
+
 pub data Body {
   radius: F64,
   place: Vector,
+  last_clear_place: Vector,  // Where it goes back to, if it can't be pushed out of the rails.
   velocity: Vector = Vector {},
   spin: F64 = 0.0,  // The speed of its rim, clockwise.
   angle: F64 = 0.0,
@@ -37,7 +44,7 @@ pub data Body {
 }
 
 pub fn Body.new(kind: Kind, place: Vector, velocity: Vector) -> Body {
-  Body { radius: F64(kind.diameter) / 2.0, place, velocity }
+  Body { radius: F64(kind.diameter) / 2.0, place, last_clear_place: place, velocity }
 }
 
 // Moves the bodies on by one tick.
@@ -49,7 +56,10 @@ pub fn step(edit bodies: [Body], solids: [Segment]) {
     }
   }
 
-  for edit body in bodies { body.meet(solids) }
+  for edit body in bodies { body.meet(solids, has_drag: true) }
+  for _ in 0..spreading_rounds {
+    if not spread(edit bodies, solids) { break }
+  }
 }
 
 fn Body.fly(edit self) {
@@ -79,22 +89,53 @@ fn bump(take one: Body, take other: Body) -> (Body, Body) {
   (one, other)
 }
 
+// A light coin that's held by a rail can't give way to a bump, so a heavy one would sink through
+// it. This eases apart any two that are too deep in each other, whatever they weigh, and returns
+// whether there were some.
+fn spread(edit bodies: [Body], solids: [Segment]) -> Bool {
+  var were_crowded = false
+  for i in 0..bodies.size {
+    for j in 0..i {
+      if overlap(bodies[i], bodies[j]) <= deepest_dent { continue }
+      normal = (bodies[i].place - bodies[j].place).direction()
+      closing = max((bodies[j].velocity - bodies[i].velocity).dot(normal), 0.0)
+      bodies[i].shove(normal, closing / 2.0, solids)
+      bodies[j].shove(normal * -1.0, closing / 2.0, solids)
+      were_crowded = true
+    }
+  }
+
+  were_crowded
+}
+
+fn Body.shove(edit self, direction: Vector, speed: F64, solids: [Segment]) {
+  @place += direction * shove_length
+  @velocity += direction * speed
+  @meet(solids, has_drag: false)
+}
+
 fn Body.reach(self) -> F64 { @radius + F64(thickness) / 2.0 + cushion }
 
 // Leaving one rail can push a coin into another, so this takes several rounds.
-fn Body.meet(edit self, solids: [Segment]) {
+fn Body.meet(edit self, solids: [Segment], has_drag: Bool) {
   for round in 0..8 {
     solid = solids.min_by(solid => solid.distance(@place)) else return
     touch = solid.closest_to(@place)
-    if touch.distance(@place) > @reach() - 0.001 { return }
+    if touch.distance(@place) > @reach() - 0.001 {
+      @last_clear_place = @place
+      return
+    }
 
     normal = (@place - touch).direction()
     @place = touch + normal * @reach()
     if @is_bridging(solid, touch) and normal.y < -least_lift { @ride_over(normal) }
     @rebound(normal)
-    if round == 0 { @drag() }
+    if has_drag and round == 0 { @drag() }
     @last_touch = touch
   }
+
+  // It's wedged. The check would hold it back too, but the coins around it have to know that now.
+  self = Body { ..self, place: @last_clear_place, velocity: Vector {}, spin: 0.0, knock: 0.0 }
 }
 
 // Whether the coin has just met the far lip of a gap that it doesn't fit through.
