@@ -145,3 +145,13 @@ test "however coins pile up, none sinks 9 mm into another" (
   cup = [-left, right].map(side => line(F64(200 + side), rim, 200, rim + F64(depth * 2)))
   expect deepest_overlap(two_jars(purse), cup) < 9.0
 }
+
+// Two long rails that fall by so many millimeters, and take nearly all of the fifth level's ink.
+fn zigzag(first_fall: F64, second_fall: F64) -> List<Segment> {
+  [line(160, 200, 830, 200.0 + first_fall), line(900, 300, 200, 300.0 + second_fall)]
+}
+
+test "a coin that takes a minute to roll down two slopes of 1° still reaches its jar" {
+  scene = Scene { purse: [:penny], pig_x: 200, jars: [Jar { kind: :penny, left: 100, right: 250 }] }
+  expect fates(scene, zigzag(10, 10)) == [:jar(:penny)]
+}
