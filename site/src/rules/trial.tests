@@ -155,3 +155,27 @@ test "a coin that takes a minute to roll down two slopes of 1° still reaches it
   scene = Scene { purse: [:penny], pig_x: 200, jars: [Jar { kind: :penny, left: 100, right: 250 }] }
   expect fates(scene, zigzag(10, 10)) == [:jar(:penny)]
 }
+
+// These are in tenths of a millimeter. Coins come to rest on a rail that falls less than about 7
+// mm.
+type Fall = Int where 60 <= it <= 160
+
+test "on the longest and gentlest slopes, only a coin that has stayed put is counted as stuck" (
+  purse: Crowd,
+  first: Fall,
+  second: Fall,
+) {
+  set_time_limit(120s)
+  var trial = Trial(two_jars(purse), zigzag(F64(first) / 10.0, F64(second) / 10.0))
+  var stops = trial.coins.map(coin => coin.center.place())
+  while not trial.is_over() {
+    trial.tick()
+    for i, coin in trial.coins {
+      if coin.watch.waited() == 0 { stops[i] = coin.center.place() }
+    }
+  }
+
+  for i, coin in trial.coins {
+    if coin.fate == :stuck { expect coin.center.place().distance(stops[i]) <= 8.0 }
+  }
+}

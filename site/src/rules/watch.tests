@@ -1,3 +1,5 @@
+import ./levels
+
 const here = Point { x: 1000, y: 1000 }
 const there = Point { x: 1100, y: 1000 }
 
@@ -30,4 +32,11 @@ test "a coin that rocks for ever is given up on too" {
   }
 
   expect watch.age == 40 * 240 + 900
+}
+
+// A coin that's any slower than 4 mm in each pause is still.
+test "the slowest rolling coin has time to go the length of any level's ink and bars" {
+  level = levels.all[each(0..levels.all.size)]
+  length = F64(level.ink) + level.scene.bars.sum(bar => bar.length())
+  expect length / 4.0 * F64(pause) <= F64(longest_roll)
 }
