@@ -26,7 +26,7 @@ browser.
 
 **Every coin ends in one jar or on the floor.** It's proved that:
 
-- A trial has just the pig's coins, and each ends once and for good. That takes at most 44 seconds of
+- A trial has just the pig's coins, and each ends once and for good. That takes at most 304 seconds of
   play and one more for each coin, and skipping to the end can't hang.
 - A coin is counted in a jar only if it's between the sides of a jar with that label, and wholly below
   its rim. It's counted as on the floor only if it touches the floor outside the jars. A coin in
@@ -85,8 +85,8 @@ the page shows. Tests check when sounds are played, but nobody has listened to t
 - Coins in a pile may overlap by a few millimeters. The pig doesn't wait for a pile that reaches its
   slot, so a new coin may begin inside another, and is then pushed out.
 - A coin is still while it stays within 4 mm of one spot, and its countdown starts after three quarters
-  of a second of that. A knock that frees it calls the countdown off. After 40 seconds out of the pig,
-  a coin counts as still even if it's moving.
+  of a second of that. A knock that frees it calls the countdown off. After 5 minutes out of the pig,
+  a coin counts as still even if it's moving. That's time to roll the length of any level's ink.
 - A stuck coin fades and reappears on the floor, and a cross marks where it was.
 - A gap gets a tag if it's at most 70 mm wide, and lies between a rail's end and another rail, a bar or
   a wall. One at a jar's rim has none, though it stops coins like any other.

@@ -68,8 +68,8 @@ pub fn Trial.is_over(self) -> Bool {
   // Each tick takes some time from every coin that has any left, so every trial ends.
   claim result == every coin in @coins { coin.time_left() <= 0 }
 
-  // None takes longer than 44 seconds, and one more for each coin.
-  claim if @ticks >= (44 + @coins.size) * ticks_per_second { result }
+  // None takes longer than 304 seconds, and one more for each coin.
+  claim if @ticks >= (304 + @coins.size) * ticks_per_second { result }
 
   @coins.all(coin => coin.fate is not none)
 }

@@ -9,8 +9,9 @@ const wiggle = 4 * units_per_mm
 const pause = ticks_per_second * 3 / 4
 pub const countdown_length = 3 * ticks_per_second
 
-// After this long, the countdown runs even if the coin is moving, so that every trial ends.
-const longest_roll = 40 * ticks_per_second
+// After this long, the countdown runs even if the coin is moving, so that every trial ends. It's
+// time enough for the slowest coin to roll the length of any level's ink.
+const longest_roll = 300 * ticks_per_second
 pub const longest_life = longest_roll + pause + countdown_length
 
 pub type Watch { spot: Point, pub readonly age: Int, still_for: Int }
@@ -43,11 +44,11 @@ pub fn Watch.seconds_left(self) -> Int {
 }
 
 // What a tick that ends at `center` does to a watch. A coin is still while it stays within 4 mm of
-// one spot, or once it has been out for 40 seconds. Any other move calls its countdown off.
+// one spot, or once it has been out for 5 minutes. Any other move calls its countdown off.
 pub spec fn Watch.has_seen(self, before: Watch, center: Point) -> Bool {
   has_strayed = center.squared_distance(before.spot) > (4 * units_per_mm) * (4 * units_per_mm)
   @age == before.age + 1
-    and if has_strayed and @age <= 40 * ticks_per_second {
+    and if has_strayed and @age <= 300 * ticks_per_second {
       @spot == center and @still_for == 0
     } else {
       @spot == before.spot and @still_for == before.still_for + 1

@@ -31,7 +31,7 @@ test "a coin that rocks for ever is given up on too" {
     watch.tick(if watch.age % 2 == 0 { there } else { here })
   }
 
-  expect watch.age == 40 * 240 + 900
+  expect watch.age == 300 * 240 + 900
 }
 
 // A coin that's any slower than 4 mm in each pause is still.
