@@ -34,3 +34,16 @@ test "a gap that's too wide takes the quarters too" {
   run_trial(tab)
   expect totals(tab) == "$0.50 $1.00 $0.00 $0.00"
 }
+
+test "a gap at a jar's rim is listed, and can be widened until the coins get through" {
+  tab = open_tab("/")
+  drag(tab, 210, 430, 678, 490)
+  run_trial(tab)
+  expect totals(tab) == "$0.00 $0.00 $1.00 $0.00"
+  expect tab.texts(css(".gap")) == ["23 mm fits nothing", "39 mm fits nothing"]
+
+  for _ in 0..25 { tab.click("Widen gap 2") }
+  expect tab.texts(css(".gap"))[1] == "64 mm fits quarters"
+  run_trial(tab)
+  expect totals(tab) == "$1.00 $0.00 $0.00 $0.00"
+}

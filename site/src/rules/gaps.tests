@@ -40,3 +40,14 @@ test "narrowing a gap takes ink" {
   dry = Layout([line(100, 200, 200, 200), line(230, 200, 330, 200)], 200)
   expect find(dry.rails, [])[0].widened(dry, -1) fails Refusal.out_of_ink
 }
+
+test "there's a gap under a bar's tip, and under a bend in the rails" {
+  level = line(100, 330, 600, 330)
+  expect widths([level], fixed: [line(500, 150, 500, 290)]) == [36]
+  expect widths([level, line(200, 200, 300, 300), line(300, 300, 400, 200)]) == [26]
+}
+
+test "a gap isn't measured through a rail that's in the way" {
+  expect widths([line(100, 200, 200, 200), line(185, 208, 240, 260), line(20, 260, 400, 260)])
+    == [56, 4, 12]
+}
