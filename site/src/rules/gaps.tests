@@ -1,6 +1,8 @@
+import ./clearance { has_room }
 import ./gesture { Gesture }
 import ./grid { line }
 import ./layout { Refusal }
+import ./levels
 
 fn widths(rails: [Segment], fixed: [Segment] = []) -> List<Int> {
   find(rails, fixed).map(gap => gap.width())
@@ -50,4 +52,47 @@ test "there's a gap under a bar's tip, and under a bend in the rails" {
 test "a gap isn't measured through a rail that's in the way" {
   expect widths([line(100, 200, 200, 200), line(185, 208, 240, 260), line(20, 260, 400, 260)])
     == [56, 4, 12]
+}
+
+type Offset = Int where 0 <= it <= 150
+type Tangle = List<(Offset, Offset, Offset, Offset)> where it.size <= 6
+
+fn tangled(ends: Tangle) -> List<Segment> {
+  ends
+    .map(((a, b, c, d)) => line(F64(300 + a), F64(240 + b), F64(300 + c), F64(240 + d)))
+    .filter(rail => rail.length() >= 8.0)
+}
+
+test "among any rails, a coin that a tag says will fit has room in that gap" (ends: Tangle) {
+  rails = tangled(ends)
+  for gap in find(rails, []) {
+    for kind in Kind.all {
+      if gap.fits(kind) {
+        expect has_room(kind.diameter, Point.nearest(gap.middle()), rails)
+      }
+    }
+  }
+}
+
+type Across = Int where 0 <= it <= 90
+type Up = Int where 0 <= it <= 35
+
+test "wherever a rail is drawn, its narrowest gap to any solid of the level is listed" (
+  ends: (Across, Up, Across, Up),
+) {
+  (a, b, c, d) = ends
+  rail = line(F64(a * 10), F64(490 - b * 10), F64(c * 10), F64(490 - d * 10))
+  spots = List.filled_by(2001, i => rail.from.place().toward(rail.to.place(), F64(i) / 2000.0))
+  for level in levels.all {
+    solids = level.scene.solids()
+    var narrowest = 900.0
+    for solid in solids {
+      for spot in spots { narrowest = min(narrowest, solid.distance(spot) - 4.0) }
+    }
+
+    // A width is rounded, and the spots are up to half a millimeter apart.
+    if 1.0 <= narrowest <= 70.0 {
+      expect widths([rail], fixed: solids).any(width => (F64(width) - narrowest).abs() < 0.51)
+    }
+  }
 }
