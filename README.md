@@ -88,8 +88,9 @@ the page shows. Tests check when sounds are played, but nobody has listened to t
   of a second of that. A knock that frees it calls the countdown off. After 5 minutes out of the pig,
   a coin counts as still even if it's moving. That's time to roll the length of any level's ink.
 - A stuck coin fades and reappears on the floor, and a cross marks where it was.
-- A gap gets a tag if it's at most 70 mm wide, and lies between a rail's end and another rail, a bar or
-  a wall. One at a jar's rim has none, though it stops coins like any other.
+- A gap gets a tag if it's at most 70 mm wide, and lies between a rail and another rail, a bar, a wall
+  or a jar's rim, with nothing else in the way. One between two fixed things, such as two jars, has none.
+- Tuning a gap moves the rail's end, or the whole rail if the gap is beside it. Joined ends stay joined.
 - Pressing the board or changing the rails during a trial skips to its end first.
 - A level can have up to 40 rails, each at least 8 mm long.
 - If another tab saves, this one takes its rails, and drops its own trial and Undo.

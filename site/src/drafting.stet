@@ -23,7 +23,7 @@ pub live guides: List<Segment> = if @has_guides { game.level.solution } else { [
 
 // The rails as they'd be if the stroke ended now.
 pub live shown = preview(game.drawn, @stroke, @guides)
-pub live openings = gaps.find(@shown.rails, game.level.scene.walls_and_bars())
+pub live openings = gaps.find(@shown.rails, game.level.scene.solids())
 
 fn preview(drawn: Layout, unfinished: Gesture?, magnets: [Segment]) -> Layout {
   (unfinished else return drawn).apply(drawn, magnets) catch _ { drawn }

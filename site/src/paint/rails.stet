@@ -35,9 +35,9 @@ pub fn paint_gap(pen: Pen, gap: Gap, kinds: [Kind]) {
   fitting = kinds.filter(kind => gap.fits(kind))
   width = 34.0 + F64(fitting.size) * 12.0
   left = (gap.middle().x - width / 2.0).clamp(2.0, scene.width - width - 2.0)
-  y = max(gap.end.place().y, gap.far_side.y) + 32.0
+  y = max(gap.near_side.y, gap.far_side.y) + 32.0
 
-  join(pen, [gap.end.place(), gap.far_side], 1, pencil)
+  join(pen, [gap.near_side, gap.far_side], 1, pencil)
   join(pen, [gap.middle(), Vector(gap.middle().x, y)], 1, pencil)
   box(pen, left, y - 12.0, width, 24, "white", corner: 12)
   outline(pen, 1, pencil)

@@ -1,5 +1,5 @@
-// Measures the gaps at the ends of rails, so that the player can see and tune them. Coins don't go
-// by these figures, but by the rails themselves.
+// Measures the gaps beside rails, so that the player can see and tune them. Coins don't go by these
+// figures, but by the rails themselves.
 import ./clearance { thickness }
 import ./coins { Kind }
 import ./grid { Point, Segment }
@@ -10,43 +10,51 @@ import ./vector { Vector }
 pub const widest_gap = 70
 
 pub data Gap {
-  rail: Int,  // The index of the rail whose end it's at.
-  end: Point,
+  rail: Int,  // The index of the rail that its near side is on.
+  near_side: Vector,
   far_side: Vector,
 }
 
-// The clear space between the two sides, to the nearest millimeter.
-pub fn Gap.width(self) -> Int {
-  @end.place().distance(@far_side).round().to_int_clamped() - thickness
-}
+fn Gap.span(self) -> F64 { @near_side.distance(@far_side) }
 
-pub fn Gap.middle(self) -> Vector { @end.place().toward(@far_side, 0.5) }
+// The clear space between the two sides, to the nearest millimeter.
+pub fn Gap.width(self) -> Int { @span().round().to_int_clamped() - thickness }
+
+pub fn Gap.middle(self) -> Vector { @near_side.toward(@far_side, 0.5) }
 
 pub fn Gap.fits(self, kind: Kind) -> Bool { kind.diameter < @width() }
 
 // Lists the gaps from left to right.
 pub fn find(rails: [Segment], fixed: [Segment]) -> List<Gap> {
-  var gaps = List<Gap>()
-  for index, rail in rails {
-    others = rails[..index] + rails[index + 1..] + fixed
-    for (end, tail) in [(rail.to, rail.from), (rail.from, rail.to)] {
-      far_side = facing(end.place(), tail.place(), others) else continue
-      gap = Gap { rail: index, end, far_side }
-      if gap.width() <= widest_gap { gaps.push(gap) }
-    }
-  }
-
+  solids = rails + fixed
+  gaps =
+    approaches(rails, fixed).filter(gap => 1 <= gap.width() <= widest_gap and gap.is_open(solids))
   without_repeats(gaps).sorted_by(gap => Point.nearest(gap.middle()).x)
 }
 
-// The nearest thing that's ahead of a rail's end or beside it, unless the end is joined to
-// something.
-fn facing(end: Vector, tail: Vector, others: [Segment]) -> Vector? {
-  spots = others.map(other => other.closest_to(end))
-  if spots.any(spot => spot.distance(end) < F64(thickness) + 0.5) { return none }
-  ahead = (end - tail).direction()
-  in_view = spots.filter(spot => (spot - end).direction().dot(ahead) > -0.4)
-  in_view.min_by(spot => spot.distance(end))
+// Two segments that don't cross are closest at an end of one of them.
+fn approaches(rails: [Segment], fixed: [Segment]) -> List<Gap> {
+  tips = fixed.flat_map(solid => [solid.from.place(), solid.to.place()])
+  var gaps = List<Gap>()
+  for index, rail in rails {
+    others = rails[..index] + rails[index + 1..] + fixed
+    for end in [rail.to.place(), rail.from.place()] {
+      gaps += others.map(other => Gap {
+        rail: index,
+        near_side: end,
+        far_side: other.closest_to(end),
+      })
+    }
+
+    gaps += tips.map(tip => Gap { rail: index, near_side: rail.closest_to(tip), far_side: tip })
+  }
+
+  gaps
+}
+
+// Whether a coin as wide as the gap would touch nothing but its two sides.
+fn Gap.is_open(self, solids: [Segment]) -> Bool {
+  solids.all(solid => solid.distance(@middle()) > @span() / 2.0 - 0.01)
 }
 
 // A gap between two ends is found from both, and the narrower reading is the one that matters.
@@ -59,13 +67,19 @@ fn without_repeats(gaps: [Gap]) -> List<Gap> {
   kept
 }
 
-// Moves the rail's end away from the far side by this many millimeters, or toward it if negative.
+// Moves the near side away from the far one by this many millimeters, or toward it if negative. An
+// end takes along any that are joined to it. If the gap is beside a rail, all of that rail moves.
 pub fn Gap.widened(self, layout: Layout, mm: Int) -> Layout {
-  away = (@end.place() - @far_side).direction()
-  moved = Point.nearest(@far_side + away * F64(@width() + mm + thickness))
+  shift = (@near_side - @far_side).direction() * (F64(@width() + mm + thickness) - @span())
+  ends = [layout.rails[@rail].from.place(), layout.rails[@rail].to.place()]
+  moving = ends.filter(end => end == @near_side or not ends.has(@near_side))
+  rails = layout.rails.map(rail => {
+    Segment { from: shifted(rail.from, moving, shift), to: shifted(rail.to, moving, shift) }
+  })
 
-  var rails = copy layout.rails
-  edit rail = rails[@rail]
-  if rail.from == @end { rail.from = moved } else { rail.to = moved }
   Layout(rails, layout.ink)
+}
+
+fn shifted(end: Point, moving: [Vector], shift: Vector) -> Point {
+  if moving.has(end.place()) { Point.nearest(end.place() + shift) } else { end }
 }

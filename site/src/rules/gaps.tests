@@ -49,9 +49,18 @@ test "there's a gap under a bar's tip, and under a bend in the rails" {
   expect widths([level, line(200, 200, 300, 300), line(300, 300, 400, 200)]) == [26]
 }
 
+test "tuning keeps a bend joined, and slides a rail that passes a bar's tip" {
+  level = line(100, 330, 600, 330)
+  bent = Layout([level, line(200, 200, 300, 300), line(300, 300, 400, 200)], 900)
+  expect find(bent.rails, [])[0].widened(bent, 1).rails
+    == [level, line(200, 200, 300, 299), line(300, 299, 400, 200)]
+  expect find([level], [line(500, 150, 500, 290)])[0].widened(Layout([level], 500), 1).rails
+    == [line(100, 331, 600, 331)]
+}
+
 test "a gap isn't measured through a rail that's in the way" {
   expect widths([line(100, 200, 200, 200), line(185, 208, 240, 260), line(20, 260, 400, 260)])
-    == [56, 4, 12]
+    == [56, 4]
 }
 
 type Offset = Int where 0 <= it <= 150

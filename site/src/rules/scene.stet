@@ -53,10 +53,6 @@ pub fn Scene.slot_at(self, tick: Int) -> Vector {
   Vector(@pig_x + @pig_travel * out * out * (3.0 - 2.0 * out), slot_y)
 }
 
-pub fn Scene.walls_and_bars(self) -> List<Segment> {
-  @bars + [line(0, 0, 0, height), line(width, 0, width, height)]
-}
-
 // Whether the segment is a wall, a bar or the side of a jar.
 pub spec fn Scene.has_fixture(self, segment: Segment) -> Bool {
   segment == line(0, 0, 0, height)
@@ -74,7 +70,7 @@ spec fn Jar.has_side(self, segment: Segment) -> Bool {
 pub fn Scene.solids(self) -> List<Segment> {
   claim every segment: Segment { result.has(segment) == @has_fixture(segment) }
 
-  var solids = @walls_and_bars()
+  var solids = @bars + [line(0, 0, 0, height), line(width, 0, width, height)]
   for jar in @jars {
     solids.push(line(jar.left, jar_top, jar.left, floor_y))
     solids.push(line(jar.right, jar_top, jar.right, floor_y))
