@@ -47,3 +47,15 @@ test "a gap at a jar's rim is listed, and can be widened until the coins get thr
   run_trial(tab)
   expect totals(tab) == "$1.00 $0.00 $0.00 $0.00"
 }
+
+test "pressing Widen again widens the same gap, even with another just below it" {
+  tab = open_tab("/")
+  drag(tab, 100, 200, 350, 200)
+  drag(tab, 100, 400, 350, 400)
+  tab.click("Cut")
+  click_at(tab, 221, 200)
+  drag(tab, 200, 400, 240, 400)
+  expect tab.texts(css(".gap strong")) == ["40 mm", "22 mm"]
+  for _ in 0..6 { tab.click("Widen gap 2") }
+  expect tab.texts(css(".gap strong")) == ["40 mm", "28 mm"]
+}
