@@ -1,4 +1,4 @@
-import test_tabs { css, open_tab }
+import test_tabs { BrowserTab, css, open_tab }
 import ./helpers { click_at, drag, open_level, run_trial, shows, totals }
 
 with test_tabs
@@ -58,4 +58,31 @@ test "pressing Widen again widens the same gap, even with another just below it"
   expect tab.texts(css(".gap strong")) == ["40 mm", "22 mm"]
   for _ in 0..6 { tab.click("Widen gap 2") }
   expect tab.texts(css(".gap strong")) == ["40 mm", "28 mm"]
+}
+
+fn listed_width(tab: BrowserTab, position: Int) -> Int {
+  tab.texts(css(".gap strong"))[position].cut(' ').0.to_int() else panic("a width")
+}
+
+test "however three gaps are stacked, each press of a button changes its own gap by 1 mm" {
+  set_time_limit(120s)
+  tab = open_tab("/")
+  stagger = each(-1.0, 0.0, 1.0)
+  for row, (from, to) in [(130.0, 310.0), (310.0, 130.0), (130.0, 310.0)] {
+    (x, y, half) = (220.0 + F64(row) * stagger, F64(200 + row * 100), F64(10 + row * 10))
+    tab.press("d")
+    drag(tab, from, y, to, y)
+    tab.press("c")
+    drag(tab, x - half, y, x + half, y)
+  }
+
+  for (button, change) in [("Widen", 1), ("Narrow", -1)] {
+    for position in 0..3 {
+      start = listed_width(tab, position)
+      for presses in 1..=3 {
+        tab.click("{button} gap {position + 1}")
+        expect listed_width(tab, position) == start + presses * change
+      }
+    }
+  }
 }
