@@ -91,6 +91,7 @@ the page shows. Tests check when sounds are played, but nobody has listened to t
 - A gap gets a tag if it's at most 70 mm wide, and lies between a rail and another rail, a bar, a wall
   or a jar's rim, with nothing else in the way. One between two fixed things, such as two jars, has none.
 - Tuning a gap moves the rail's end, or the whole rail if the gap is beside it. Joined ends stay joined.
+  Gaps are listed from left to right, but the one that's being tuned keeps its place.
 - Pressing the board or changing the rails during a trial skips to its end first.
 - A level can have up to 40 rails, each at least 8 mm long.
 - If another tab saves, this one takes its rails, and drops its own trial and Undo.

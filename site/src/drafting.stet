@@ -13,6 +13,11 @@ pub var tool = Tool.draw
 pub var stroke: Gesture? = none
 pub var history = History<Layout>.new()
 
+// The gap that was tuned last: its position in the list, its middle, and the rails that resulted.
+data Tuned { position: Int, middle: Vector, layout: Layout }
+
+var tuned: Tuned? = none
+
 // The solution is offered unasked only to someone who has yet to pass the first level.
 var wants_guides: Bool? = none
 
@@ -23,10 +28,23 @@ pub live guides: List<Segment> = if @has_guides { game.level.solution } else { [
 
 // The rails as they'd be if the stroke ended now.
 pub live shown = preview(game.drawn, @stroke, @guides)
-pub live openings = gaps.find(@shown.rails, game.level.scene.solids())
+pub live openings = list_gaps(@shown, game.level.scene.solids(), @tuned)
 
 fn preview(drawn: Layout, unfinished: Gesture?, magnets: [Segment]) -> Layout {
   (unfinished else return drawn).apply(drawn, magnets) catch _ { drawn }
+}
+
+// Tuning can carry a gap past another. It keeps its position until the rails change in some other
+// way, so that its buttons stay under the player's hand.
+fn list_gaps(layout: Layout, fixed: [Segment], latest: Tuned?) -> List<Gap> {
+  var found = gaps.find(layout.rails, fixed)
+  if latest is some(held) and held.layout == layout and held.position < found.size {
+    gap = found.min_by(other => other.middle().distance(held.middle)) else panic("there's a gap")
+    found.retain(other => other != gap)
+    found.insert(held.position, gap)
+  }
+
+  found
 }
 
 pub fn choose(chosen: Tool) {
@@ -55,10 +73,12 @@ pub fn release() {
 
 pub fn cancel() { @stroke = none }
 
-pub fn widen(gap: Gap, mm: Int) {
+pub fn widen(position: Int, mm: Int) {
   // During a stroke, the listed gaps are those of rails that haven't been drawn yet.
   if @stroke is not none { return }
+  gap = @openings[position]
   commit(gap.widened(game.drawn, mm)) catch refusal { explain(refusal) }
+  @tuned = Tuned { position, middle: gap.middle(), layout: game.drawn }
 }
 
 pub fn clear() { commit(Layout.blank(game.level.ink)) }

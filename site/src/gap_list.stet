@@ -9,25 +9,25 @@ import ./toolbar { IconButton }
 
 pub view GapList() {
   <div class="gaps" tabindex="-1">
-    for index, gap in drafting.openings key index { <GapTuner gap={gap} number={index + 1}/> }
+    for index, gap in drafting.openings key index { <GapTuner gap={gap} position={index}/> }
     if drafting.openings.is_empty() { <p class="muted">{instructions(drafting.tool)}</p> }
   </div>
 }
 
-view GapTuner(gap: Gap, number: Int) {
+view GapTuner(gap: Gap, position: Int) {
   <div class="gap">
     <IconButton
-      label="Narrow gap {number}"
+      label="Narrow gap {position + 1}"
       icon={icons.minus}
       disabled={gap.width() <= 1}
-      on.click={drafting.widen(gap, -1)}
+      on.click={drafting.widen(position, -1)}
     />
     <span><strong>"{gap.width()} mm"</strong>" " <small>{what_fits(gap, game.kinds)}</small></span>
     <IconButton
-      label="Widen gap {number}"
+      label="Widen gap {position + 1}"
       icon={icons.plus}
       disabled={gap.width() >= gaps.widest_gap}
-      on.click={drafting.widen(gap, 1)}
+      on.click={drafting.widen(position, 1)}
     />
   </div>
 }
