@@ -86,3 +86,13 @@ test "however three gaps are stacked, each press of a button changes its own gap
     }
   }
 }
+
+test "a jar's label doesn't hide the tag of a gap just above it" {
+  tab = open_tab("/")
+  drag(tab, 560, 490, 700, 490)
+  tab.click("Cut")
+  drag(tab, 605, 490, 655, 490)
+
+  // The tag has a dot for quarters, which is clear of the label's edge if it's below the gap.
+  expect [458.0, 525.0].any(y => shows(tab, 642, y, 0x9a72dc))
+}

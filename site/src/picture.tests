@@ -84,3 +84,15 @@ test "every kind of coin counts 3, 2, 1 where it's stuck, and shows each for a s
     expect written_at(Lettering.words, landing.place, within: 8.0).join("").contains("333322221111")
   }
 }
+
+test "the tags of two gaps that are side by side don't cover each other" {
+  tab = open_tab("/")
+  drag(tab, 100, 200, 600, 200)
+  tab.click("Cut")
+  drag(tab, 200, 200, 210, 200)
+  drag(tab, 236, 200, 225, 200)
+  one = Lettering.words.last_where(word => word.text == "10") else panic("a tag")
+  other = Lettering.words.last_where(word => word.text == "11") else panic("a tag")
+  expect (one.center.x - other.center.x).abs() >= 34.0
+    or (one.center.y - other.center.y).abs() >= 24.0
+}
