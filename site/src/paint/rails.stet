@@ -27,16 +27,26 @@ pub fn paint_slope(pen: Pen, rail: Segment) {
   write(pen, "{rail.degrees()}°", rail.middle() + side * 17.0.copysign(side.y), 14, pencil)
 }
 
-// A tag under a gap gives its width, and has a dot for each kind of coin that fits.
-pub fn paint_gap(pen: Pen, gap: Gap, kinds: [Kind]) {
+// A gap's tag gives its width, and has a dot for each kind of coin that fits.
+pub data Tag { gap: Gap, fitting: List<Kind>, left: F64, width: F64, y: F64 }
+
+pub fn place_tags(gaps: [Gap], kinds: [Kind]) -> List<Tag> {
+  var tags = List<Tag>()
+  for gap in gaps {
+    fitting = kinds.filter(kind => gap.fits(kind))
+    width = 34.0 + F64(fitting.size) * 12.0
+    left = (gap.middle().x - width / 2.0).clamp(2.0, scene.width - width - 2.0)
+    tags.push(Tag { gap, fitting, left, width, y: max(gap.near_side.y, gap.far_side.y) + 32.0 })
+  }
+
+  tags
+}
+
+pub fn paint_tag(pen: Pen, tag: Tag) {
   claim write.calls.size == 1
-  claim before write(_, text, _, _, _) { text == "{gap.width()}" }
+  claim before write(_, text, _, _, _) { text == "{tag.gap.width()}" }
 
-  fitting = kinds.filter(kind => gap.fits(kind))
-  width = 34.0 + F64(fitting.size) * 12.0
-  left = (gap.middle().x - width / 2.0).clamp(2.0, scene.width - width - 2.0)
-  y = max(gap.near_side.y, gap.far_side.y) + 32.0
-
+  Tag { gap, fitting, left, width, y } = tag
   join(pen, [gap.near_side, gap.far_side], 1, pencil)
   join(pen, [gap.middle(), Vector(gap.middle().x, y)], 1, pencil)
   box(pen, left, y - 12.0, width, 24, "white", corner: 12)
