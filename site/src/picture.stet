@@ -9,7 +9,7 @@ import ./paint/pen { Pen, faded, ribbon, write }
 import ./paint/pig { paint_pig }
 import ./paint/purse { paint_drop_zone, paint_purse }
 import ./paint/rails {
-  paint_crosshair, paint_guide, paint_handles, paint_rail, paint_slope, paint_tag, place_tags,
+  paint_crosshair, paint_gaps, paint_guide, paint_handles, paint_rail, paint_slope,
 }
 import ./paint/shower { paint_coins, paint_countdowns, paint_crosses, paint_paths }
 import ./playback
@@ -82,7 +82,7 @@ fn paint_drawing(pen: Pen) {
   }
 
   if playback.is_playing { return }
-  for tag in place_tags(drafting.openings, game.kinds) { paint_tag(pen, tag) }
+  paint_gaps(pen, drafting.openings, game.kinds)
 }
 
 // The pig shakes hardest just before each coin, and stops once it's empty.

@@ -50,10 +50,12 @@ test "each gap's tag gives its width, as the list does, and follows it as it's t
   expect tab.texts(css(".gap strong")) == ["21 mm", "41 mm"]
 }
 
-test "a rail's slope is written under it" {
+test "a rail's slope is written under it, or over it at the foot of the paper" {
   tab = open_tab("/")
   drag(tab, 100, 200, 600, 270)
   expect row(Lettering.words, [348], 252) == "8°"
+  drag(tab, 600, 490, 690, 490)
+  expect row(Lettering.words, [645], 473) == "0°"
 }
 
 test "the board says how many coins of each kind are still in the pig" {

@@ -4,12 +4,14 @@ import ../rules/clearance { thickness }
 import ../rules/coins { Kind }
 import ../rules/gaps { Gap }
 import ../rules/grid { Segment }
+import ../rules/layout { paper_bottom, paper_top }
 import ../rules/scene
 import ../rules/vector { Vector }
 import ./mint { metal }
 import ./pen { Pen, box, disc, ink, join, outline, ribbon, rule, write }
 
 const pencil = "#66708f"
+const tag_spacing = 26.0
 
 // A shorter rail has no room for its slope to be written under it.
 const shortest_labeled = 60.0
@@ -24,31 +26,58 @@ pub fn paint_slope(pen: Pen, rail: Segment) {
   if rail.length() < shortest_labeled { return }
 
   side = (rail.to.place() - rail.from.place()).direction().turned()
-  write(pen, "{rail.degrees()}°", rail.middle() + side * 17.0.copysign(side.y), 14, pencil)
+  down = side * 17.0.copysign(side.y)
+  offset = if fits_on_paper(rail.middle().y + down.y) { down } else { down * -1.0 }
+  write(pen, "{rail.degrees()}°", rail.middle() + offset, 14, pencil)
 }
 
 // A gap's tag gives its width, and has a dot for each kind of coin that fits.
-pub data Tag { gap: Gap, fitting: List<Kind>, left: F64, width: F64, y: F64 }
+data Tag { gap: Gap, fitting: List<Kind>, left: F64, width: F64, y: F64 }
 
-pub fn place_tags(gaps: [Gap], kinds: [Kind]) -> List<Tag> {
+fn place_tags(gaps: [Gap], kinds: [Kind]) -> List<Tag> {
   var tags = List<Tag>()
   for gap in gaps {
     fitting = kinds.filter(kind => gap.fits(kind))
     width = 34.0 + F64(fitting.size) * 12.0
     left = (gap.middle().x - width / 2.0).clamp(2.0, scene.width - width - 2.0)
-    tags.push(Tag { gap, fitting, left, width, y: max(gap.near_side.y, gap.far_side.y) + 32.0 })
+    neighbors = tags.filter(other => other.left < left + width and left < other.left + other.width)
+    tags.push(Tag { gap, fitting, left, width, y: free_height(gap, neighbors) })
   }
 
   tags
 }
 
-pub fn paint_tag(pen: Pen, tag: Tag) {
+// A tag goes as near to its gap as there's room on the paper, and below it sooner than above. If
+// there's no room at all, it covers another, and the list of gaps still has both.
+fn free_height(gap: Gap, neighbors: [Tag]) -> F64 {
+  below = max(gap.near_side.y, gap.far_side.y) + 32.0
+  above = min(gap.near_side.y, gap.far_side.y) - 32.0
+  heights = List
+    .filled_by(14, row => F64(row) * tag_spacing)
+    .flat_map(step => [below + step, above - step])
+    .filter(fits_on_paper)
+  heights.first_where(y => neighbors.all(tag => (tag.y - y).abs() >= tag_spacing)) else heights[0]
+}
+
+// Whether a tag or a label at this height is on the paper, where no jar or pig can cover it.
+fn fits_on_paper(y: F64) -> Bool { F64(paper_top + 12) <= y <= F64(paper_bottom - 12) }
+
+// The lines come first, so that none crosses a tag.
+pub fn paint_gaps(pen: Pen, gaps: [Gap], kinds: [Kind]) {
+  tags = place_tags(gaps, kinds)
+  for tag in tags {
+    join(pen, [tag.gap.near_side, tag.gap.far_side], 1, pencil)
+    join(pen, [tag.gap.middle(), Vector(tag.gap.middle().x, tag.y)], 1, pencil)
+  }
+
+  for tag in tags { paint_tag(pen, tag) }
+}
+
+fn paint_tag(pen: Pen, tag: Tag) {
   claim write.calls.size == 1
   claim before write(_, text, _, _, _) { text == "{tag.gap.width()}" }
 
   Tag { gap, fitting, left, width, y } = tag
-  join(pen, [gap.near_side, gap.far_side], 1, pencil)
-  join(pen, [gap.middle(), Vector(gap.middle().x, y)], 1, pencil)
   box(pen, left, y - 12.0, width, 24, "white", corner: 12)
   outline(pen, 1, pencil)
   write(pen, "{gap.width()}", Vector(left + 17.0, y), 15, ink)
