@@ -59,3 +59,8 @@ test "a drag that begins with ink is never refused for using too much" (
     return
   }
 }
+
+test "a short rail slides by its middle too" {
+  expect dragged(:move, [line(100, 200, 116, 200)], line(108, 200, 208, 300))
+    == [line(200, 300, 216, 300)]
+}
