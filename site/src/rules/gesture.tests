@@ -64,3 +64,20 @@ test "a short rail slides by its middle too" {
   expect dragged(:move, [line(100, 200, 116, 200)], line(108, 200, 208, 300))
     == [line(200, 300, 216, 300)]
 }
+
+type Reach = Int where 1 <= it <= 60
+
+test "at any reach, a rail's middle moves both of its ends, and an end moves alone" (
+  length: Ink,
+  reach: Reach,
+) {
+  rail = line(100, 200, F64(100 + length), 200)
+  (along, heights) = each((0.0, (250.0, 200.0)), (0.5, (250.0, 250.0)), (1.0, (200.0, 250.0)))
+  place = rail.from.place().toward(rail.to.place(), along) + Vector(0, F64(reach) / 2.0)
+  var gesture = Gesture.begin(:move, [rail], place, F64(reach)) else panic("missed")
+  gesture.pointer = place + Vector(0, 50)
+
+  moved = gesture.apply(Layout([rail], 900), []).rails[0]
+  wanted = line(100, heights.0, F64(100 + length), heights.1)
+  expect moved == wanted or moved == Segment { from: wanted.to, to: wanted.from }
+}
