@@ -45,7 +45,11 @@ fn grab(rails: [Segment], index: Int, place: Vector, reach: F64) -> Grip {
   rail = rails[index]
   is_nearer_start = rail.from.place().distance(place) < rail.to.place().distance(place)
   (end, anchor) = if is_nearer_start { (rail.from, rail.to) } else { (rail.to, rail.from) }
-  if end.place().distance(place) <= reach { :stretch(index, anchor, end) } else { :slide(index) }
+
+  // All of a short rail is within reach of an end, so its middle third is kept for sliding it.
+  is_at_end = end.place().distance(place) <= reach
+    and end.place().distance(rail.closest_to(place)) <= rail.length() / 3.0
+  if is_at_end { :stretch(index, anchor, end) } else { :slide(index) }
 }
 
 // Returns the layout as it would be if the gesture ended now. A rail's end snaps to the ends of the
