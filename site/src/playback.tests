@@ -155,3 +155,12 @@ test "when another tab saves, this one takes its rails, and drops its trial and 
   expect ink_left(tab) == 300 and tab.is_visible("Shake the pig") and tab.is_disabled("Undo")
   expect totals(tab) == "$0.00 $0.00 $0.00 $1.00"
 }
+
+test "rails that were cleared can still be brought back after another tab opens a level" {
+  tab = open_tab("/")
+  drag(tab, 100, 200, 400, 200)
+  tab.click("Clear the paper")
+  open_level(open_tab("/"), 2)
+  tab.press("ctrl+z")
+  expect ink_left(tab) == 300
+}
