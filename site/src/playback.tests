@@ -164,3 +164,32 @@ test "rails that were cleared can still be brought back after another tab opens 
   tab.press("ctrl+z")
   expect ink_left(tab) == 300
 }
+
+type Errand = open_a_level | draw_on_another_level | earn_stars | mute
+
+test "whatever else another tab saves, this one keeps its tool, its trial and its Undo" {
+  set_time_limit(120s)
+  tab = open_tab("/")
+  drag(tab, 210, 290, 530, 350)
+  if each(false, true) {
+    open_level(tab, 3)
+    open_level(tab, 1)
+  }
+
+  has_undo = not tab.is_disabled("Undo")
+  other = open_tab("/")
+  tab.click("Cut")
+  tab.click("Shake the pig")
+  match Errand.all[each(0..Errand.all.size)] {
+    :open_a_level => open_level(other, 2)
+    :draw_on_another_level => {
+      open_level(other, 2)
+      drag(other, 100, 200, 200, 200)
+    }
+    :earn_stars => run_trial(other)
+    :mute => other.click("Turn sound off")
+  }
+
+  expect tab.is_visible("Skip to the end") and tab.attribute("Cut", "aria-pressed") == "true"
+  expect has_undo == not tab.is_disabled("Undo")
+}
