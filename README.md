@@ -94,7 +94,7 @@ the page shows. Tests check when sounds are played, but nobody has listened to t
   Gaps are listed from left to right, but the one that's being tuned keeps its place.
 - Pressing the board or changing the rails during a trial skips to its end first.
 - A level can have up to 40 rails, each at least 8 mm long.
-- If another tab saves, this one takes its rails, and drops its own trial and Undo.
+- If another tab changes this level's rails, this one takes them, and drops its own trial and Undo.
 
 ## The code
 

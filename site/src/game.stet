@@ -16,13 +16,16 @@ Work is Json
 data Saved { work: Map<Text, Work> = Map(), last_opened: Text = "" }
 Saved is Json
 
-live saved = storage.slot("piggy-bank", Saved {}, on.outside_change: clear_the_desk())
+live saved = storage.slot("piggy-bank", Saved {}, on.outside_change: hear_another_tab())
 
 pub var level_index = levels.all.find_where(other => other.id == @saved.value.last_opened) else 0
 pub live level = levels.all[@level_index]
 pub live kinds = Kind.all.filter(kind => @level.scene.purse.has(kind))
 
 pub live drawn = restore(@saved.value.work.get(@level.id) else Work {}, @level.ink)
+
+// The rails that this tab's stroke, trial and Undo belong with.
+var known_rails = copy @drawn.rails
 
 // Saved rails may have been edited by hand, or drawn when the level had more ink.
 fn restore(work: Work, ink: Size) -> Layout {
@@ -34,6 +37,7 @@ pub fn save_rails(rails: [Segment]) {
   playback.skip_to_the_end()
   id = @level.id
   @saved.change(it => it.work.get_or_insert(id, Work {}).rails = rails)
+  @known_rails = rails
 }
 
 pub fn best_stars(level: Level) -> Stars { @saved.value.work.get(level.id)?.best_stars else 0 }
@@ -48,13 +52,18 @@ pub fn award(stars: Stars) {
 
 pub fn open(index: Size) {
   if index == @level_index { return }
-  clear_the_desk()
   @level_index = index
+  clear_the_desk()
   @saved.change(it => it.last_opened = levels.all[index].id)
+}
+
+fn hear_another_tab() {
+  if @drawn.rails != @known_rails { clear_the_desk() }
 }
 
 // Drops everything that belongs to the rails that were on the board.
 fn clear_the_desk() {
   drafting.reset()
   playback.reset()
+  @known_rails = @drawn.rails
 }

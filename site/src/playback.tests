@@ -145,7 +145,7 @@ test "the first coin lands at the same time on a slow screen and a fast one" {
   expect totals(tab) == "$0.00 $0.00 $0.25 $0.75"
 }
 
-test "when another tab saves, this one takes its rails, and drops its trial and its Undo" {
+test "when another tab changes the rails, this one takes them, and drops its trial and its Undo" {
   tab = open_tab("/")
   drag(tab, 100, 200, 200, 200)
   other = open_tab("/")
