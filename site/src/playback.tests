@@ -193,3 +193,14 @@ test "whatever else another tab saves, this one keeps its tool, its trial and it
   expect tab.is_visible("Skip to the end") and tab.attribute("Cut", "aria-pressed") == "true"
   expect has_undo == not tab.is_disabled("Undo")
 }
+
+test "a tab that has drawn nothing itself drops its trial each time that another changes the rails" {
+  other = open_tab("/")
+  drag(other, 100, 200, 200, 200)
+  tab = open_tab("/")
+  for (button, left) in [("Undo", 600), ("Redo", 500)] {
+    tab.click("Shake the pig")
+    other.click(button)
+    expect ink_left(tab) == left and tab.is_visible("Shake the pig")
+  }
+}
