@@ -47,15 +47,13 @@ fn place_tags(gaps: [Gap], kinds: [Kind]) -> List<Tag> {
   tags
 }
 
-// A tag goes as near to its gap as there's room on the paper, and below it sooner than above. If
-// there's no room at all, it covers another, and the list of gaps still has both.
+// A tag takes the first free place on the paper below its gap, or else above it. If there's no room
+// at all, it covers another, and the list of gaps still has both.
 fn free_height(gap: Gap, neighbors: [Tag]) -> F64 {
   below = max(gap.near_side.y, gap.far_side.y) + 32.0
   above = min(gap.near_side.y, gap.far_side.y) - 32.0
-  heights = List
-    .filled_by(14, row => F64(row) * tag_spacing)
-    .flat_map(step => [below + step, above - step])
-    .filter(fits_on_paper)
+  steps = List.filled_by(14, row => F64(row) * tag_spacing)
+  heights = (steps.map(step => below + step) + steps.map(step => above - step)).filter(fits_on_paper)
   heights.first_where(y => neighbors.all(tag => (tag.y - y).abs() >= tag_spacing)) else heights[0]
 }
 
