@@ -68,10 +68,11 @@ one which does is never refused; that a rail costs its length; that stars follow
 the coins' fates and the ink used; and that a jar is painted with its own kind's name, and a gap with
 its measured width. Where the paper's edges lie is only tested.
 
-**Where the proofs stop.** They don't rule out a panic. They share the code's conversions between
-millimeters and its grid, and those that reach into the page assume Stet's experimental model of pages.
-The ones about painting say what a painter asks for when it's called. That the page calls it with the
-current level and trial, and that the result shows on the canvas, is only tested.
+**Where the proofs stop.** No index or precondition can fail in a trial, its physics or its recording,
+but a panic elsewhere isn't ruled out. The proofs share the code's conversions between millimeters and
+its grid, and those that reach into the page assume Stet's experimental model of pages. The ones about
+painting say what a painter asks for when it's called. That the page calls it with the current level
+and trial, and that the result shows on the canvas, is only tested.
 
 **The rest is only tested:** the physics, that each level's solution earns three stars, that a trial is
 the same at several frame rates and when it's skipped, the tools, saving, a second tab, and what else

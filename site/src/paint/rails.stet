@@ -53,7 +53,8 @@ fn free_height(gap: Gap, neighbors: [Tag]) -> F64 {
   below = max(gap.near_side.y, gap.far_side.y) + 32.0
   above = min(gap.near_side.y, gap.far_side.y) - 32.0
   steps = List.filled_by(14, row => F64(row) * tag_spacing)
-  heights = (steps.map(step => below + step) + steps.map(step => above - step)).filter(fits_on_paper)
+  heights =
+    (steps.map(step => below + step) + steps.map(step => above - step)).filter(fits_on_paper)
   heights.first_where(y => neighbors.all(tag => (tag.y - y).abs() >= tag_spacing)) else heights[0]
 }
 

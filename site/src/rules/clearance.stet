@@ -1,5 +1,7 @@
 // Decides whether a coin may make a move. The physics only proposes moves, so however it rounds or
 // goes wrong, it can't push a coin through a rail or a narrow gap. gap_proof.stet proves that.
+must only panic explicitly
+
 import ./coins { Diameter }
 import ./grid { Point, Segment, units_per_mm }
 

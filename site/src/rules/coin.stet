@@ -1,4 +1,6 @@
 // One coin's way from the pig to wherever it ends.
+must only panic explicitly
+
 import ./clearance { has_room, may_move }
 import ./coins { Kind }
 import ./grid { Point, Segment }

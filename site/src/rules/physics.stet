@@ -1,4 +1,6 @@
 // How coins fall, bounce and roll. All of this is only a proposal, which clearance.stet may refuse.
+must only panic explicitly
+
 import ./clearance { thickness }
 import ./coins { Kind }
 import ./grid { Segment }

@@ -1,4 +1,6 @@
 // A trial, with the paths that its coins have taken and the order in which they landed.
+must only panic explicitly
+
 import ./coin { Coin, follows }
 import ./coins { Kind }
 import ./grid { Segment }

@@ -1,4 +1,6 @@
 // One emptying of the pig onto a set of rails. The same rails always give the same trial.
+must only panic explicitly
+
 import random
 import ./clearance { has_room }
 import ./layout { is_on_paper }
@@ -79,11 +81,13 @@ pub fn Trial.tick(edit self) {
   claim @coins.size == old @coins.size and @ticks == old @ticks + 1
   claim every i, coin in @coins { follows((old @coins)[i], coin, @scene, @solids) }
 
-  var bodies = @coins.filter_map(coin => if coin.is_loose() { some(coin.body) } else { none })
+  var bodies = @coins.filter(coin => coin.is_loose()).map(coin => coin.body)
   physics.step(edit bodies, @solids)
 
   var next = 0
-  for edit coin in @coins {
+  for i, edit coin in @coins {
+    invariant next == (old @coins)[..i].count(earlier => earlier.is_loose())
+
     if coin.is_loose() {
       coin.roll(bodies[next], @scene, @solids)
       next += 1

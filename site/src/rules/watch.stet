@@ -1,4 +1,6 @@
 // Notices that a coin is stuck, and counts down before giving up on it.
+must only panic explicitly
+
 import ./grid { Point, units_per_mm }
 import ./physics { ticks_per_second }
 
