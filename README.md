@@ -10,6 +10,19 @@ It's written in Stet, whose pages are experimental. It has been tried only in Ch
     stet prove
     stet test
 
+## Questions for the owner
+
+The spec doesn't settle these.
+
+- Should a press on the board skip a running trial? It does, as changing the rails does, and stuck
+  coins are then counted with no visible wait. It could be ignored instead.
+- Should opening another level finish the trial, and keep this level's Undo? It drops both, so that
+  trial earns no stars, and rails that were cleared can't be brought back.
+- Should the keyboard's pen show as soon as the board has the focus? It shows at the first key, so
+  Enter alone acts at the middle of the board.
+- If a later version gives a level less ink, what should happen to saved rails that cost more? The
+  paper is shown blank, and the next stroke replaces them. Those that fit could be kept.
+
 ## How to play
 
 **Draw** a slope of about 8°, **Cut** gaps in it, and **Shake the pig**. Each gap is tagged with its
@@ -51,8 +64,9 @@ proved that:
 - A coin makes a proposed move just when it's allowed.
 - No part of an allowed move takes its center across such a gap, between any two places on those.
 
-That coins do get through wider gaps is only tested. So is measuring a gap, and that coins and rails
-are painted at their true sizes.
+That coins do get through wider gaps is only tested. So is finding and measuring the gaps, placing
+their tags, and that coins and rails are painted at their true sizes. The check doesn't cover the
+space beside another coin.
 
 **Stuck coins are counted as spilled after a visible wait.** It's proved that:
 
@@ -93,8 +107,7 @@ the page shows. Tests check when sounds are played, but nobody has listened to t
   or a jar's rim, with nothing else in the way. One between two fixed things, such as two jars, has none.
 - Tuning a gap moves the rail's end, or the whole rail if the gap is beside it. Joined ends stay joined.
   Gaps are listed from left to right, but the one that's being tuned keeps its place.
-- Pressing the board or changing the rails during a trial skips to its end first.
-- A level can have up to 40 rails, each at least 8 mm long.
+- A level can have up to 40 rails, each at least 8 mm long, to the nearest millimeter.
 - If another tab changes this level's rails, this one takes them, and drops its own trial and Undo.
 
 ## The code
