@@ -43,3 +43,9 @@ pub fn run_trial(tab: BrowserTab) {
 pub fn totals(tab: BrowserTab) -> Text { tab.texts(css(".takings strong, .totals dd")).join(" ") }
 
 pub fn open_level(tab: BrowserTab, number: Int) { tab.click(css("[role=tab]:nth-child({number})")) }
+
+// On level 1, every coin gets stuck in the cup, which costs 200 mm.
+pub fn draw_cup(tab: BrowserTab) {
+  drag(tab, 180, 320, 240, 400)
+  drag(tab, 300, 320, 240, 400)
+}
