@@ -12,6 +12,7 @@ import ./ledger { Totals }
 import ./level_tabs { LevelTabs }
 import ./paint/pen { CanvasLettering, Lettering }
 import ./playback
+import ./rules/recording
 import ./sound { Speaker }
 import ./toolbar { IconButton, Toolbar }
 import ./verdict { Verdict }
@@ -19,6 +20,9 @@ import ./web_audio { WebAudio }
 
 with Lettering = CanvasLettering {}
 with Speaker = WebAudio {}
+
+// A trial is played out at once only if the player skips it, changes the rails or leaves the level.
+claim never uses recording.Recording.finish except [playback.shake_or_skip, playback.make_way_for, game.open]
 
 view Page() {
   <main class="game" on.keydown={commands.hear(event)}>

@@ -1,5 +1,5 @@
 import test_tabs { BrowserTab, open_tab, wait }
-import ./helpers { click_at, draw_cup, ink_left, point, shows, totals }
+import ./helpers { board, click_at, draw_cup, ink_left, point, shows, totals, touch }
 
 with test_tabs
 
@@ -50,4 +50,69 @@ test "a held press leaves the trial running until its rail shows" {
   expect is_played_out(tab)
   tab.pointer_up()
   expect ink_left(tab) == 300
+}
+
+type Hand = mouse | finger | keyboard
+
+// The keyboard's pen sets out from (450, 300), so this place is below that and to its left.
+fn Hand.press(self, tab: BrowserTab, x: Int, y: Int) {
+  match self {
+    :mouse => {
+      point(tab, F64(x), F64(y))
+      tab.pointer_down()
+    }
+    :finger => touch(tab, F64(x), F64(y))
+    :keyboard => {
+      tab.focus("Draw")
+      tab.focus(board)
+      for _ in x..450 by 10 { tab.press("left") }
+      for _ in 300..y by 10 { tab.press("down") }
+      tab.press("enter")
+    }
+  }
+}
+
+fn Hand.release(self, tab: BrowserTab) {
+  match self {
+    :mouse => tab.pointer_up()
+    :finger => tab.finger_up()
+    :keyboard => tab.press("enter")
+  }
+}
+
+// The places are blank paper, the end of a rail, and its middle.
+test "with any hand and any tool, a press finishes the trial just when it changes a rail" {
+  set_time_limit(120s)
+  hand = each(Hand.mouse, Hand.finger, Hand.keyboard)
+  tab = one_second_into_the_cup()
+  for tool in ["Draw", "Move", "Cut", "Erase"] {
+    tab.click(tool)
+    for (x, y, is_on_rail) in [(440, 300, false), (300, 320, true), (270, 360, true)] {
+      changes_a_rail = is_on_rail and (tool == "Cut" or tool == "Erase")
+      hand.press(tab, x, y)
+      wait(400ms)
+      expect if changes_a_rail { is_played_out(tab) } else { is_still_running(tab) }
+      hand.release(tab)
+      expect if changes_a_rail { is_played_out(tab) } else { is_still_running(tab) }
+      if changes_a_rail {
+        for key in ["ctrl+z", "s"] { tab.press(key) }
+      }
+    }
+  }
+}
+
+test "a stroke that has finished the trial can be called off, but the trial stays finished" {
+  tab = one_second_into_the_cup()
+  for tool in ["Draw", "Move", "Cut", "Erase"] {
+    tab.click(tool)
+    expect is_still_running(tab)
+    Hand.mouse.press(tab, 270, 360)
+    point(tab, 320, 360)
+    expect is_played_out(tab)
+    tab.press("escape")
+    tab.pointer_up()
+    wait(1s)
+    expect is_played_out(tab) and ink_left(tab) == 400
+    tab.press("s")
+  }
 }

@@ -32,9 +32,8 @@ fn restore(work: Work, ink: Size) -> Layout {
   Layout(work.rails, ink) catch _ { Layout.blank(ink) }
 }
 
-// A trial is played out first, so that coins are never shown among rails that aren't theirs.
 pub fn save_rails(rails: [Segment]) {
-  playback.skip_to_the_end()
+  playback.make_way_for(rails)
   id = @level.id
   @saved.change(it => it.work.get_or_insert(id, Work {}).rails = rails)
   @known_rails = rails

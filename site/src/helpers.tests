@@ -18,6 +18,10 @@ pub fn drag(tab: BrowserTab, from_x: F64, from_y: F64, to_x: F64, to_y: F64) {
 
 pub fn click_at(tab: BrowserTab, x: F64, y: F64) { drag(tab, x, y, x, y) }
 
+pub fn touch(tab: BrowserTab, x: F64, y: F64) {
+  tab.finger_down(board, x * scale(tab), y * scale(tab))
+}
+
 // Reads the 500 in "Ink: 100 mm used, 500 left".
 pub fn ink_left(tab: BrowserTab) -> Int? { tab.texts(css(".ink"))[0].split(' ').list()[4].to_int() }
 

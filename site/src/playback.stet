@@ -2,6 +2,7 @@
 import ./drafting
 import ./game
 import ./rules/coins { Kind }
+import ./rules/grid { Segment }
 import ./rules/layout { Layout }
 import ./rules/physics { ticks_per_second }
 import ./rules/recording { Recording }
@@ -75,6 +76,12 @@ pub fn skip_to_the_end() {
   if not @is_playing { return }
   if edit @latest is some(latest) { latest.finish() }
   award_if_finished()
+}
+
+// A trial is played out before other rails show, so that coins never roll among rails that aren't
+// theirs.
+pub fn make_way_for(rails: [Segment]) {
+  if rails != @tried.rails { skip_to_the_end() }
 }
 
 fn award_if_finished() {
