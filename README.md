@@ -14,8 +14,6 @@ It's written in Stet, whose pages are experimental. It has been tried only in Ch
 
 The spec doesn't settle these.
 
-- Should a press on the board skip a running trial? It does, as changing the rails does, and stuck
-  coins are then counted with no visible wait. It could be ignored instead.
 - Should opening another level finish the trial, and keep this level's Undo? It drops both, so that
   trial earns no stars, and rails that were cleared can't be brought back.
 - Should the keyboard's pen show as soon as the board has the focus? It shows at the first key, so
@@ -73,9 +71,12 @@ space beside another coin.
 - A countdown runs just when its coin has been still for long enough, as defined below.
 - A coin is counted as stuck only after all three seconds of it, and is then added to the spilled money.
 - Painting the countdowns writes the seconds that are left on every coin that has one.
+- Only the code for skipping to the end, changing the rails or opening a level asks for a trial to be
+  finished at once, which cuts the wait short.
 
-That the page plays those seconds in real time, that the pig doesn't hide them, and that no coin sinks
-into another, is only tested. Skipping to the end skips that wait too.
+That this code does so just when you skip, change a rail or leave the level is only tested. So is that
+the page plays those seconds in real time, that the pig doesn't hide them, and that no coin sinks into
+another.
 
 **It's also proved** that a layout keeps to the paper, its ink and the limits on rails below, and that
 one which does is never refused; that a rail costs its length; that stars follow the rule above from
@@ -108,6 +109,9 @@ the page shows. Tests check when sounds are played, but nobody has listened to t
 - Tuning a gap moves the rail's end, or the whole rail if the gap is beside it. Joined ends stay joined.
   Gaps are listed from left to right, but the one that's being tuned keeps its place.
 - A level can have up to 40 rails, each at least 8 mm long, to the nearest millimeter.
+- A press that changes no rail leaves a trial running, however long it's held. Changing the rails
+  finishes the trial, as skipping does. A stroke does that as soon as the rails on show differ from
+  the trial's, and calling it off doesn't restart the trial.
 - If another tab changes this level's rails, this one takes them, and drops its own trial and Undo.
 
 ## The code

@@ -30,6 +30,14 @@ pub live guides: List<Segment> = if @has_guides { game.level.solution } else { [
 pub live shown = preview(game.drawn, @stroke, @guides)
 pub live openings = list_gaps(@shown, game.level.scene.solids(), @tuned)
 
+// A stroke finishes a running trial as soon as it shows other rails, and not before.
+task follow_the_stroke {
+  run while @stroke is not none
+  restart on @shown
+
+  playback.make_way_for(@shown.rails)
+}
+
 fn preview(drawn: Layout, unfinished: Gesture?, magnets: [Segment]) -> Layout {
   (unfinished else return drawn).apply(drawn, magnets) catch _ { drawn }
 }
@@ -53,7 +61,6 @@ pub fn choose(chosen: Tool) {
 }
 
 pub fn press(place: Vector, reach: F64) {
-  playback.skip_to_the_end()
   @stroke = Gesture.begin(@tool, game.drawn.rails, place, reach)
 }
 

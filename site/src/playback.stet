@@ -22,6 +22,8 @@ pub var spotlight: Kind? = none
 
 pub live is_playing = @latest is some(latest) and not latest.is_finished()
 
+tested claim if @is_playing { drafting.shown == @tried }
+
 pub live outcomes = match @latest {
   some(latest) => tally.outcomes(latest.trial)
   none => game.level.scene.purse.map(kind => Outcome { kind, fate: none })

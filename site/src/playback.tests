@@ -83,7 +83,7 @@ test "the pig doesn't hide the countdown or the cross of a coin that's stuck beh
   expect shows(tab, 234.5, 109.5, countdown)
 }
 
-test "touching the rails in the middle of a trial plays it out first" {
+test "changing the rails in the middle of a trial plays it out first" {
   tab = open_tab("/")
   drag(tab, 210, 290, 530, 350)
   tab.click("Shake the pig")
@@ -92,6 +92,7 @@ test "touching the rails in the middle of a trial plays it out first" {
   } else {
     point(tab, 370, 320)
     tab.pointer_down()
+    point(tab, 370, 420)
   }
 
   expect totals(tab) == "$1.00 $0.00 $0.00 $0.00"
