@@ -1,5 +1,5 @@
 import test_tabs { BrowserTab, open_tab, wait }
-import ./helpers { board, click_at, draw_cup, ink_left, point, shows, totals, touch }
+import ./helpers { board, click_at, drag, draw_cup, ink_left, point, shows, totals, touch }
 
 with test_tabs
 
@@ -115,4 +115,21 @@ test "a stroke that has finished the trial can be called off, but the trial stay
     expect is_played_out(tab) and ink_left(tab) == 400
     tab.press("s")
   }
+}
+
+test "a finger's cut that falls beyond a rail's end leaves the trial running" {
+  tab = one_second_into_the_cup()
+  tab.click("Cut")
+  touch(tab, 165, 300)
+  tab.finger_up()
+  expect ink_left(tab) == 400 and is_still_running(tab)
+}
+
+test "a shaky click on an end that snaps back into place leaves the trial running" {
+  tab = open_tab("/")
+  drag(tab, 210, 290, 530, 350)
+  tab.click("Move")
+  tab.click("Shake the pig")
+  drag(tab, 210, 290, 212, 291)
+  expect ink_left(tab) == 274 and is_still_running(tab)
 }
