@@ -81,3 +81,30 @@ test "at any reach, a rail's middle moves both of its ends, and an end moves alo
   wanted = line(100, heights.0, F64(100 + length), heights.1)
   expect moved == wanted or moved == Segment { from: wanted.to, to: wanted.from }
 }
+
+// Neither the order of the rails shows, nor which end of one comes first.
+fn look_alike(these: [Segment], those: [Segment]) -> Bool {
+  (these + those).all(rail => {
+    ways = [rail, Segment { from: rail.to, to: rail.from }]
+    these.count(other => ways.has(other)) == those.count(other => ways.has(other))
+  })
+}
+
+type Offset = Int where -36 <= it <= 36
+
+test "a gesture that changes nothing to the eye leaves the rails just as they were" (
+  miss: (Offset, Offset),
+  shift: (Offset, Offset),
+) {
+  rails = [level_rail, line(100, 200, 100, 300), line(300, 200, 360, 280)]
+  for tool in Tool.all {
+    for rail in rails {
+      for target in [rail.from.place(), rail.middle(), rail.to.place()] {
+        start = target + Vector(F64(miss.0), F64(miss.1))
+        drag = Segment.between(start, start + Vector(F64(shift.0), F64(shift.1)))
+        left = dragged(tool, rails, drag) catch _ { continue }
+        expect look_alike(left, rails) == (left == rails)
+      }
+    }
+  }
+}
