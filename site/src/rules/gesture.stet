@@ -66,12 +66,16 @@ pub fn Gesture.apply(self, before: Layout, guides: [Segment]) -> Layout {
     :stretch(index, anchor, end) => {
       if shift == Vector {} { return before }
       ink = before.ink_left() + ink_for(rails.remove(index))
-      rails.insert(index, reach_for(anchor, snap(end.place() + shift, rails + guides), ink))
+      stretched = reach_for(anchor, snap(end.place() + shift, rails + guides), ink)
+      if stretched.to == end { return before }
+      rails.insert(index, stretched)
     }
     :slide(index) => rails[index] = slid(rails[index], shift)
     :cut(index) => {
       rail = rails.remove(index)
-      rails += cut(rail, @start, @pointer)
+      pieces = cut(rail, @start, @pointer)
+      if pieces == [rail] { return before }
+      rails += pieces
     }
     :erase(index) => _ = rails.remove(index)
   }
