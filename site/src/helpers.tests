@@ -25,6 +25,8 @@ pub fn touch(tab: BrowserTab, x: F64, y: F64) {
 // Reads the 500 in "Ink: 100 mm used, 500 left".
 pub fn ink_left(tab: BrowserTab) -> Int? { tab.texts(css(".ink"))[0].split(' ').list()[4].to_int() }
 
+pub fn ink_used(tab: BrowserTab) -> Int? { tab.texts(css(".ink"))[0].split(' ').list()[1].to_int() }
+
 pub fn has_rail_at(tab: BrowserTab, x: F64, y: F64) -> Bool { shows(tab, x, y, 0x23305c) }
 
 pub fn color_at(tab: BrowserTab, x: F64, y: F64) -> TestColor {
@@ -53,3 +55,6 @@ pub fn draw_cup(tab: BrowserTab) {
   drag(tab, 180, 320, 240, 400)
   drag(tab, 300, 320, 240, 400)
 }
+
+// On level 1, the slope earns three stars, and costs 326 mm.
+pub fn draw_slope(tab: BrowserTab) { drag(tab, 210, 290, 530, 350) }
