@@ -14,8 +14,7 @@ It's written in Stet, whose pages are experimental. It has been tried only in Ch
 
 The spec doesn't settle these.
 
-- Should opening another level finish the trial, and keep this level's Undo? It drops both, so that
-  trial earns no stars, and rails that were cleared can't be brought back.
+- Should opening another level finish the trial? It drops it, so that trial earns no stars.
 - Should the keyboard's pen show as soon as the board has the focus? It shows at the first key, so
   Enter alone acts at the middle of the board.
 - If a later version gives a level less ink, what should happen to saved rails that cost more? The
@@ -112,7 +111,10 @@ the page shows. Tests check when sounds are played, but nobody has listened to t
 - A press that changes no rail leaves a trial running, however long it's held. Changing the rails
   finishes the trial, as skipping does. A stroke does that as soon as the rails on show differ from
   the trial's, and calling it off doesn't restart the trial.
-- If another tab changes this level's rails, this one takes them, and drops its own trial and Undo.
+- Each level keeps its own Undo and Redo until the page is closed or reloaded. They change only the
+  level on show, only to rails that it had before, and never undo what another tab did.
+- If another tab changes a level's rails, this one takes them, and drops that level's Undo and Redo,
+  whether or not it's on show. If it is, its trial is dropped too. The other levels keep theirs.
 
 ## The code
 

@@ -90,10 +90,12 @@ test "saved rails are loaded only if the level has the ink for them" {
   expect ink_left(tab) == left
 }
 
-test "rails can still be drawn when nothing can be saved" {
+test "rails can still be drawn and undone when nothing can be saved" {
   tab = open_tab("/")
   tab.set_storage_full(true)
   drag(tab, 100, 200, 200, 200)
   drag(tab, 100, 300, 200, 300)
   expect ink_left(tab) == 400
+  tab.click("Undo")
+  expect ink_left(tab) == 500
 }

@@ -7,11 +7,16 @@ import ./rules/gaps { Gap }
 import ./rules/gesture { Gesture, Tool }
 import ./rules/grid { Segment }
 import ./rules/layout { Layout, Refusal, max_rails }
+import ./rules/levels
 import ./rules/vector { Vector }
 
 pub var tool = Tool.draw
 pub var stroke: Gesture? = none
-pub var history = History<Layout>.new()
+
+// There's one for each level.
+var histories = List.filled(levels.all.size, History<Layout>.new())
+pub live can_undo = @histories[game.level_index].can_undo()
+pub live can_redo = @histories[game.level_index].can_redo()
 
 // The gap that was tuned last: its position in the list, its middle, and the rails that resulted.
 data Tuned { position: Int, middle: Vector, layout: Layout }
@@ -93,7 +98,7 @@ pub fn clear() { commit(Layout.blank(game.level.ink)) }
 fn commit(next: Layout) {
   cancel()
   if next == game.drawn { return }
-  @history.record(game.drawn)
+  @histories[game.level_index].record(game.drawn)
   game.save_rails(next.rails)
 }
 
@@ -107,21 +112,24 @@ fn explain(refusal: Refusal) {
 }
 
 pub fn step_back() {
+  game.catch_up()
   var restored = copy game.drawn
   cancel()
-  if @history.undo(edit restored) { game.save_rails(restored.rails) }
+  if @histories[game.level_index].undo(edit restored) { game.save_rails(restored.rails) }
 }
 
 pub fn step_forward() {
+  game.catch_up()
   var restored = copy game.drawn
   cancel()
-  if @history.redo(edit restored) { game.save_rails(restored.rails) }
+  if @histories[game.level_index].redo(edit restored) { game.save_rails(restored.rails) }
 }
+
+pub fn forget_history(level_index: Size) { @histories[level_index].clear() }
 
 pub fn toggle_guides() { @wants_guides = not @has_guides }
 
 pub fn reset() {
   @wants_guides = none
   choose(:draw)
-  @history.clear()
 }

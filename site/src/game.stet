@@ -16,27 +16,29 @@ Work is Json
 data Saved { work: Map<Text, Work> = Map(), last_opened: Text = "" }
 Saved is Json
 
+fn Saved.rails_on(self, level: Level) -> List<Segment> { @work.get(level.id)?.rails else [] }
+
 live saved = storage.slot("piggy-bank", Saved {}, on.outside_change: hear_another_tab())
 
 pub var level_index = levels.all.find_where(other => other.id == @saved.value.last_opened) else 0
 pub live level = levels.all[@level_index]
 pub live kinds = Kind.all.filter(kind => @level.scene.purse.has(kind))
 
-pub live drawn = restore(@saved.value.work.get(@level.id) else Work {}, @level.ink)
+pub live drawn = restore(@saved.value.rails_on(@level), @level.ink)
 
-// The rails that this tab's stroke, trial and Undo belong with.
-var known_rails = copy @drawn.rails
+// For each level, the rails that this tab's Undo belongs with, as do its stroke and trial.
+var known_rails = levels.all.map(other => @saved.value.rails_on(other))
 
 // Saved rails may have been edited by hand, or drawn when the level had more ink.
-fn restore(work: Work, ink: Size) -> Layout {
-  Layout(work.rails, ink) catch _ { Layout.blank(ink) }
+fn restore(rails: [Segment], ink: Size) -> Layout {
+  Layout(rails, ink) catch _ { Layout.blank(ink) }
 }
 
 pub fn save_rails(rails: [Segment]) {
   playback.make_way_for(rails)
   id = @level.id
   @saved.change(it => it.work.get_or_insert(id, Work {}).rails = rails)
-  @known_rails = rails
+  @known_rails[@level_index] = rails
 }
 
 pub fn best_stars(level: Level) -> Stars { @saved.value.work.get(level.id)?.best_stars else 0 }
@@ -56,13 +58,24 @@ pub fn open(index: Size) {
   @saved.change(it => it.last_opened = levels.all[index].id)
 }
 
-fn hear_another_tab() {
-  if @drawn.rails != @known_rails { clear_the_desk() }
+// A tab hears of another's saves a moment late, and misses them while it's frozen.
+pub fn catch_up() {
+  @saved.read_again()
+  hear_another_tab()
 }
 
-// Drops everything that belongs to the rails that were on the board.
+fn hear_another_tab() {
+  for index, other in levels.all {
+    rails = @saved.value.rails_on(other)
+    if rails == @known_rails[index] { continue }
+    @known_rails[index] = rails
+    drafting.forget_history(index)
+    if index == @level_index { clear_the_desk() }
+  }
+}
+
+// Drops the stroke and the trial, which belong to the rails that were on the board.
 fn clear_the_desk() {
   drafting.reset()
   playback.reset()
-  @known_rails = @drawn.rails
 }

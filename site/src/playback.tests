@@ -177,7 +177,6 @@ test "whatever else another tab saves, this one keeps its tool, its trial and it
     open_level(tab, 1)
   }
 
-  has_undo = not tab.is_disabled("Undo")
   other = open_tab("/")
   tab.click("Cut")
   tab.click("Shake the pig")
@@ -192,7 +191,7 @@ test "whatever else another tab saves, this one keeps its tool, its trial and it
   }
 
   expect tab.is_visible("Skip to the end") and tab.attribute("Cut", "aria-pressed") == "true"
-  expect has_undo == not tab.is_disabled("Undo")
+  expect tab.is_enabled("Undo")
 }
 
 test "a tab that has drawn nothing itself drops its trial each time that another changes the rails" {

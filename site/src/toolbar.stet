@@ -15,13 +15,13 @@ pub view Toolbar() {
       <IconButton
         label="Undo"
         icon={icons.undo_2}
-        disabled={not drafting.history.can_undo()}
+        disabled={not drafting.can_undo}
         on.click={drafting.step_back()}
       />
       <IconButton
         label="Redo"
         icon={icons.redo_2}
-        disabled={not drafting.history.can_redo()}
+        disabled={not drafting.can_redo}
         on.click={drafting.step_forward()}
       />
       <IconButton
