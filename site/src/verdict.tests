@@ -1,5 +1,5 @@
 import test_tabs { BrowserTab, css, open_tab, wait }
-import ./helpers { drag, open_level, run_trial, shows, totals }
+import ./helpers { drag, draw_slope, open_level, run_trial, shows, totals }
 
 with test_tabs
 
@@ -15,6 +15,24 @@ test "a trial that's watched to its end earns its stars, and leads to the next l
   expect tab.has_text(css("h3"), "Perfect, and thrifty!") and stars_on_first_tab(tab) == 3
   tab.click("Next level")
   expect tab.texts(css("h2")) == ["2. Mind the gap"]
+}
+
+test "a winning trial earns its stars when it's left for another level" {
+  quarter_path = 0x9a72dc
+  tab = open_tab("/")
+  tab.set_frame_rate(5)
+  draw_slope(tab)
+  tab.click("Shake the pig")
+  wait(2s)
+  under_the_pig = List.filled_by(20, i => 230.0 + F64(i))
+  expect under_the_pig.any(x => shows(tab, x, 205, quarter_path))
+
+  open_level(tab, 2)
+  expect stars_on_first_tab(tab) == 3 and tab.count(css("[role=tab] .earned")) == 3
+  expect totals(tab) == "$0.00 $0.00 $0.00 $1.50"
+  expect not under_the_pig.any(x => shows(tab, x, 205, quarter_path))
+  tab.reload()
+  expect stars_on_first_tab(tab) == 3
 }
 
 test "too much ink costs a star, which rubbing out the rail afterward doesn't win back" {
