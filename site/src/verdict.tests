@@ -35,6 +35,25 @@ test "a winning trial earns its stars when it's left for another level" {
   expect stars_on_first_tab(tab) == 3
 }
 
+// Watched to the end, these rails earn 0, 2, 0, 3 and 2 stars.
+test "whenever a trial is left, its level keeps the best stars so far, and no other gets any" {
+  set_time_limit(120s)
+  watched = each(0s, 3s, 5s)
+  tab = open_tab("/")
+  tab.set_frame_rate(4)
+  for (x, y, best) in [(400, 330, 0), (130, 260, 2), (400, 330, 2), (210, 290, 3), (130, 260, 3)] {
+    drag(tab, F64(x), F64(y), 530, 350)
+    tab.click("Shake the pig")
+    wait(watched)
+    open_level(tab, 2)
+    expect stars_on_first_tab(tab) == best and tab.count(css("[role=tab] .earned")) == best
+
+    open_level(tab, 1)
+    expect tab.is_visible("Shake the pig") and totals(tab) == "$0.00 $0.00 $0.00 $1.00"
+    tab.click("Clear the paper")
+  }
+}
+
 test "too much ink costs a star, which rubbing out the rail afterward doesn't win back" {
   tab = open_tab("/")
   drag(tab, 130, 260, 530, 350)
