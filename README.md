@@ -14,7 +14,6 @@ It's written in Stet, whose pages are experimental. It has been tried only in Ch
 
 The spec doesn't settle these.
 
-- Should opening another level finish the trial? It drops it, so that trial earns no stars.
 - Should the keyboard's pen show as soon as the board has the focus? It shows at the first key, so
   Enter alone acts at the middle of the board.
 - If a later version gives a level less ink, what should happen to saved rails that cost more? The
@@ -111,6 +110,8 @@ the page shows. Tests check when sounds are played, but nobody has listened to t
 - A press that changes no rail leaves a trial running, however long it's held. Changing the rails
   finishes the trial, as skipping does. A stroke does that as soon as the rails on show differ from
   the trial's, and calling it off doesn't restart the trial.
+- Leaving a level during a trial gives it the stars that watching to the end would have. Best stars
+  never go down. Any level opens with a full pig and no trial.
 - Each level keeps its own Undo and Redo until the page is closed or reloaded. They change only the
   level on show, only to rails that it had before, and never undo what another tab did.
 - If another tab changes a level's rails, this one takes them, and drops that level's Undo and Redo,

@@ -53,6 +53,9 @@ pub fn award(stars: Stars) {
 
 pub fn open(index: Size) {
   if index == @level_index { return }
+
+  // The stars go to the level on show, so its trial has to be played out first.
+  playback.skip_to_the_end()
   @level_index = index
   clear_the_desk()
   @saved.change(it => it.last_opened = levels.all[index].id)
