@@ -14,8 +14,6 @@ It's written in Stet, whose pages are experimental. It has been tried only in Ch
 
 The spec doesn't settle these.
 
-- Should the keyboard's pen show as soon as the board has the focus? It shows at the first key, so
-  Enter alone acts at the middle of the board.
 - If a later version gives a level less ink, what should happen to saved rails that cost more? The
   paper is shown blank, and the next stroke replaces them. Those that fit could be kept.
 
@@ -116,6 +114,9 @@ the page shows. Tests check when sounds are played, but nobody has listened to t
   level on show, only to rails that it had before, and never undo what another tab did.
 - If another tab changes a level's rails, this one takes them, and drops that level's Undo and Redo,
   whether or not it's on show. If it is, its trial is dropped too. The other levels keep theirs.
+- The keyboard's pen shows as soon as the keyboard brings the focus to the board, and a mouse or a
+  finger hides it. While it's hidden, Enter only shows it, in the middle of the board. So the keyboard
+  never starts a stroke where its pen isn't showing.
 
 ## The code
 

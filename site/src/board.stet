@@ -16,6 +16,9 @@ fn watch_size(canvas: HTMLCanvasElement) {
 
 fn pixels(mm: F64) -> Int { (mm * @pixels_per_mm).round().to_int_clamped(1, 8000) }
 
+// A mouse or a finger gives the board the focus too, but the browser doesn't make that visible.
+fn has_keyboard_focus() -> Bool { document.element("canvas#board").matches(":focus-visible") }
+
 pub view Board() {
   <canvas
     id="board"
@@ -30,6 +33,7 @@ pub view Board() {
     on.pointerup={hands.pointer_up(event)}
     on.pointercancel={hands.pointer_cancel(event)}
     on.keydown={hands.key_down(event)}
+    on.focus={if has_keyboard_focus() { hands.show_crosshair() }}
     on.blur={hands.leave()}
     on.mount={watch_size(element)}
   ></canvas>

@@ -13,7 +13,7 @@ const first_crosshair = Vector(450, 300)
 // The pointer that began the stroke, or none if the keyboard did. Nothing else can move or end it.
 var owner: Int? = none
 
-// Where the keyboard's pen is, while that's in use.
+// Where the keyboard's pen is, while it shows.
 pub var crosshair: Vector? = none
 
 fn place_of(event: PointerEvent) -> Vector {
@@ -55,8 +55,8 @@ pub fn key_down(event: KeyEvent) {
     place = onto_paper(place + direction * if event.shift { 1.0 } else { 10.0 })
     drafting.move_to(place)
   } else if event.key == "Enter" and not event.repeat {
-    @owner = none
-    if drafting.stroke is none { drafting.press(place, pen_reach) } else { drafting.release() }
+    // If the pen is hidden, Enter only shows it.
+    if @crosshair is some(pen) { start_or_end_stroke(pen) }
   } else {
     return
   }
@@ -64,6 +64,13 @@ pub fn key_down(event: KeyEvent) {
   @crosshair = place
   event.prevent_default()
 }
+
+fn start_or_end_stroke(place: Vector) {
+  @owner = none
+  if drafting.stroke is none { drafting.press(place, pen_reach) } else { drafting.release() }
+}
+
+pub fn show_crosshair() { @crosshair = first_crosshair }
 
 pub fn leave() {
   if @owner is none { drafting.cancel() }
