@@ -10,13 +10,6 @@ It's written in Stet, whose pages are experimental. It has been tried only in Ch
     stet prove
     stet test
 
-## Questions for the owner
-
-The spec doesn't settle these.
-
-- If a later version gives a level less ink, what should happen to saved rails that cost more? The
-  paper is shown blank, and the next stroke replaces them. Those that fit could be kept.
-
 ## How to play
 
 **Draw** a slope of about 8°, **Cut** gaps in it, and **Shake the pig**. Each gap is tagged with its
@@ -86,8 +79,9 @@ painting say what a painter asks for when it's called. That the page calls it wi
 and trial, and that the result shows on the canvas, is only tested.
 
 **The rest is only tested:** the physics, that each level's solution earns three stars, that a trial is
-the same at several frame rates and when it's skipped, the tools, saving, a second tab, and what else
-the page shows. Tests check when sounds are played, but nobody has listened to them.
+the same at several frame rates and when it's skipped, that coins roll only among their own rails, the
+stars for a trial that's left, the tools, the keyboard's pen, Undo and Redo, saving, a second tab, and
+what else the page shows. Tests check when sounds are played, but nobody has listened to them.
 
 ## What was decided
 
@@ -105,6 +99,8 @@ the page shows. Tests check when sounds are played, but nobody has listened to t
 - Tuning a gap moves the rail's end, or the whole rail if the gap is beside it. Joined ends stay joined.
   Gaps are listed from left to right, but the one that's being tuned keeps its place.
 - A level can have up to 40 rails, each at least 8 mm long, to the nearest millimeter.
+- Saved rails that cost more than a level's ink show as blank paper. A level's ink will never be
+  lowered, so no player should meet that.
 - A press that changes no rail leaves a trial running, however long it's held. Changing the rails
   finishes the trial, as skipping does. A stroke does that as soon as the rails on show differ from
   the trial's, and calling it off doesn't restart the trial.
