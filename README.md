@@ -120,7 +120,8 @@ what else the page shows. Tests check when sounds are played, but nobody has lis
   watch, tally, layout, scene, gap_proof and slot_proof.
 - site/src/paint draws the parts of the board, and picture.stet puts them together. The claims are in
   cabinet, rails and shower. Words go through the port `Lettering`, where picture.tests reads them.
-- game, drafting, hands and playback hold the page's state, and app.stet lays out its views.
+- game, drafting, hands and playback hold the page's state, and app.stet lays out its views. The
+  claims are in app and playback.
 
 It uses Stet's look, icons, tabs, dialog, toasts, tooltips, shortcuts, extra/data_table and extra/undo.
 It leaves out extra/zoomable, which pans by the same drags and arrow keys that draw rails here.

@@ -22,7 +22,11 @@ with Lettering = CanvasLettering {}
 with Speaker = WebAudio {}
 
 // A trial is played out at once only if the player skips it, changes the rails or leaves the level.
-claim never uses recording.Recording.finish except [playback.shake_or_skip, playback.make_way_for, game.open]
+claim never uses recording.Recording.finish except [
+  playback.shake_or_skip,
+  playback.make_way_for,
+  game.open,
+]
 
 view Page() {
   <main class="game" on.keydown={commands.hear(event)}>

@@ -1,5 +1,7 @@
 import test_tabs { BrowserTab, open_tab, wait }
-import ./helpers { board, click_at, drag, draw_cup, ink_left, point, shows, totals, touch }
+import ./helpers {
+  board, click_at, drag, draw_cup, draw_slope, ink_left, point, shows, totals, touch,
+}
 
 with test_tabs
 
@@ -127,7 +129,7 @@ test "a finger's cut that falls beyond a rail's end leaves the trial running" {
 
 test "a shaky click on an end that snaps back into place leaves the trial running" {
   tab = open_tab("/")
-  drag(tab, 210, 290, 530, 350)
+  draw_slope(tab)
   tab.click("Move")
   tab.click("Shake the pig")
   drag(tab, 210, 290, 212, 291)

@@ -22,6 +22,7 @@ pub var spotlight: Kind? = none
 
 pub live is_playing = @latest is some(latest) and not latest.is_finished()
 
+// Coins never roll among rails that aren't theirs.
 tested claim if @is_playing { drafting.shown == @tried }
 
 pub live outcomes = match @latest {
@@ -80,8 +81,7 @@ pub fn skip_to_the_end() {
   award_if_finished()
 }
 
-// A trial is played out before other rails show, so that coins never roll among rails that aren't
-// theirs.
+// Plays the trial out if the rails that are about to show aren't its own.
 pub fn make_way_for(rails: [Segment]) {
   if rails != @tried.rails { skip_to_the_end() }
 }

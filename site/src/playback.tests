@@ -1,5 +1,7 @@
 import test_tabs { BrowserTab, TestColor, css, open_tab, wait }
-import ./helpers { color_at, drag, ink_left, open_level, point, run_trial, shows, totals }
+import ./helpers {
+  color_at, drag, draw_cup, draw_slope, ink_left, open_level, point, run_trial, shows, totals,
+}
 
 with test_tabs
 
@@ -10,7 +12,7 @@ const countdown = 0xd1343f
 test "a slope carries the quarters to their jar, where they stack up, and leaves their path" {
   tab = open_tab("/")
   tab.set_frame_rate(5)
-  drag(tab, 210, 290, 530, 350)
+  draw_slope(tab)
   expect totals(tab) == "$0.00 $0.00 $0.00 $1.00"
   expect not shows(tab, 374.8, 294.2, quarter_path) and not shows(tab, 660, 584.5, quarter_face)
 
@@ -40,8 +42,7 @@ test "with no rails, the money leaves the pig and lies on the floor" {
 test "a stuck coin shows a countdown, and only then is counted as spilled" {
   tab = open_tab("/")
   tab.set_frame_rate(5)
-  drag(tab, 180, 320, 240, 400)
-  drag(tab, 300, 320, 240, 400)
+  draw_cup(tab)
   tab.click("Shake the pig")
   wait(2.4s)
   expect not shows(tab, 229, 356, countdown)
@@ -60,8 +61,7 @@ test "a stuck coin shows a countdown, and only then is counted as spilled" {
 
 test "stuck coins are swept onto the floor" {
   tab = open_tab("/")
-  drag(tab, 180, 320, 240, 400)
-  drag(tab, 300, 320, 240, 400)
+  draw_cup(tab)
   floor = [612.0, 615.0, 618.0, 621.0, 628.0]
   expect not floor.any(y => shows(tab, 225, y, quarter_face))
   run_trial(tab)
@@ -85,7 +85,7 @@ test "the pig doesn't hide the countdown or the cross of a coin that's stuck beh
 
 test "changing the rails in the middle of a trial plays it out first" {
   tab = open_tab("/")
-  drag(tab, 210, 290, 530, 350)
+  draw_slope(tab)
   tab.click("Shake the pig")
   if each(true, false) {
     tab.click("Undo")
@@ -171,7 +171,7 @@ type Errand = open_a_level | draw_on_another_level | earn_stars | mute
 test "whatever else another tab saves, this one keeps its tool, its trial and its Undo" {
   set_time_limit(120s)
   tab = open_tab("/")
-  drag(tab, 210, 290, 530, 350)
+  draw_slope(tab)
   if each(false, true) {
     open_level(tab, 3)
     open_level(tab, 1)

@@ -8,7 +8,7 @@ fn stars_on_first_tab(tab: BrowserTab) -> Int { tab.count(css("[role=tab]:first-
 test "a trial that's watched to its end earns its stars, and leads to the next level" {
   tab = open_tab("/")
   tab.set_frame_rate(5)
-  drag(tab, 210, 290, 530, 350)
+  draw_slope(tab)
   tab.click("Shake the pig")
   expect not tab.is_visible("Next level")
   wait(9s)
@@ -66,7 +66,7 @@ test "too much ink costs a star, which rubbing out the rail afterward doesn't wi
 
 test "a worse trial gives advice, and doesn't take saved stars away" {
   tab = open_tab("/")
-  drag(tab, 210, 290, 530, 350)
+  draw_slope(tab)
   run_trial(tab)
   tab.click("Undo")
   run_trial(tab)
