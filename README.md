@@ -22,6 +22,40 @@ You get a star for sorting two thirds of the coins, two for all of them, and thr
 with little ink. Every level has a solution that you can trace. Rails and stars are saved in the
 browser.
 
+## What happened at each gap
+
+A gap's tag and tuner carry the same number, as in #1. Pointing at a tuner, or focusing it, lights its
+gap. Tags stay during a trial, behind the coins.
+
+**Counts.** A gap's line joins the two places that it's measured between. A coin reaches the gap when
+any part of it comes within 5 mm of that line. When a trial ends, each gap counts the coins that
+reached it, by kind, under the first of these that applies, or says that nothing reached it.
+
+- **Jammed:** it was within that reach when it was counted as stuck.
+- **Went through:** its center crossed the line, in either direction.
+- **Skipped:** the tag says that it fits.
+- **Too big:** any other.
+
+**Advice** follows the first coin to end outside its own jar, or on a tie the earlier out of the pig.
+Its path is bold, unless another kind's paths are chosen. The advice tells what it did at its last three
+gaps, in the order first reached, whether there were more, and where it ended. Then it gives the first
+remedy that applies to any of its gaps, naming the last reached if several qualify. A gap is above a
+jar if its middle is between that jar's sides. The remedies are rules of thumb, and may not work.
+
+1. It jammed: widen that gap past the coin's size, or else narrow it or lower its far side.
+2. It stuck elsewhere: it needs a steeper slope or a way out, at its cross.
+3. It skipped a gap above its own jar: slow it down, or widen that gap.
+4. It was too big for a gap above its own jar: widen that gap past its size.
+5. It ended in a smaller coin's jar, and went through a gap above that jar: narrow that gap below its
+   size.
+6. Otherwise, its jar is further left or right.
+
+**After a change,** counts and advice stay, and are marked as from before it. A gap keeps its counts,
+whatever its number becomes, while its line is just where it was. Other gaps show nothing of the trial.
+The advice uses each gap's present number, or calls it "a gap that you've changed". When the trial's
+rails return, everything returns. A new shake drops the counts and advice, as does whatever drops the
+trial.
+
 ## The rules that it keeps
 
 **Every coin ends in one jar or on the floor.** It's proved that:
