@@ -16,6 +16,7 @@ pub view GapList() {
 
 view GapTuner(gap: Gap, position: Int) {
   <div class="gap">
+    <GapNumber position={position}/>
     <IconButton
       label="Narrow gap {position + 1}"
       icon={icons.minus}
@@ -30,6 +31,10 @@ view GapTuner(gap: Gap, position: Int) {
       on.click={drafting.widen(position, 1)}
     />
   </div>
+}
+
+pub view GapNumber(position: Int) {
+  <b class="gap-number" role="img" aria-label="Gap {position + 1}">{gaps.mark(position)}</b>
 }
 
 fn what_fits(gap: Gap, kinds: [Kind]) -> Text {

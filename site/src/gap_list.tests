@@ -9,16 +9,16 @@ test "coins do what a gap's label says, down to the last millimeter" {
   drag(tab, 120, 290, 600, 340)
   tab.click("Cut")
   click_at(tab, 360, 315)
-  expect tab.texts(css(".gap")) == ["22 mm fits dimes"]
+  expect tab.texts(css(".gap")) == ["#1 22 mm fits dimes"]
   expect shows(tab, 372, 348.3, 0x3d93dc)
 
   for _ in 0..3 { tab.click("Narrow gap 1") }
-  expect tab.texts(css(".gap")) == ["19 mm fits dimes"]
+  expect tab.texts(css(".gap")) == ["#1 19 mm fits dimes"]
   run_trial(tab)
   expect totals(tab) == "$1.50 $0.00 $0.00 $0.00"
 
   tab.click("Narrow gap 1")
-  expect tab.texts(css(".gap")) == ["18 mm fits nothing"]
+  expect tab.texts(css(".gap")) == ["#1 18 mm fits nothing"]
   run_trial(tab)
   expect totals(tab) == "$1.00 $0.50 $0.00 $0.00"
 }
@@ -30,7 +30,7 @@ test "a gap that's too wide takes the quarters too" {
   tab.click("Cut")
   drag(tab, 330, 312, 390, 318)
   tab.click("Widen gap 1")
-  expect tab.texts(css(".gap")) == ["61 mm up to quarters"]
+  expect tab.texts(css(".gap")) == ["#1 61 mm up to quarters"]
   run_trial(tab)
   expect totals(tab) == "$0.50 $1.00 $0.00 $0.00"
 }
@@ -40,10 +40,10 @@ test "a gap at a jar's rim is listed, and can be widened until the coins get thr
   drag(tab, 210, 430, 678, 490)
   run_trial(tab)
   expect totals(tab) == "$0.00 $0.00 $1.00 $0.00"
-  expect tab.texts(css(".gap")) == ["23 mm fits nothing", "39 mm fits nothing"]
+  expect tab.texts(css(".gap")) == ["#1 23 mm fits nothing", "#2 39 mm fits nothing"]
 
   for _ in 0..25 { tab.click("Widen gap 2") }
-  expect tab.texts(css(".gap"))[1] == "64 mm fits quarters"
+  expect tab.texts(css(".gap"))[1] == "#2 64 mm fits quarters"
   run_trial(tab)
   expect totals(tab) == "$1.00 $0.00 $0.00 $0.00"
 }

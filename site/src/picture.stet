@@ -81,7 +81,6 @@ fn paint_drawing(pen: Pen) {
     paint_rail(pen, rail)
   }
 
-  if playback.is_playing { return }
   paint_gaps(pen, drafting.openings, game.kinds)
 }
 

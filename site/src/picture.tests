@@ -98,3 +98,33 @@ test "the tags of two gaps that are side by side don't cover each other" {
   expect (one.center.x - other.center.x).abs() >= 34.0
     or (one.center.y - other.center.y).abs() >= 24.0
 }
+
+test "a gap's tag and tuner have the same number, even once it's been tuned past another gap" {
+  tab = open_tab("/")
+  drag(tab, 100, 200, 350, 200)
+  drag(tab, 100, 400, 350, 400)
+  tab.click("Cut")
+  click_at(tab, 221, 200)
+  drag(tab, 200, 400, 240, 400)
+  for _ in 0..6 { tab.click("Widen gap 2") }
+  expect tab.texts(css(".gap b, .gap strong")) == ["#1", "40 mm", "#2", "28 mm"]
+  expect row(Lettering.words, [189, 220], 432) == "#1 40"
+  expect row(Lettering.words, [187, 218], 232) == "#2 28"
+}
+
+test "tags stay during a trial, and are painted before the coins" {
+  tab = open_tab("/")
+  tab.set_frame_rate(4)
+  open_level(tab, 2)
+  drag(tab, 120, 250, 350, 312)
+  drag(tab, 375, 319, 600, 379)
+  tab.click("Shake the pig")
+  wait(2.75s)
+  earlier = Lettering.words.size
+  wait(250ms)
+
+  // A dime's 10 is written at the origin, which is moved to the coin.
+  on_paper =
+    Lettering.words[earlier..].filter(word => word.center.y < 3.0 or 140.0 < word.center.y < 490.0)
+  expect on_paper.map(word => word.text).join(" ").contains("#1 22 10")
+}

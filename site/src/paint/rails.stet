@@ -2,7 +2,7 @@
 import browser
 import ../rules/clearance { thickness }
 import ../rules/coins { Kind }
-import ../rules/gaps { Gap }
+import ../rules/gaps { Gap, mark }
 import ../rules/grid { Segment }
 import ../rules/layout { paper_bottom, paper_top }
 import ../rules/scene
@@ -31,17 +31,22 @@ pub fn paint_slope(pen: Pen, rail: Segment) {
   write(pen, "{rail.degrees()}°", rail.middle() + offset, 14, pencil)
 }
 
-// A gap's tag gives its width, and has a dot for each kind of coin that fits.
-data Tag { gap: Gap, fitting: List<Kind>, left: F64, width: F64, y: F64 }
+// A gap's tag has its number on a dark badge, its width, and a dot for each kind of coin that fits.
+data Tag { gap: Gap, position: Int, fitting: List<Kind>, left: F64, width: F64, y: F64 }
+
+fn badge_width(position: Int) -> F64 { 12.0 + F64(mark(position).size) * 8.0 }
 
 fn place_tags(gaps: [Gap], kinds: [Kind]) -> List<Tag> {
   var tags = List<Tag>()
-  for gap in gaps {
+  for position, gap in gaps {
     fitting = kinds.filter(kind => gap.fits(kind))
-    width = 34.0 + F64(fitting.size) * 12.0
-    left = (gap.middle().x - width / 2.0).clamp(2.0, scene.width - width - 2.0)
+    badge = badge_width(position)
+    width = badge + 34.0 + F64(fitting.size) * 12.0
+
+    // The part after the badge is centered on the gap.
+    left = (gap.middle().x - (width + badge) / 2.0).clamp(2.0, scene.width - width - 2.0)
     neighbors = tags.filter(other => other.left < left + width and left < other.left + other.width)
-    tags.push(Tag { gap, fitting, left, width, y: free_height(gap, neighbors) })
+    tags.push(Tag { gap, position, fitting, left, width, y: free_height(gap, neighbors) })
   }
 
   tags
@@ -73,15 +78,22 @@ pub fn paint_gaps(pen: Pen, gaps: [Gap], kinds: [Kind]) {
 }
 
 fn paint_tag(pen: Pen, tag: Tag) {
-  claim write.calls.size == 1
-  claim before write(_, text, _, _, _) { text == "{tag.gap.width()}" }
+  // It writes the width in ink and the number in white, and nothing else.
+  claim write.calls.size == 2
+  claim any write(_, text, _, _, color) returned _ { text == "{tag.gap.width()}" and color == ink }
+  claim any write(_, text, _, _, color) returned _ {
+    text == "#{tag.position + 1}" and color == "white"
+  }
 
-  Tag { gap, fitting, left, width, y } = tag
+  Tag { gap, position, fitting, left, width, y } = tag
+  badge = badge_width(position)
   box(pen, left, y - 12.0, width, 24, "white", corner: 12)
   outline(pen, 1, pencil)
-  write(pen, "{gap.width()}", Vector(left + 17.0, y), 15, ink)
+  box(pen, left, y - 12.0, badge, 24, ink, corner: 12)
+  write(pen, mark(position), Vector(left + badge / 2.0, y), 14, "white")
+  write(pen, "{gap.width()}", Vector(left + badge + 17.0, y), 15, ink)
   for i, kind in fitting {
-    disc(pen, Vector(left + 35.0 + F64(i) * 12.0, y), 5, metal(kind).tint)
+    disc(pen, Vector(left + badge + 35.0 + F64(i) * 12.0, y), 5, metal(kind).tint)
   }
 }
 

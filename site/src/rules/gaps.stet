@@ -24,6 +24,9 @@ pub fn Gap.middle(self) -> Vector { @near_side.toward(@far_side, 0.5) }
 
 pub fn Gap.fits(self, kind: Kind) -> Bool { kind.diameter < @width() }
 
+// What the gap at this position in the list is marked with. The sign tells it from a width.
+pub fn mark(position: Int) -> Text { "#{position + 1}" }
+
 // Lists the gaps from left to right.
 pub fn find(rails: [Segment], fixed: [Segment]) -> List<Gap> {
   solids = rails + fixed
