@@ -7,6 +7,20 @@ import ./rules/gaps { Gap }
 import ./rules/gesture { Tool, clicked_gap }
 import ./toolbar { IconButton }
 
+// The positions of the tuners that have the pointer and the focus.
+var pointed: Int? = none
+var focused: Int? = none
+
+pub live lit = [@pointed, @focused].filter_map(position => drafting.openings.get(try position))
+
+// A tuner that's removed doesn't hear the pointer or the focus leave.
+task forget_removed_tuners {
+  restart on drafting.openings.size
+
+  if @pointed is some(position) and position >= drafting.openings.size { @pointed = none }
+  if @focused is some(position) and position >= drafting.openings.size { @focused = none }
+}
+
 pub view GapList() {
   <div class="gaps" tabindex="-1">
     for index, gap in drafting.openings key index { <GapTuner gap={gap} position={index}/> }
@@ -15,7 +29,13 @@ pub view GapList() {
 }
 
 view GapTuner(gap: Gap, position: Int) {
-  <div class="gap">
+  <div
+    class="gap"
+    on.pointerenter={@pointed = position}
+    on.pointerleave={@pointed = none}
+    on.focusin={@focused = position}
+    on.focusout={@focused = none}
+  >
     <GapNumber position={position}/>
     <IconButton
       label="Narrow gap {position + 1}"

@@ -1,5 +1,5 @@
 import test_tabs { BrowserTab, css, open_tab }
-import ./helpers { click_at, drag, open_level, run_trial, shows, totals }
+import ./helpers { click_at, drag, draw_solution, open_level, point, run_trial, shows, totals }
 
 with test_tabs
 
@@ -95,4 +95,54 @@ test "a jar's label doesn't hide the tag of a gap just above it" {
 
   // The tag has a dot for quarters, which is clear of the label's edge if it's below the gap.
   expect [458.0, 525.0].any(y => shows(tab, 642, y, 0x9a72dc))
+}
+
+const glow = 0xffd23f
+
+// The numbers of the gaps that are lit, in the last level's solution.
+fn lit_gaps(tab: BrowserTab) -> List<Int> {
+  places = [(275.0, 371.0), (318.0, 250.0), (456.0, 272.0), (619.0, 292.0)]
+  [1, 2, 3, 4].filter(number => shows(tab, places[number - 1].0, places[number - 1].1, glow))
+}
+
+test "pointing at a tuner, or focusing it, lights its gap and no other" {
+  tab = open_tab("/")
+  draw_solution(tab, 9)
+  expect lit_gaps(tab) == []
+  for number in 1..=4 {
+    tab.hover(css(".gap:nth-child({number}) strong"))
+    expect lit_gaps(tab) == [number]
+  }
+
+  tab.focus("Widen gap 1")
+  expect lit_gaps(tab) == [1, 4]
+  point(tab, 450, 100)
+  expect lit_gaps(tab) == [1]
+  tab.press("tab")
+  expect lit_gaps(tab) == [2]
+  tab.focus("Shake the pig")
+  expect lit_gaps(tab) == []
+}
+
+test "a tuner that goes while it's lit leaves no light on the next to take its number" {
+  tab = open_tab("/")
+  drag(tab, 100, 200, 200, 200)
+  drag(tab, 240, 200, 340, 200)
+  tab.hover("Widen gap 1")
+  tab.focus("Widen gap 1")
+  expect shows(tab, 220, 194, glow)
+  tab.press("ctrl+z")
+  point(tab, 450, 100)
+  tab.press("ctrl+shift+z")
+  expect tab.count(css(".gap")) == 1 and not shows(tab, 220, 194, glow)
+}
+
+test "the light goes out after a button that had the focus is disabled" {
+  tab = open_tab("/")
+  drag(tab, 100, 200, 200, 200)
+  drag(tab, 273, 200, 340, 200)
+  tab.click("Widen gap 1")
+  expect tab.is_disabled("Widen gap 1") and shows(tab, 220, 194, glow)
+  tab.click(css("h1"))
+  expect not shows(tab, 220, 194, glow)
 }

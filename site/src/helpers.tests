@@ -1,5 +1,6 @@
 // Steps that the page tests share. Places on the board are in its millimeters.
 import test_tabs { BrowserTab, TestColor, css }
+import ./rules/levels
 
 pub const board = css("canvas")
 
@@ -58,3 +59,11 @@ pub fn draw_cup(tab: BrowserTab) {
 
 // On level 1, the slope earns three stars, and costs 326 mm.
 pub fn draw_slope(tab: BrowserTab) { drag(tab, 210, 290, 530, 350) }
+
+pub fn draw_solution(tab: BrowserTab, number: Int) {
+  open_level(tab, number)
+  for rail in levels.all[number - 1].solution {
+    (from, to) = (rail.from.place(), rail.to.place())
+    drag(tab, from.x, from.y, to.x, to.y)
+  }
+}

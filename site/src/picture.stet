@@ -3,13 +3,14 @@ import browser
 import math { tau }
 import ./drafting
 import ./game
+import ./gap_list
 import ./hands
 import ./paint/cabinet { paint_bar, paint_cabinet, paint_jar }
 import ./paint/pen { Pen, faded, ribbon, write }
 import ./paint/pig { paint_pig }
 import ./paint/purse { paint_drop_zone, paint_purse }
 import ./paint/rails {
-  paint_crosshair, paint_gaps, paint_guide, paint_handles, paint_rail, paint_slope,
+  paint_crosshair, paint_gaps, paint_guide, paint_handles, paint_light, paint_rail, paint_slope,
 }
 import ./paint/shower { paint_coins, paint_countdowns, paint_crosses, paint_paths }
 import ./playback
@@ -22,6 +23,8 @@ pub view Painter(pixels_per_mm: F64) {
     restart on pixels_per_mm,
       game.level,
       drafting.shown,
+      drafting.openings,
+      gap_list.lit,
       drafting.guides,
       playback.latest?.trial.ticks,
       playback.spotlight,
@@ -39,6 +42,7 @@ fn paint(pen: Pen) {
   paint_cabinet(pen)
   paint_drop_zone(pen, game.level.scene)
   paint_purse(pen, game.level.scene, game.kinds, playback.still_in_the_pig())
+  for gap in gap_list.lit { paint_light(pen, gap) }
   paint_latest_paths(pen)
   for bar in game.level.scene.bars { paint_bar(pen, bar) }
   paint_drawing(pen)

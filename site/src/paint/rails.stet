@@ -11,6 +11,7 @@ import ./mint { metal }
 import ./pen { Pen, box, disc, ink, join, outline, ribbon, rule, write }
 
 const pencil = "#66708f"
+const glow = "#ffd23f"
 const tag_spacing = 26.0
 
 // A shorter rail has no room for its slope to be written under it.
@@ -65,6 +66,12 @@ fn free_height(gap: Gap, neighbors: [Tag]) -> F64 {
 
 // Whether a tag or a label at this height is on the paper, where no jar or pig can cover it.
 fn fits_on_paper(y: F64) -> Bool { F64(paper_top + 12) <= y <= F64(paper_bottom - 12) }
+
+// This goes under the rails, and is wide enough to show round the narrowest gap.
+pub fn paint_light(pen: Pen, gap: Gap) {
+  join(pen, [gap.near_side, gap.far_side], 32, ribbon)
+  join(pen, [gap.near_side, gap.far_side], 28, glow)
+}
 
 // The lines come first, so that none crosses a tag.
 pub fn paint_gaps(pen: Pen, gaps: [Gap], kinds: [Kind]) {
