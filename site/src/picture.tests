@@ -77,7 +77,7 @@ test "every kind of coin counts 3, 2, 1 where it's stuck, and shows each for a s
   tab.click("Shake the pig")
   wait(26s)
 
-  var recording = Recording(levels.all[8].scene, [line(10, 300, 890, 300)])
+  var recording = Recording(levels.all[8].scene, [line(10, 300, 890, 300)], [])
   recording.finish()
   stuck = recording.landings.filter(landing => landing.fate == :stuck)
   expect Kind.all.all(kind => stuck.any(landing => landing.kind == kind))

@@ -49,7 +49,7 @@ fn shake() {
   drafting.cancel()
   sound.wake()
   @tried = game.drawn
-  @latest = Recording(game.level.scene, game.drawn.rails)
+  @latest = Recording(game.level.scene, game.drawn.rails, drafting.openings)
 }
 
 // A tick is always the same length, so a trial ends in the same way at any frame rate.

@@ -9,6 +9,10 @@ import ./vector { Vector }
 // A wider opening than this many millimeters is just open space.
 pub const widest_gap = 70
 
+// A coin reaches a gap when any part of it is within this many millimeters of the gap's line.
+pub const reach = 5
+
+// Its line joins its two sides.
 pub data Gap {
   rail: Int,  // The index of the rail that its near side is on.
   near_side: Vector,
@@ -23,6 +27,18 @@ pub fn Gap.width(self) -> Int { @span().round().to_int_clamped() - thickness }
 pub fn Gap.middle(self) -> Vector { @near_side.toward(@far_side, 0.5) }
 
 pub fn Gap.fits(self, kind: Kind) -> Bool { kind.diameter < @width() }
+
+pub fn Gap.is_reached_by(self, kind: Kind, center: Vector) -> Bool {
+  nearest = center.onto_line(@near_side, @far_side)
+  center.distance(nearest) <= F64(kind.diameter) / 2.0 + F64(reach)
+}
+
+// Whether a move takes a coin's center onto the gap's line or over it, in either direction.
+pub fn Gap.is_crossed_by(self, from: Vector, to: Vector) -> Bool {
+  (across_gap, across_move) = ((@far_side - @near_side).turned(), (to - from).turned())
+  (from - @near_side).dot(across_gap) * (to - @near_side).dot(across_gap) <= 0.0
+    and (@near_side - from).dot(across_move) * (@far_side - from).dot(across_move) < 0.0
+}
 
 // What the gap at this position in the list is marked with. The sign tells it from a width.
 pub fn mark(position: Int) -> Text { "#{position + 1}" }

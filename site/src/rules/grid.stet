@@ -48,10 +48,7 @@ pub fn Segment.degrees(self) -> Int {
 }
 
 pub fn Segment.closest_to(self, place: Vector) -> Vector {
-  start = @from.place()
-  if @from == @to { return start }
-  span = @to.place() - start
-  start + span * ((place - start).dot(span) / span.dot(span)).clamp(0.0, 1.0)
+  place.onto_line(@from.place(), @to.place())
 }
 
 pub fn Segment.distance(self, place: Vector) -> F64 { @closest_to(place).distance(place) }

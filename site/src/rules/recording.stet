@@ -1,9 +1,11 @@
-// A trial, with the paths that its coins have taken and the order in which they landed.
+// A trial, with its coins' paths, the gaps that they reached and the order in which they landed.
 must only panic explicitly
 
 import ./coin { Coin, follows }
 import ./coins { Kind }
+import ./gaps { Gap }
 import ./grid { Segment }
+import ./journey { Journey }
 import ./layout { is_on_paper }
 import ./physics { ticks_per_second }
 import ./scene { Fate, Scene }
@@ -32,8 +34,11 @@ pub type Recording {
   pub readonly trial: Trial,
   pub readonly paths: List<List<Vector>>,  // There's one for each of the trial's coins.
   pub readonly landings: List<Landing>,
+  pub readonly gaps: List<Gap>,  // These are in the order that they had when the pig was shaken.
+  pub readonly journeys: List<Journey>,
 }
   claim @paths.size == @trial.coins.size
+  claim @journeys.size == @trial.coins.size
   // A coin that has ended has just one landing, which says what it is and where it ended.
   claim every i, coin in @trial.coins {
     @landings.count(landing => landing.coin == i) == if coin.fate is none { 0 } else { 1 }
@@ -43,14 +48,14 @@ pub type Recording {
   }
   claim every landing in @landings { landing.tick <= min(@trial.ticks, @trial.deadline()) }
 
-pub fn Recording.new(scene: Scene, rails: [Segment]) -> Recording {
+pub fn Recording.new(scene: Scene, rails: [Segment], gaps: [Gap]) -> Recording {
   proved require scene.has_clear_slot()
   proved require every rail in rails { is_on_paper(rail.from) and is_on_paper(rail.to) }
   claim identical(result.trial, Trial(scene, rails))
 
   trial = Trial(scene, rails)
   paths = trial.coins.map(coin => List.filled(1, coin.center.place()))
-  Recording { trial, paths, landings: [] }
+  Recording { trial, paths, landings: [], gaps, journeys: List.filled(paths.size, Journey()) }
 }
 
 pub fn Recording.is_finished(self) -> Bool {
@@ -65,6 +70,7 @@ pub fn Recording.tick(edit self) {
   }
 
   was_loose = @trial.coins.map(coin => coin.is_loose())
+  starts = @trial.coins.map(coin => coin.center)
   @trial.tick()
   for i, coin in @trial.coins {
     invariant every j, other in @trial.coins {
@@ -74,6 +80,7 @@ pub fn Recording.tick(edit self) {
 
     if not was_loose[i] { continue }
     place = coin.center.place()
+    @journeys[i].follow(@gaps, coin.kind, starts[i].place(), place)
     if @paths[i].last() is some(last) and last.distance(place) >= path_spacing {
       @paths[i].push(place)
     }

@@ -11,7 +11,7 @@ const three_coins = Scene {
 const three_ways = [line(120, 290, 350, 322), line(380, 326, 600, 357), line(500, 270, 600, 297)]
 
 test "each coin has one landing, at the end of an unbroken path from the pig" {
-  var recording = Recording(three_coins, three_ways)
+  var recording = Recording(three_coins, three_ways, [])
   recording.finish()
   expect recording.landings.map(landing => (landing.kind, landing.fate))
     == [(:dime, :jar(:dime)), (:quarter, :floor), (:dollar, :stuck)]

@@ -23,6 +23,13 @@ pub fn Vector.toward(self, other: Vector, fraction: F64) -> Vector {
   self + (other - self) * fraction
 }
 
+// The nearest place to this one on the straight line between two others.
+pub fn Vector.onto_line(self, start: Vector, end: Vector) -> Vector {
+  if start == end { return start }
+  span = end - start
+  start + span * ((self - start).dot(span) / span.dot(span)).clamp(0.0, 1.0)
+}
+
 expect Vector(3.0, 4.0).length() == 5.0
 expect Vector(0.0, -1.0).turned() == Vector(1.0, 0.0)
 expect Vector(2.0, 0.0).toward(Vector(6.0, 8.0), 0.25) == Vector(3.0, 2.0)
