@@ -7,6 +7,7 @@ import ./coin_table { CoinTable }
 import ./commands { Help }
 import ./drafting
 import ./game
+import ./gap_counts { GapCounts }
 import ./gap_list { GapList }
 import ./ledger { Totals }
 import ./level_tabs { LevelTabs }
@@ -42,7 +43,7 @@ view Page() {
     </header>
     <tabs.Panel id="levels" class="level">
       <Brief/>
-      <div class="desk"><Toolbar/><Board/><GapList/></div>
+      <div class="desk"><Toolbar/><Board/><GapList/><GapCounts/></div>
       <aside>
         <ShakeButton/>
         <section class="sheet" aria-label="Results"><Totals/><CoinTable/></section>

@@ -3,6 +3,8 @@ import widgets/dialog
 import widgets/shortcuts { Command }
 import ./drafting
 import ./playback
+import ./rules/counts { Passage }
+import ./rules/gaps
 import ./rules/gesture { Tool }
 
 type Action = choose(Tool) | shake | undo | redo | help
@@ -34,6 +36,13 @@ pub fn hear(key: KeyEvent) {
 
 pub fn open_help() { @shows_help = true }
 
+table meaning(passage: Passage) -> Str {
+  :jammed       => "it was that close when it was counted as stuck."
+  :went_through => "its center crossed the line, in either direction."
+  :skipped      => "the tag says that it fits, but it didn't go through."
+  :too_big      => "the tag doesn't say that it fits."
+}
+
 pub view Help() {
   if @shows_help {
     <dialog.Dialog class="stack" aria-label="How to play" on.close={@shows_help = false}>
@@ -48,6 +57,15 @@ pub view Help() {
           "A coin that stops gets a three-second countdown, and is then swept onto the floor."
         </li>
         <li>"The same rails always give the same result, so you can mend one thing at a time."</li>
+      </ul>
+      <p>
+        "After a trial, each gap counts the coins that came within {gaps.reach} mm of the line across it. "
+        "A coin is counted once, under the first of these that applies."
+      </p>
+      <ul>
+        for passage in Passage.all {
+          <li><strong>"{passage.label}: "</strong>{meaning(passage)}</li>
+        }
       </ul>
       <shortcuts.Sheet commands={commands}/>
       <p class="muted">

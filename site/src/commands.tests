@@ -1,4 +1,4 @@
-import test_tabs { open_tab, role }
+import test_tabs { css, open_tab, role }
 import ./helpers { board, drag, has_rail_at, ink_left, point, totals }
 
 with test_tabs
@@ -47,4 +47,15 @@ test "the help opens and closes" {
   expect tab.is_visible(role(:dialog))
   tab.click("Back to the pig")
   expect not tab.is_visible(role(:dialog))
+}
+
+test "the help explains the four counts, in the order that they apply" {
+  tab = open_tab("/")
+  tab.click("How to play")
+  expect tab.texts(css("dialog li:has(strong)")) == [
+    "Jammed: it was that close when it was counted as stuck.",
+    "Went through: its center crossed the line, in either direction.",
+    "Skipped: the tag says that it fits, but it didn't go through.",
+    "Too big: the tag doesn't say that it fits.",
+  ]
 }

@@ -67,3 +67,12 @@ pub fn draw_solution(tab: BrowserTab, number: Int) {
     drag(tab, from.x, from.y, to.x, to.y)
   }
 }
+
+// On level 2, the gap is 16 mm wide, and every coin rolls on to the quarters' jar.
+pub fn draw_narrow_gap(tab: BrowserTab) {
+  open_level(tab, 2)
+  drag(tab, 120, 290, 350, 322)
+  drag(tab, 370, 325, 600, 357)
+}
+
+pub fn shown_counts(tab: BrowserTab) -> List<Text> { tab.texts(css(".counts li")) }

@@ -55,7 +55,7 @@ fn paint(pen: Pen) {
 
 // Once the rails have changed, the paths are only a faint reminder.
 fn path_opacity() -> F64 {
-  if drafting.shown == playback.tried { 1.0 } else { 0.25 }
+  if playback.is_outdated { 0.25 } else { 1.0 }
 }
 
 fn paint_latest_paths(pen: Pen) {

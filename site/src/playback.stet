@@ -2,6 +2,7 @@
 import ./drafting
 import ./game
 import ./rules/coins { Kind }
+import ./rules/counts { Counts }
 import ./rules/grid { Segment }
 import ./rules/layout { Layout }
 import ./rules/physics { ticks_per_second }
@@ -35,6 +36,16 @@ pub live stars: Stars? = if @latest is none or @is_playing {
 } else {
   tally.stars(@outcomes, @tried.ink_used(), game.level.par)
 }
+
+// There's one for each of the trial's gaps, once it has ended.
+pub live gap_counts: List<Counts> = if @latest is some(latest) and not @is_playing {
+  List.filled_by(latest.gaps.size, position => Counts(latest, position))
+} else {
+  []
+}
+
+// Whether the rails on show differ from the trial's.
+pub live is_outdated = not drafting.shown.looks_like(@tried)
 
 pub fn still_in_the_pig() -> List<Kind> {
   coins = (@latest else return game.level.scene.purse).trial.coins

@@ -38,6 +38,11 @@ pub fn Counts.of(self, kind: Kind, passage: Passage) -> Int {
   @meetings.count(meeting => meeting.kind == kind and meeting.passage == passage)
 }
 
+// A gap keeps its counts, whatever its number becomes, while its line is where it was.
+pub fn kept_by(gap: Gap, all: [Counts]) -> Counts? {
+  all.first_where(counts => gap.has_line_of(counts.gap))
+}
+
 // Gives lines such as "Too big: 4 quarters, 1 dollar", leaving out zeros.
 pub fn Counts.lines(self) -> List<Text> {
   var lines = List<Text>()

@@ -2,7 +2,7 @@
 // figures, but by the rails themselves.
 import ./clearance { thickness }
 import ./coins { Kind }
-import ./grid { Point, Segment }
+import ./grid { Point, Segment, units_per_mm }
 import ./layout { Layout }
 import ./vector { Vector }
 
@@ -39,6 +39,16 @@ pub fn Gap.is_crossed_by(self, from: Vector, to: Vector) -> Bool {
   (from - @near_side).dot(across_gap) * (to - @near_side).dot(across_gap) <= 0.0
     and (@near_side - from).dot(across_move) * (@far_side - from).dot(across_move) < 0.0
 }
+
+// Either side may be the near one, since that goes by the order of the rails.
+pub fn Gap.has_line_of(self, other: Gap) -> Bool {
+  (is_at(@near_side, other.near_side) and is_at(@far_side, other.far_side))
+    or (is_at(@near_side, other.far_side) and is_at(@far_side, other.near_side))
+}
+
+// Cutting a rail rounds its new ends, which shifts the rest of it by a hair. An end that's really
+// been moved has gone at least a whole step of the grid.
+fn is_at(place: Vector, other: Vector) -> Bool { place.distance(other) < 1.0 / F64(units_per_mm) }
 
 // What the gap at this position in the list is marked with. The sign tells it from a width.
 pub fn mark(position: Int) -> Text { "#{position + 1}" }

@@ -105,3 +105,21 @@ test "wherever a rail is drawn, its narrowest gap to any solid of the level is l
     }
   }
 }
+
+test "a gap keeps its line when the rails change order, and loses it when a side moves at all" {
+  (left, right) = (line(100, 200, 200, 210), line(230, 213, 400, 230))
+  gap = find([left, right], [])[0]
+  expect find([right, left], [])[0].has_line_of(gap)
+  expect not find([line(100, 200, 200, 210.0625), right], [])[0].has_line_of(gap)
+  expect not find([left, line(230.0625, 213, 400, 230)], [])[0].has_line_of(gap)
+}
+
+test "a gap above a slope keeps its line when that slope is cut further along" {
+  slope = line(100, 300, 700, 300.0 + F64(each(0..20)) * 7.0)
+  before = Layout([line(200, 200, 200, 280), slope], 900)
+  place = slope.closest_to(Vector(each(450.0, 533.0, 600.0), 300))
+  click = Gesture.begin(:cut, before.rails, place, 10.0) else panic("missed")
+  gap = find(before.rails, [])[0]
+  expect find(click.apply(before, []).rails, []).map(other => other.has_line_of(gap))
+    == [true, false]
+}

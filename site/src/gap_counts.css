@@ -1,0 +1,14 @@
+.counts { font-size: 0.75rem; line-height: 1.25 }
+
+ul {
+  display: grid;
+  grid-template-columns: repeat(auto-fit, minmax(min(12rem, 45%), 1fr));
+  gap: 0.4rem;
+  margin: 0;
+  padding: 0;
+  list-style: none;
+}
+
+li { display: flex; align-items: baseline; gap: 0.35rem; margin: 0; padding-left: 0.35rem }
+p { margin: 0 }
+.outdated { display: block; color: light-dark(#8a5a00, #e2a23b); font-size: 0.8rem; font-style: italic }

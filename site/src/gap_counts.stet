@@ -1,0 +1,31 @@
+// What the latest trial's coins did at each gap. It's a list of its own, below all of the tuners,
+// so that it never moves one.
+import ./drafting
+import ./gap_list { GapNumber }
+import ./playback
+import ./rules/counts
+
+pub view GapCounts() {
+  live kept = drafting.openings.map(gap => counts.kept_by(gap, playback.gap_counts))
+
+  if @kept.any(found => found is not none) {
+    <section class="counts" aria-label="What happened at each gap">
+      <OutdatedMark/>
+      <ul role="list">
+        for position, found in @kept key position {
+          lines = (found else continue).lines()
+          <li>
+            <GapNumber position={position}/>
+            <div>
+              for line in lines { <p>{line}</p> }
+            </div>
+          </li>
+        }
+      </ul>
+    </section>
+  }
+}
+
+pub view OutdatedMark() {
+  if playback.is_outdated { <small class="outdated">"From before your changes"</small> }
+}

@@ -1,0 +1,88 @@
+import test_tabs { BrowserTab, css, open_tab, role, wait }
+import ./helpers {
+  click_at, drag, draw_narrow_gap, draw_solution, open_level, point, run_trial, shown_counts,
+}
+
+with test_tabs
+
+const all_too_big = "Too big: 5 dimes, 4 quarters"
+
+fn is_marked(tab: BrowserTab) -> Bool {
+  tab.texts(css(".counts .outdated")) == ["From before your changes"]
+}
+
+test "counts come when a trial ends, watched or skipped, and go at the next shake" {
+  set_time_limit(120s)
+  tab = open_tab("/")
+  tab.set_frame_rate(4)
+  open_level(tab, 2)
+  drag(tab, 120, 250, 350, 312)
+  drag(tab, 375, 319, 600, 379)
+  for is_skipped in [false, true] {
+    tab.click("Shake the pig")
+    wait(3s)
+    expect shown_counts(tab) == []
+    if is_skipped { tab.click("Skip to the end") } else { wait(9s) }
+    expect shown_counts(tab) == ["#1 Skipped: 5 dimes Too big: 4 quarters"] and not is_marked(tab)
+  }
+
+  expect tab.is_visible(role(:region, "What happened at each gap"))
+  expect tab.attribute(css(".counts li b"), "aria-label") == "Gap 1"
+}
+
+test "the last level's solution has counts at each gap, until the level is left" {
+  tab = open_tab("/")
+  draw_solution(tab, 9)
+  run_trial(tab)
+  expect tab.texts(css(".gap strong")) == ["21 mm", "34 mm", "39 mm", "55 mm"]
+  expect shown_counts(tab) == [
+    "#1 Went through: 4 dimes Too big: 4 pennies",
+    "#2 Went through: 4 dimes, 4 pennies Too big: 4 nickels, 4 quarters, 3 dollars",
+    "#3 Went through: 4 nickels Too big: 4 quarters, 3 dollars",
+    "#4 Went through: 4 quarters Too big: 3 dollars",
+  ]
+
+  open_level(tab, 8)
+  open_level(tab, 9)
+  expect shown_counts(tab) == []
+}
+
+test "counts follow their gap during a stroke, and a shake counts only the rails that are drawn" {
+  tab = open_tab("/")
+  draw_narrow_gap(tab)
+  run_trial(tab)
+  point(tab, 30, 200)
+  tab.pointer_down()
+  expect not is_marked(tab)
+  point(tab, 60, 200)
+  expect shown_counts(tab) == ["#2 {all_too_big}"] and is_marked(tab)
+
+  key = each("escape", "s")
+  for _ in 0..2 { tab.press(key) }
+  tab.pointer_up()
+  expect shown_counts(tab) == ["#1 {all_too_big}"] and not is_marked(tab)
+  drag(tab, 30, 200, 60, 200)
+  expect shown_counts(tab) == ["#2 {all_too_big}"]
+}
+
+test "counts return with a rail that's erased, and drawn again from its other end" {
+  tab = open_tab("/")
+  draw_narrow_gap(tab)
+  run_trial(tab)
+  tab.click("Erase")
+  click_at(tab, 235, 306)
+  expect shown_counts(tab) == []
+  tab.click("Draw")
+  drag(tab, 350, 322, 120, 290)
+  expect shown_counts(tab) == ["#1 {all_too_big}"] and not is_marked(tab)
+}
+
+test "another tab's rails drop the counts, even of a gap that they leave alone" {
+  tab = open_tab("/")
+  draw_narrow_gap(tab)
+  run_trial(tab)
+  other = open_tab("/")
+  expect shown_counts(tab) == ["#1 {all_too_big}"] and shown_counts(other) == []
+  drag(other, 700, 200, 750, 200)
+  expect shown_counts(tab) == []
+}
