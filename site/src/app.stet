@@ -1,3 +1,4 @@
+import browser
 import icons { Icon }
 import widgets/tabs
 import widgets/toasts
@@ -29,8 +30,22 @@ claim never uses recording.Recording.finish except [
   game.open,
 ]
 
+// The page stays long enough to reach the foot of the window. If it shrank when the counts went,
+// the browser would scroll it back, and move the board and the tuners.
+var scrolled = 0.0
+
+task follow_the_scroll {
+  loop {
+    await Window.wait_for(["scroll"])
+    root = document.element("html")
+
+    // A bounce past the end mustn't make the page longer.
+    @scrolled = min(window.scroll_y, F64(root.scroll_height) - window.inner_height)
+  }
+}
+
 view Page() {
-  <main class="game" on.keydown={commands.hear(event)}>
+  <main class="game" style.--scrolled="{@scrolled}px" on.keydown={commands.hear(event)}>
     <header>
       <h1>"Rails Under the Piggy Bank"</h1>
       <IconButton

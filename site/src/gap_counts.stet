@@ -13,17 +13,24 @@ pub view GapCounts() {
       <OutdatedMark/>
       <ul role="list">
         for position, found in @kept key position {
-          lines = (found else continue).lines()
-          <li>
-            <GapNumber position={position}/>
-            <div>
-              for line in lines { <p>{line}</p> }
-            </div>
-          </li>
+          match found {
+            some(own) => <Entry position={position} lines={own.lines()}/>
+            // A blank keeps the later gaps' counts under their tuners.
+            none => <li aria-hidden="true"></li>
+          }
         }
       </ul>
     </section>
   }
+}
+
+view Entry(position: Int, lines: List<Text>) {
+  <li class="entry">
+    <GapNumber position={position}/>
+    <div>
+      for line in lines { <p>{line}</p> }
+    </div>
+  </li>
 }
 
 pub view OutdatedMark() {

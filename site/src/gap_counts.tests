@@ -1,4 +1,4 @@
-import test_tabs { BrowserTab, css, open_tab, role, wait }
+import test_tabs { BoundingBox, BrowserTab, css, open_tab, role, wait }
 import ./helpers {
   click_at, drag, draw_narrow_gap, draw_solution, open_level, point, run_trial, shown_counts,
 }
@@ -85,4 +85,44 @@ test "another tab's rails drop the counts, even of a gap that they leave alone" 
   expect shown_counts(tab) == ["#1 {all_too_big}"] and shown_counts(other) == []
   drag(other, 700, 200, 750, 200)
   expect shown_counts(tab) == []
+}
+
+test "the board and the last level's counts fit a window of 1280 by 800" {
+  tab = open_tab("/")
+  tab.resize(1280, 800)
+  draw_solution(tab, 9)
+  run_trial(tab)
+  for part in ["header", "canvas", ".counts"] {
+    box = tab.bounding_box(css(part))
+    expect box.y >= 0.0 and box.y + box.height <= 800.0 and box.x + box.width <= 1280.0
+  }
+}
+
+fn board_and_buttons(tab: BrowserTab) -> List<BoundingBox> {
+  labels = [1, 2, 3, 4].flat_map(number => ["Narrow gap {number}", "Widen gap {number}"])
+  labels.map(label => tab.bounding_box(label)) + [tab.bounding_box(css("canvas"))]
+}
+
+test "counts that come and go move neither the board nor a button, even at the foot of the page" {
+  set_time_limit(120s)
+  (width, height) = each((1280, 800), (900, 560), (360, 1000), (320, 900))
+  tab = open_tab("/")
+  draw_solution(tab, 9)
+  tab.resize(width, height)
+  at_the_top = board_and_buttons(tab)
+  for _ in 0..2 { tab.press("s") }
+  expect shown_counts(tab).size == 4 and board_and_buttons(tab) == at_the_top
+  expect not tab.overflows_horizontally(css("html, .gaps, .counts"))
+
+  tab.scroll_by(css("html"), 0, 2000)
+  wait(100ms)
+  at_the_foot = board_and_buttons(tab)
+  expect width == 1280 or at_the_foot != at_the_top
+
+  // Scrolling makes the page no longer.
+  tab.scroll_by(css("html"), 0, 2000)
+  expect board_and_buttons(tab) == at_the_foot
+
+  tab.press("s")
+  expect shown_counts(tab) == [] and board_and_buttons(tab) == at_the_foot
 }

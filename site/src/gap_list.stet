@@ -36,14 +36,17 @@ view GapTuner(gap: Gap, position: Int) {
     on.focusin={@focused = position}
     on.focusout={@focused = none}
   >
-    <GapNumber position={position}/>
     <IconButton
       label="Narrow gap {position + 1}"
       icon={icons.minus}
       disabled={gap.width() <= 1}
       on.click={drafting.widen(position, -1)}
     />
-    <span><strong>"{gap.width()} mm"</strong>" " <small>{what_fits(gap, game.kinds)}</small></span>
+    <span>
+      <span><GapNumber position={position}/>" " <strong>"{gap.width()} mm"</strong></span>
+      " "
+      <small>{what_fits(gap, game.kinds)}</small>
+    </span>
     <IconButton
       label="Widen gap {position + 1}"
       icon={icons.plus}

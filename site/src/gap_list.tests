@@ -10,7 +10,7 @@ test "coins do what a gap's label says, down to the last millimeter" {
   tab.click("Cut")
   click_at(tab, 360, 315)
   expect tab.texts(css(".gap")) == ["#1 22 mm fits dimes"]
-  expect shows(tab, 372, 348.3, 0x3d93dc)
+  expect shows(tab, 386, 348.3, 0x3d93dc)
 
   for _ in 0..3 { tab.click("Narrow gap 1") }
   expect tab.texts(css(".gap")) == ["#1 19 mm fits dimes"]
@@ -94,7 +94,7 @@ test "a jar's label doesn't hide the tag of a gap just above it" {
   drag(tab, 605, 490, 655, 490)
 
   // The tag has a dot for quarters, which is clear of the label's edge if it's below the gap.
-  expect [458.0, 525.0].any(y => shows(tab, 642, y, 0x9a72dc))
+  expect [458.0, 525.0].any(y => shows(tab, 656, y, 0x9a72dc))
 }
 
 const glow = 0xffd23f

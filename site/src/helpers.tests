@@ -75,4 +75,4 @@ pub fn draw_narrow_gap(tab: BrowserTab) {
   drag(tab, 370, 325, 600, 357)
 }
 
-pub fn shown_counts(tab: BrowserTab) -> List<Text> { tab.texts(css(".counts li")) }
+pub fn shown_counts(tab: BrowserTab) -> List<Text> { tab.texts(css(".counts .entry")) }

@@ -42,11 +42,11 @@ test "each gap's tag gives its width, as the list does, and follows it as it's t
   tab.click("Cut")
   click_at(tab, 200, 200)
   drag(tab, 400, 200, 440, 200)
-  expect row(Lettering.words, [200, 420], 232) == "22 40"
+  expect row(Lettering.words, [214, 434], 232) == "22 40"
 
   tab.click("Narrow gap 1")
   tab.click("Widen gap 2")
-  expect row(Lettering.words, [200, 420], 232) == "21 41"
+  expect row(Lettering.words, [214, 434], 232) == "21 41"
   expect tab.texts(css(".gap strong")) == ["21 mm", "41 mm"]
 }
 
@@ -108,8 +108,8 @@ test "a gap's tag and tuner have the same number, even once it's been tuned past
   drag(tab, 200, 400, 240, 400)
   for _ in 0..6 { tab.click("Widen gap 2") }
   expect tab.texts(css(".gap b, .gap strong")) == ["#1", "40 mm", "#2", "28 mm"]
-  expect row(Lettering.words, [189, 220], 432) == "#1 40"
-  expect row(Lettering.words, [187, 218], 232) == "#2 28"
+  expect row(Lettering.words, [203, 234], 432) == "#1 40"
+  expect row(Lettering.words, [201, 232], 232) == "#2 28"
 }
 
 test "tags stay during a trial, and are painted before the coins" {

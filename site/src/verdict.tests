@@ -18,19 +18,19 @@ test "a trial that's watched to its end earns its stars, and leads to the next l
 }
 
 test "a winning trial earns its stars when it's left for another level" {
-  quarter_path = 0x9a72dc
+  quarter_path = 0xc5a4d9  // The paper shows through a single path.
   tab = open_tab("/")
   tab.set_frame_rate(5)
   draw_slope(tab)
   tab.click("Shake the pig")
   wait(2s)
   under_the_pig = List.filled_by(20, i => 230.0 + F64(i))
-  expect under_the_pig.any(x => shows(tab, x, 205, quarter_path))
+  expect under_the_pig.any(x => shows(tab, x, 145, quarter_path))
 
   open_level(tab, 2)
   expect stars_on_first_tab(tab) == 3 and tab.count(css("[role=tab] .earned")) == 3
   expect totals(tab) == "$0.00 $0.00 $0.00 $1.50"
-  expect not under_the_pig.any(x => shows(tab, x, 205, quarter_path))
+  expect not under_the_pig.any(x => shows(tab, x, 145, quarter_path))
   tab.reload()
   expect stars_on_first_tab(tab) == 3
 }

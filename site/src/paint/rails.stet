@@ -41,11 +41,8 @@ fn place_tags(gaps: [Gap], kinds: [Kind]) -> List<Tag> {
   var tags = List<Tag>()
   for position, gap in gaps {
     fitting = kinds.filter(kind => gap.fits(kind))
-    badge = badge_width(position)
-    width = badge + 34.0 + F64(fitting.size) * 12.0
-
-    // The part after the badge is centered on the gap.
-    left = (gap.middle().x - (width + badge) / 2.0).clamp(2.0, scene.width - width - 2.0)
+    width = badge_width(position) + 34.0 + F64(fitting.size) * 12.0
+    left = (gap.middle().x - width / 2.0).clamp(2.0, scene.width - width - 2.0)
     neighbors = tags.filter(other => other.left < left + width and left < other.left + other.width)
     tags.push(Tag { gap, position, fitting, left, width, y: free_height(gap, neighbors) })
   }

@@ -47,7 +47,9 @@ pub fn Layout.ink_used(self) -> Int { @rails.sum(ink_for) }
 pub fn Layout.ink_left(self) -> Int { @ink - @ink_used() }
 
 // Rails look the same whatever order they were drawn in, and from whichever end.
-pub fn Layout.looks_like(self, other: Layout) -> Bool { undirected(@rails) == undirected(other.rails) }
+pub fn Layout.looks_like(self, other: Layout) -> Bool {
+  undirected(@rails) == undirected(other.rails)
+}
 
 fn undirected(rails: [Segment]) -> List<List<(Int, Int)>> {
   rails.map(rail => [rail.from, rail.to].map(end => (Int(end.x), Int(end.y))).sorted()).sorted()
