@@ -1,6 +1,7 @@
 import test_tabs { BoundingBox, BrowserTab, css, open_tab, role, wait }
 import ./helpers {
-  click_at, drag, draw_narrow_gap, draw_solution, open_level, point, run_trial, shown_counts,
+  click_at, drag, draw_narrow_gap, draw_solution, open_level, point, run_trial, shown_advice,
+  shown_counts,
 }
 
 with test_tabs
@@ -11,7 +12,7 @@ fn is_marked(tab: BrowserTab) -> Bool {
   tab.texts(css(".counts .outdated")) == ["From before your changes"]
 }
 
-test "counts come when a trial ends, watched or skipped, and go at the next shake" {
+test "counts and advice come when a trial ends, watched or skipped, and go at the next shake" {
   set_time_limit(120s)
   tab = open_tab("/")
   tab.set_frame_rate(4)
@@ -21,9 +22,13 @@ test "counts come when a trial ends, watched or skipped, and go at the next shak
   for is_skipped in [false, true] {
     tab.click("Shake the pig")
     wait(3s)
-    expect shown_counts(tab) == []
+    expect shown_counts(tab) == [] and shown_advice(tab) == []
     if is_skipped { tab.click("Skip to the end") } else { wait(9s) }
     expect shown_counts(tab) == ["#1 Skipped: 5 dimes Too big: 4 quarters"] and not is_marked(tab)
+    expect shown_advice(tab) == [
+      "a dime. It skipped gap 1, and went in with the quarters.",
+      "Slow it down, or widen gap 1.",
+    ]
   }
 
   expect tab.is_visible(role(:region, "What happened at each gap"))
@@ -77,14 +82,14 @@ test "counts return with a rail that's erased, and drawn again from its other en
   expect shown_counts(tab) == ["#1 {all_too_big}"] and not is_marked(tab)
 }
 
-test "another tab's rails drop the counts, even of a gap that they leave alone" {
+test "another tab's rails drop the counts and advice, even of a gap that they leave alone" {
   tab = open_tab("/")
   draw_narrow_gap(tab)
   run_trial(tab)
   other = open_tab("/")
   expect shown_counts(tab) == ["#1 {all_too_big}"] and shown_counts(other) == []
   drag(other, 700, 200, 750, 200)
-  expect shown_counts(tab) == []
+  expect shown_counts(tab) == [] and shown_advice(tab) == []
 }
 
 test "the board and the last level's counts fit a window of 1280 by 800" {

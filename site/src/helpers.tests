@@ -76,3 +76,9 @@ pub fn draw_narrow_gap(tab: BrowserTab) {
 }
 
 pub fn shown_counts(tab: BrowserTab) -> List<Text> { tab.texts(css(".counts .entry")) }
+
+// The story from the coin's kind onward, and then the remedy.
+pub fn shown_advice(tab: BrowserTab) -> List<Text> {
+  tab.texts(css(".story, .remedy"))
+    .map(text => text.replace("The first coin to go astray was ", ""))
+}

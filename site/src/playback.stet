@@ -1,6 +1,7 @@
 // The trial that's playing, or the latest one.
 import ./drafting
 import ./game
+import ./rules/advice { Story }
 import ./rules/coins { Kind }
 import ./rules/counts { Counts }
 import ./rules/grid { Segment }
@@ -42,6 +43,12 @@ pub live gap_counts: List<Counts> = if @latest is some(latest) and not @is_playi
   List.filled_by(latest.gaps.size, position => Counts(latest, position))
 } else {
   []
+}
+
+pub live story: Story? = if @latest is some(latest) and not @is_playing {
+  advice.first_astray(latest)
+} else {
+  none
 }
 
 // Whether the rails on show differ from the trial's.

@@ -65,7 +65,7 @@ test "stuck coins are swept onto the floor" {
   floor = [612.0, 615.0, 618.0, 621.0, 628.0]
   expect not floor.any(y => shows(tab, 225, y, quarter_face))
   run_trial(tab)
-  expect tab.has_text(css(".verdict p"), "4 quarters got stuck.")
+  expect tab.has_text(css(".story"), "a quarter. It got stuck.")
   expect floor.any(y => shows(tab, 225, y, quarter_face))
 }
 

@@ -1,6 +1,7 @@
 .verdict { display: grid; gap: 0.4rem }
 h3 { display: flex; align-items: center; gap: 0.5rem; margin: 0; font-size: 1.2rem }
 p { margin: 0 }
+.remedy { font-weight: 600 }
 ul { margin: 0; padding: 0; color: var(--muted-foreground); list-style: none }
 li { display: flex; gap: 0.5rem; margin: 0 }
 

@@ -1,8 +1,9 @@
 // The stars that a trial earned, and what to try next.
 import icons { Icon }
+import ./drafting
 import ./game
+import ./gap_counts { OutdatedMark }
 import ./playback
-import ./rules/advice { advise }
 import ./rules/levels
 import ./rules/tally { Stars }
 
@@ -17,7 +18,7 @@ pub view Verdict() {
   <div class="verdict" role="status">
     if playback.stars is some(stars) {
       <h3><StarRow stars={stars}/>{headline(stars)}</h3>
-      if advise(playback.outcomes) is some(tip) { <p>{tip}</p> }
+      <Advice/>
       if stars == 2 {
         <p>
           "That took {playback.tried.ink_used()} mm of ink. "
@@ -33,6 +34,14 @@ pub view Verdict() {
       </ul>
     }
   </div>
+}
+
+view Advice() {
+  story = playback.story else return
+
+  <OutdatedMark/>
+  <p class="story">{story.told(drafting.openings)}</p>
+  <p class="remedy">{story.remedy(drafting.openings)}</p>
 }
 
 view Onward() {

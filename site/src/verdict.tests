@@ -1,5 +1,8 @@
 import test_tabs { BrowserTab, css, open_tab, wait }
-import ./helpers { drag, draw_slope, open_level, run_trial, shows, totals }
+import ./helpers {
+  drag, draw_cup, draw_narrow_gap, draw_slope, open_level, run_trial, shown_advice, shown_counts,
+  shows, totals,
+}
 
 with test_tabs
 
@@ -70,7 +73,7 @@ test "a worse trial gives advice, and doesn't take saved stars away" {
   run_trial(tab)
   tab.click("Undo")
   run_trial(tab)
-  expect tab.has_text(css(".verdict p"), "4 quarters fell on the floor.")
+  expect tab.has_text(css(".story"), "a quarter. It fell on the floor.")
   tab.reload()
   expect stars_on_first_tab(tab) == 3
 }
@@ -81,7 +84,7 @@ test "with no gap, the dimes go in with the quarters, and earn nothing" {
   drag(tab, 120, 290, 600, 357)
   run_trial(tab)
   expect totals(tab) == "$1.00 $0.50 $0.00 $0.00" and tab.has_text(css("h3"), "Not yet")
-  expect tab.has_text(css(".verdict p"), "5 dimes went in with the quarters.")
+  expect tab.has_text(css(".story"), "a dime. It went in with the quarters.")
   expect has_dime_stacked_at(tab, [650.0, 710.0]) and not has_dime_stacked_at(tab, [336.0, 394.0])
 }
 
@@ -93,4 +96,87 @@ fn has_dime_stacked_at(tab: BrowserTab, stacks: [F64]) -> Bool {
   }
 
   false
+}
+
+test "a gap that's too narrow for the dimes is to be widened, and then there's no advice" {
+  tab = open_tab("/")
+  draw_narrow_gap(tab)
+  run_trial(tab)
+  expect shown_counts(tab) == ["#1 Too big: 5 dimes, 4 quarters"]
+  expect shown_advice(tab) == [
+    "a dime. It was too big for gap 1, and went in with the quarters.",
+    "Widen gap 1 to over 18 mm.",
+  ]
+
+  for _ in 0..6 { tab.click("Widen gap 1") }
+  run_trial(tab)
+  expect shown_counts(tab) == ["#1 Went through: 5 dimes Too big: 4 quarters"]
+  expect tab.count(css("h3 .earned")) == 3 and shown_advice(tab) == []
+}
+
+test "counts and advice follow a gap's number, leave it once it's changed, and return with Undo" {
+  tab = open_tab("/")
+  draw_narrow_gap(tab)
+  run_trial(tab)
+  at_the_end = tab.texts(css(".gaps, .counts, .verdict"))
+  expect tab.count(css(".outdated")) == 0
+
+  drag(tab, 30, 200, 60, 200)
+  expect tab.texts(css(".gap strong")) == ["26 mm", "16 mm"]
+  expect shown_counts(tab) == ["#2 Too big: 5 dimes, 4 quarters"]
+  expect tab.texts(css(".outdated")) == ["From before your changes", "From before your changes"]
+  expect shown_advice(tab) == [
+    "a dime. It was too big for gap 2, and went in with the quarters.",
+    "Widen gap 2 to over 18 mm.",
+  ]
+
+  tab.click("Widen gap 2")
+  expect shown_counts(tab) == [] and tab.count(css(".verdict .outdated")) == 1
+  expect shown_advice(tab) == [
+    "a dime. It was too big for a gap that you've changed, and went in with the quarters.",
+    "Widen a gap that you've changed to over 18 mm.",
+  ]
+
+  for _ in 0..2 { tab.click("Undo") }
+  expect tab.texts(css(".gaps, .counts, .verdict")) == at_the_end
+  tab.click("Redo")
+  run_trial(tab)
+  expect shown_counts(tab) == ["#1 Nothing reached it.", "#2 Too big: 5 dimes, 4 quarters"]
+}
+
+test "a gap that drops the quarters in with the dimes is to be narrowed" {
+  tab = open_tab("/")
+  open_level(tab, 2)
+  drag(tab, 120, 290, 330, 319)
+  drag(tab, 396, 328, 600, 357)
+  run_trial(tab)
+  expect shown_counts(tab) == ["#1 Went through: 5 dimes, 4 quarters"]
+  expect shown_advice(tab) == [
+    "a quarter. It went through gap 1, and went in with the dimes.",
+    "Narrow gap 1 to under 48 mm.",
+  ]
+}
+
+test "quarters that are wedged in a funnel are told of both ways out" {
+  tab = open_tab("/")
+  drag(tab, 160, 320, 223, 400)
+  drag(tab, 320, 320, 257, 400)
+  run_trial(tab)
+  expect totals(tab) == "$0.00 $0.00 $1.00 $0.00" and shown_counts(tab) == ["#1 Jammed: 2 quarters"]
+  expect shown_advice(tab) == [
+    "a quarter. It jammed at gap 1, and got stuck.",
+    "Widen gap 1 to over 48 mm to let it through, "
+      + "or else narrow that gap or lower its far side to let it roll on.",
+  ]
+}
+
+test "a coin that meets no gap is sent out of its cup, or toward its jar" {
+  tab = open_tab("/")
+  draw_cup(tab)
+  run_trial(tab)
+  expect shown_advice(tab)
+    == ["a quarter. It got stuck.", "It needs a steeper slope or a way out, at its cross."]
+  tab.click("Clear the paper")
+  run_trial(tab)
+  expect shown_advice(tab) == ["a quarter. It fell on the floor.", "Its jar is further right."]
 }

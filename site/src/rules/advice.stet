@@ -1,23 +1,85 @@
-// Puts what went wrong in a trial into words.
-import ./coins { Kind }
-import ./scene { Fate }
-import ./tally { Outcome }
+// Tells the story of the first coin that went astray, and suggests a remedy by rules of thumb.
+import ./counts { Passage, passage_of }
+import ./gaps { Gap }
+import ./grid { Point }
+import ./recording { Landing, Recording }
+import ./scene { Fate, Jar }
 
-// Describes the most common mishap, and what usually mends it.
-pub fn advise(coins: [Outcome]) -> Text? {
-  lost = coins.filter(coin => coin.is_misplaced() or coin.is_spilled())
-  worst = try lost.max_by(coin => lost.count(other => other == coin))
-  count = lost.count(coin => coin == worst)
-  "{worst.kind.counted(count)} {mishap(worst.kind, try worst.fate)}"
+const most_gaps_told = 3
+
+data Visit { gap: Gap, passage: Passage }
+
+// The visits are in the order that their gaps were first reached.
+pub type Story { pub readonly landing: Landing, visits: List<Visit>, jars: List<Jar> }
+
+// Coins that end in the same tick are recorded in the order that they left the pig.
+pub fn first_astray(recording: Recording) -> Story? {
+  landing = try recording.landings.first_where(other => other.fate != :jar(other.kind))
+  visits = recording.journeys[landing.coin].reached.keys().map(position => Visit {
+    gap: recording.gaps[position],
+    passage: passage_of(recording, landing.coin, position) else panic("it reached the gap"),
+  })
+
+  Story { landing, visits, jars: recording.trial.scene.jars }
 }
 
-fn mishap(kind: Kind, fate: Fate) -> Text {
+// Says what the coin did. Gaps go by their numbers among those that are on show now.
+pub fn Story.told(self, shown: [Gap]) -> Text {
+  untold = max(@visits.size - most_gaps_told, 0)
+  opening = if untold == 0 { "It" } else { "After {untold.with_noun("earlier gap")}, it" }
+  deeds = @visits[untold..].map(visit => "{visit.passage.deed} {name(visit.gap, shown)}")
+  way = if deeds.is_empty() { "" } else { "{deeds.join(", ")}, and " }
+  "The first coin to go astray was a {@landing.kind.name}. {opening} {way}{ending(@landing.fate)}."
+}
+
+fn ending(fate: Fate) -> Text {
   match fate {
-    :stuck => "got stuck. Try a steeper slope, a narrower gap, or a step down across the gap."
-    :floor => "fell on the floor. Follow the paths to see where a rail should begin or end."
-    :jar(label) if label.diameter > kind.diameter => "went in with the {label.plural}. "
-      + "To drop out sooner, a {kind.name} needs a gentle slope and a gap of over {kind.diameter} mm."
-    :jar(label) => "went in with the {label.plural}. "
-      + "To roll on, a {kind.name} needs a rail whose gaps are under {kind.diameter} mm."
+    :stuck => "got stuck"
+    :floor => "fell on the floor"
+    :jar(label) => "went in with the {label.plural}"
   }
+}
+
+fn name(gap: Gap, shown: [Gap]) -> Text {
+  match shown.find_where(other => other.has_line_of(gap)) {
+    some(position) => "gap {position + 1}"
+    none => "a gap that you've changed"
+  }
+}
+
+// Gives the first remedy that applies.
+pub fn Story.remedy(self, shown: [Gap]) -> Text {
+  size = @landing.kind.diameter
+  own = @jars.first_where(jar => jar.kind == @landing.kind) else panic("each kind has a jar")
+  if @visits.last_where(visit => visit.passage == :jammed) is some(jam) {
+    return "Widen {name(jam.gap, shown)} to over {size} mm to let it through, "
+      + "or else narrow that gap or lower its far side to let it roll on."
+  }
+
+  if @landing.fate == :stuck {
+    return "It needs a steeper slope or a way out, at its cross."
+  }
+
+  if @last_above(own, :skipped) is some(gap) { return "Slow it down, or widen {name(gap, shown)}." }
+  if @last_above(own, :too_big) is some(gap) {
+    return "Widen {name(gap, shown)} to over {size} mm."
+  }
+
+  if @jars.first_where(jar => @landing.fate == :jar(jar.kind)) is some(wrong)
+      and wrong.kind.diameter < size
+      and @last_above(wrong, :went_through) is some(gap) {
+    return "Narrow {name(gap, shown)} to under {size} mm."
+  }
+
+  "Its jar is further {if own.middle() < @landing.place.x { "left" } else { "right" }}."
+}
+
+// The last gap above the jar where the coin did this. Its middle is taken on the grid, so that
+// rounding can't tip a gap that's straight over a rim to one side.
+fn Story.last_above(self, jar: Jar, passage: Passage) -> Gap? {
+  visit = try @visits.last_where(other => {
+    other.passage == passage and jar.left < Point.nearest(other.gap.middle()).place().x < jar.right
+  })
+
+  visit.gap
 }

@@ -3,11 +3,11 @@ import ./coins { Kind }
 import ./gaps { Gap }
 import ./recording { Recording }
 
-pub table Passage | label: Str {
-  jammed          | "Jammed"
-  went_through    | "Went through"
-  skipped         | "Skipped"
-  too_big         | "Too big"
+pub table Passage | label: Str     | deed: Str {
+  jammed          | "Jammed"       | "jammed at"
+  went_through    | "Went through" | "went through"
+  skipped         | "Skipped"      | "skipped"
+  too_big         | "Too big"      | "was too big for"
 }
 
 // What the coin with this index did at the gap in this position, or none if it never reached it.
