@@ -33,7 +33,11 @@ pub live guides: List<Segment> = if @has_guides { game.level.solution } else { [
 
 // The rails as they'd be if the stroke ended now.
 pub live shown = preview(game.drawn, @stroke, @guides)
-pub live openings = list_gaps(@shown, game.level.scene.solids(), @tuned)
+
+// When a trial's rails return, so do the numbers that its gaps had.
+live trial_gaps: List<Gap> = if playback.is_outdated { [] } else { playback.latest?.gaps else [] }
+
+pub live openings = list_gaps(@shown, game.level.scene.solids(), @trial_gaps, @tuned)
 
 // A stroke finishes a running trial as soon as it shows other rails, and not before.
 task follow_the_stroke {
@@ -49,8 +53,9 @@ fn preview(drawn: Layout, unfinished: Gesture?, magnets: [Segment]) -> Layout {
 
 // Tuning can carry a gap past another. It keeps its position until the rails change in some other
 // way, so that its buttons stay under the player's hand.
-fn list_gaps(layout: Layout, fixed: [Segment], latest: Tuned?) -> List<Gap> {
+fn list_gaps(layout: Layout, fixed: [Segment], order: [Gap], latest: Tuned?) -> List<Gap> {
   var found = gaps.find(layout.rails, fixed)
+  found.sort_by(gap => gap.position_among(order) else order.size)
   if latest is some(held) and held.layout == layout and held.position < found.size {
     gap = found.min_by(other => other.middle().distance(held.middle)) else panic("there's a gap")
     found.retain(other => other != gap)

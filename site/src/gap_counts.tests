@@ -1,3 +1,4 @@
+import random
 import test_tabs { BoundingBox, BrowserTab, css, open_tab, role, wait }
 import ./helpers {
   click_at, drag, draw_narrow_gap, draw_solution, open_level, point, run_trial, shown_advice,
@@ -130,4 +131,57 @@ test "counts that come and go move neither the board nor a button, even at the f
 
   tab.press("s")
   expect shown_counts(tab) == [] and board_and_buttons(tab) == at_the_foot
+}
+
+test "a gap that was tuned past another has the same number when the trial's rails return" {
+  tab = open_tab("/")
+  draw_narrow_gap(tab)
+  drag(tab, 300, 160, 339, 160)
+  drag(tab, 379, 160, 420, 160)
+  for _ in 0..4 { tab.click("Widen gap 2") }
+  run_trial(tab)
+  at_the_end: List<Text> = [
+    "#1 Nothing reached it.",
+    "#2 Went through: 5 dimes Too big: 4 quarters",
+  ]
+  expect shown_counts(tab) == at_the_end
+
+  drag(tab, 700, 200, 750, 200)
+  expect shown_counts(tab)
+    == ["#1 Went through: 5 dimes Too big: 4 quarters", "#2 Nothing reached it."]
+  tab.click("Widen gap 2")
+  for _ in 0..2 { tab.click("Undo") }
+  expect shown_counts(tab) == at_the_end
+}
+
+// The trial's gap is the only one that's ever 16 mm wide, so the tuners say which it is.
+test "through random changes, counts and advice point to the trial's gap or to none" {
+  set_time_limit(180s)
+  var rng = random.new(each(1, 2)), numbers = Set<Int?>()
+  tab = open_tab("/")
+  draw_narrow_gap(tab)
+  run_trial(tab)
+  for step in 0..24 {
+    tuners = tab.count(css(".gap"))
+    y = F64(150 + step % 8 * 45)
+    match rng.below(4) {
+      // These two lead back to the trial's gap, once it's been undone or changed.
+      _ if tuners == 0 => tab.press("ctrl+shift+z")
+      _ if not tab.is_visible("16 mm") => tab.press("ctrl+z")
+      0 | 1 => drag(tab, 30, y, 40, y)
+      2 => tab.click("Widen gap {rng.below(tuners) + 1}")
+      else => tab.press("ctrl+z")
+    }
+
+    number = tab.texts(css(".gap strong")).find("16 mm").map(position => position + 1)
+    _ = numbers.add(number)
+    (counts, name): (List<Text>, Text) = match number {
+      some(present) => (["#{present} {all_too_big}"], "gap {present}")
+      none => ([], "a gap that you've changed")
+    }
+
+    expect shown_counts(tab) == counts and shown_advice(tab)[1] == "Widen {name} to over 18 mm."
+  }
+
+  expect numbers.size >= 3 and numbers.has(none)
 }

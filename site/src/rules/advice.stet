@@ -41,7 +41,7 @@ fn ending(fate: Fate) -> Text {
 }
 
 fn name(gap: Gap, shown: [Gap]) -> Text {
-  match shown.find_where(other => other.has_line_of(gap)) {
+  match gap.position_among(shown) {
     some(position) => "gap {position + 1}"
     none => "a gap that you've changed"
   }
