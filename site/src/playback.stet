@@ -66,8 +66,10 @@ pub fn shake_or_skip() {
 fn shake() {
   drafting.cancel()
   sound.wake()
-  @tried = game.drawn
+
+  // The gaps' order depends on the last trial, so they're read before any of that is replaced.
   @latest = Recording(game.level.scene, game.drawn.rails, drafting.openings)
+  @tried = game.drawn
 }
 
 // A tick is always the same length, so a trial ends in the same way at any frame rate.
