@@ -12,7 +12,7 @@ import ./paint/purse { paint_drop_zone, paint_purse }
 import ./paint/rails {
   paint_crosshair, paint_gaps, paint_guide, paint_handles, paint_light, paint_rail, paint_slope,
 }
-import ./paint/shower { paint_coins, paint_countdowns, paint_crosses, paint_paths }
+import ./paint/shower { paint_bold_path, paint_coins, paint_countdowns, paint_crosses, paint_paths }
 import ./playback
 import ./rules/trial { ticks_between_coins }
 import ./rules/vector { Vector }
@@ -60,7 +60,12 @@ fn path_opacity() -> F64 {
 
 fn paint_latest_paths(pen: Pen) {
   recording = playback.latest else return
-  faded(pen, path_opacity(), () => paint_paths(pen, recording, playback.spotlight))
+  faded(pen, path_opacity(), () => {
+    paint_paths(pen, recording, playback.spotlight)
+    if playback.story is some(story) {
+      paint_bold_path(pen, recording, story.landing, playback.spotlight)
+    }
+  })
 }
 
 // These go over everything else, since a coin can get stuck behind the pig.

@@ -98,6 +98,14 @@ fn has_dime_stacked_at(tab: BrowserTab, stacks: [F64]) -> Bool {
   false
 }
 
+const dime_edge = 0x17456f
+const quarter_edge = 0x472a7d
+
+// Looks under level 2's pig for the dark edge of a bold path.
+fn has_bold_path(tab: BrowserTab, edge: Int) -> Bool {
+  List.filled_by(30, i => 135.0 + F64(i)).any(x => shows(tab, x, 200, edge))
+}
+
 test "a gap that's too narrow for the dimes is to be widened, and then there's no advice" {
   tab = open_tab("/")
   draw_narrow_gap(tab)
@@ -108,10 +116,13 @@ test "a gap that's too narrow for the dimes is to be widened, and then there's n
     "Widen gap 1 to over 18 mm.",
   ]
 
+  expect has_bold_path(tab, dime_edge)
+
   for _ in 0..6 { tab.click("Widen gap 1") }
   run_trial(tab)
   expect shown_counts(tab) == ["#1 Went through: 5 dimes Too big: 4 quarters"]
   expect tab.count(css("h3 .earned")) == 3 and shown_advice(tab) == []
+  expect not has_bold_path(tab, dime_edge) and not has_bold_path(tab, quarter_edge)
 }
 
 test "counts and advice follow a gap's number, leave it once it's changed, and return with Undo" {
@@ -155,6 +166,12 @@ test "a gap that drops the quarters in with the dimes is to be narrowed" {
     "a quarter. It went through gap 1, and went in with the dimes.",
     "Narrow gap 1 to under 48 mm.",
   ]
+
+  expect has_bold_path(tab, quarter_edge) and not has_bold_path(tab, dime_edge)
+  tab.click("dime 18 mm")
+  expect not has_bold_path(tab, quarter_edge) and not has_bold_path(tab, dime_edge)
+  tab.click("quarter 48 mm")
+  expect has_bold_path(tab, quarter_edge)
 }
 
 test "quarters that are wedged in a funnel are told of both ways out" {

@@ -16,6 +16,13 @@ pub fn paint_paths(pen: Pen, recording: Recording, only: Kind?) {
   }
 }
 
+// Its dark edge sets it off from the other paths of its kind.
+pub fn paint_bold_path(pen: Pen, recording: Recording, landing: Landing, only: Kind?) {
+  if only is some(kind) and kind != landing.kind { return }
+  join(pen, recording.paths[landing.coin], 8, metal(landing.kind).shade)
+  join(pen, recording.paths[landing.coin], 3.5, metal(landing.kind).tint)
+}
+
 pub fn paint_crosses(pen: Pen, coins: [Coin], only: Kind?) {
   for coin in coins {
     if only is some(kind) and kind != coin.kind { continue }
