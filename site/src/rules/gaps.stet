@@ -29,8 +29,11 @@ pub fn Gap.middle(self) -> Vector { @near_side.toward(@far_side, 0.5) }
 pub fn Gap.fits(self, kind: Kind) -> Bool { kind.diameter < @width() }
 
 pub fn Gap.is_reached_by(self, kind: Kind, center: Vector) -> Bool {
-  nearest = center.onto_line(@near_side, @far_side)
-  center.distance(nearest) <= F64(kind.diameter) / 2.0 + F64(reach)
+  limit = F64(kind.diameter) / 2.0 + F64(reach)
+
+  // This is asked of every coin and gap at every tick, and most are far off to one side.
+  min(@near_side.x, @far_side.x) - limit <= center.x <= max(@near_side.x, @far_side.x) + limit
+    and center.distance(center.onto_line(@near_side, @far_side)) <= limit
 }
 
 // Whether a move takes a coin's center onto the gap's line or over it, in either direction.
