@@ -12,8 +12,18 @@ data Visit { gap: Gap, passage: Passage }
 // The visits are in the order that their gaps were first reached.
 pub type Story { pub readonly landing: Landing, visits: List<Visit>, jars: List<Jar> }
 
-// Coins that end in the same tick are recorded in the order that they left the pig.
 pub fn first_astray(recording: Recording) -> Story? {
+  claim if result is some(story) {
+    story.landing.fate != :jar(story.landing.kind)
+      and any other in recording.landings { identical(other, story.landing) }
+  }
+
+  claim every other in recording.landings {
+    other.fate == :jar(other.kind)
+      or (result is some(story)
+        and (story.landing.coin == other.coin or story.landing.is_before(other)))
+  }
+
   landing = try recording.landings.first_where(other => other.fate != :jar(other.kind))
   visits = recording.journeys[landing.coin].reached.keys().map(position => Visit {
     gap: recording.gaps[position],

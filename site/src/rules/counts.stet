@@ -12,6 +12,11 @@ pub table Passage | label: Str     | deed: Str {
 
 // What the coin with this index did at the gap in this position, or none if it never reached it.
 pub fn passage_of(recording: Recording, index: Size, position: Size) -> Passage? {
+  spec journey = recording.journeys[index]
+  claim (result is not none) == journey.reached.has(position)
+  claim if result == :went_through { journey.has_crossed(position) }
+  claim if result == :jammed { recording.trial.coins[index].fate == :stuck }
+
   coin = recording.trial.coins[index]
   gap = recording.gaps[position]
   has_crossed = try recording.journeys[index].reached.get(position)
@@ -26,6 +31,13 @@ data Meeting { kind: Kind, passage: Passage? }
 pub type Counts { pub readonly gap: Gap, meetings: List<Meeting> }
 
 pub fn Counts.new(recording: Recording, position: Size) -> Counts {
+  claim identical(result.gap, recording.gaps[position])
+  claim result.meetings.size == recording.trial.coins.size
+  claim every i, meeting in result.meetings {
+    meeting.kind == recording.trial.coins[i].kind
+      and meeting.passage == passage_of(recording, i, position)
+  }
+
   var meetings = List<Meeting>()
   for index, coin in recording.trial.coins {
     meetings.push(Meeting { kind: coin.kind, passage: passage_of(recording, index, position) })
@@ -38,8 +50,22 @@ pub fn Counts.of(self, kind: Kind, passage: Passage) -> Int {
   @meetings.count(meeting => meeting.kind == kind and meeting.passage == passage)
 }
 
+// Between them, the four counts have each coin that reached the gap exactly once, and no other.
+pub proof fn each_coin_is_counted_once(counts: Counts, kind: Kind) {
+  claim counts.of(kind, :jammed)
+      + counts.of(kind, :went_through)
+      + counts.of(kind, :skipped)
+      + counts.of(kind, :too_big)
+    == counts.meetings.count(meeting => meeting.kind == kind and meeting.passage is not none)
+}
+
 // A gap keeps its counts, whatever its number becomes, while its line is where it was.
 pub fn kept_by(gap: Gap, all: [Counts]) -> Counts? {
+  claim match result {
+    some(kept) => gap.has_line_of(kept.gap)
+    none => every counts in all { not gap.has_line_of(counts.gap) }
+  }
+
   all.first_where(counts => gap.has_line_of(counts.gap))
 }
 

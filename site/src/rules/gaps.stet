@@ -50,6 +50,11 @@ pub fn Gap.has_line_of(self, other: Gap) -> Bool {
 }
 
 pub fn Gap.position_among(self, gaps: [Gap]) -> Int? {
+  claim match result {
+    some(position) => gaps[position].has_line_of(self)
+    none => every other in gaps { not other.has_line_of(self) }
+  }
+
   try gaps.find_where(other => other.has_line_of(self))
 }
 

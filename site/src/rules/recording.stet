@@ -30,6 +30,11 @@ spec fn Landing.describes(self, coin: Coin) -> Bool {
   @kind == coin.kind and coin.fate == @fate and identical(@place, coin.center.place())
 }
 
+// On a tie, the coin that left the pig earlier comes first.
+pub spec fn Landing.is_before(self, other: Landing) -> Bool {
+  @tick < other.tick or (@tick == other.tick and @coin < other.coin)
+}
+
 pub type Recording {
   pub readonly trial: Trial,
   pub readonly paths: List<List<Vector>>,  // There's one for each of the trial's coins.
@@ -47,11 +52,15 @@ pub type Recording {
     landing.coin < @trial.coins.size and landing.describes(@trial.coins[landing.coin])
   }
   claim every landing in @landings { landing.tick <= min(@trial.ticks, @trial.deadline()) }
+  claim every later, landing in @landings {
+    every earlier in 0..later { @landings[earlier].is_before(landing) }
+  }
 
 pub fn Recording.new(scene: Scene, rails: [Segment], gaps: [Gap]) -> Recording {
   proved require scene.has_clear_slot()
   proved require every rail in rails { is_on_paper(rail.from) and is_on_paper(rail.to) }
   claim identical(result.trial, Trial(scene, rails))
+  claim every journey in result.journeys { journey.reached.size == 0 }
 
   trial = Trial(scene, rails)
   paths = trial.coins.map(coin => List.filled(1, coin.center.place()))
@@ -69,6 +78,23 @@ pub fn Recording.tick(edit self) {
     follows((old @trial.coins)[i], coin, @trial.scene, @trial.solids)
   }
 
+  // Each move of a loose coin goes into its journey, and nothing else does.
+  claim identical(@gaps, old @gaps)
+  claim every i, coin in @trial.coins {
+    (before, journey) = ((old @trial.coins)[i], (old @journeys)[i])
+    if before.is_loose() {
+      @journeys[i].has_followed(
+        journey,
+        @gaps,
+        coin.kind,
+        before.center.place(),
+        coin.center.place(),
+      )
+    } else {
+      identical(@journeys[i], journey)
+    }
+  }
+
   was_loose = @trial.coins.map(coin => coin.is_loose())
   starts = @trial.coins.map(coin => coin.center)
   @trial.tick()
@@ -77,6 +103,8 @@ pub fn Recording.tick(edit self) {
       is_recorded = other.fate is not none and (j < i or not was_loose[j])
       @landings.count(landing => landing.coin == j) == if is_recorded { 1 } else { 0 }
     }
+
+    invariant every landing in @landings { landing.tick < @trial.ticks or landing.coin < i }
 
     if not was_loose[i] { continue }
     place = coin.center.place()
