@@ -10,12 +10,17 @@ It's written in Stet, whose pages are experimental. It has been tried only in Ch
     stet prove
     stet test
 
+## A question for the owner
+
+A coin that stops beside a gap counts as jammed there even if it fits. Remedy 1 then says to widen the
+gap past a size that it's already past, as the ticket has it. Should such a coin get remedy 2?
+
 ## How to play
 
 **Draw** a slope of about 8°, **Cut** gaps in it, and **Shake the pig**. Each gap is tagged with its
-width and the coins that fit, and the buttons under the board tune it by the millimeter. **Move** and
-**Erase** change rails, and whatever you remove gives its ink back. A mouse, a finger or the keyboard
-will do, and `?` lists the keys.
+number, its width and the coins that fit, and its tuner under the board changes it by the millimeter.
+**Move** and **Erase** change rails, and whatever you remove gives its ink back. A mouse, a finger or the
+keyboard will do, and `?` lists the keys.
 
 A trial leaves each coin's path in its kind's color. Press a kind in the table to see only its paths.
 You get a star for sorting two thirds of the coins, two for all of them, and three for doing that
@@ -101,10 +106,32 @@ That this code does so just when you skip, change a rail or leave the level is o
 the page plays those seconds in real time, that the pig doesn't hide them, and that no coin sinks into
 another.
 
+**A gap counts each coin that reached it exactly once, and no other,** whether you watch or skip. It's
+proved that:
+
+- Each tick of a recording adds just the gaps that each loose coin reaches and the lines that it crosses,
+  and forgets none.
+- Between them, a gap's four counts have each coin that's recorded there once, under its own kind.
+
+The geometry of reaching and crossing, and which count applies, are only tested, against a plain model.
+So is that watching and skipping show the same counts.
+
+**No coin is reported as going through a gap narrower than itself.** It's proved that a coin is counted
+as going through only if one of its moves was found to cross the line, and those are the checked moves
+above. But gaps and crossings are measured in floating point, so the rule as a whole is only tested.
+
+**Counts and advice never point to the wrong gap.** It's proved that looking up a gap's counts, or its
+present number, gives those of a gap with the same line, and finds one if there is one. Comparing two
+lines, and that the page shows what was looked up, are only tested.
+
+It's proved that the advice's coin is the first to end outside its jar, and that there's one whenever
+any coin does. Its story, its remedy and its bold path are only tested.
+
 **It's also proved** that a layout keeps to the paper, its ink and the limits on rails below, and that
 one which does is never refused; that a rail costs its length; that stars follow the rule above from
-the coins' fates and the ink used; and that a jar is painted with its own kind's name, and a gap with
-its measured width. Where the paper's edges lie is only tested.
+the coins' fates and the ink used; and that a jar is painted with its own kind's name, and a tag with
+its number and its gap's measured width. That this is the tuner's number is only tested, as is where
+the paper's edges lie.
 
 **Where the proofs stop.** No index or precondition can fail in a trial, its physics or its recording,
 but a panic elsewhere isn't ruled out. The proofs share the code's conversions between millimeters and
@@ -131,7 +158,15 @@ what else the page shows. Tests check when sounds are played, but nobody has lis
 - A gap gets a tag if it's at most 70 mm wide, and lies between a rail and another rail, a bar, a wall
   or a jar's rim, with nothing else in the way. One between two fixed things, such as two jars, has none.
 - Tuning a gap moves the rail's end, or the whole rail if the gap is beside it. Joined ends stay joined.
-  Gaps are listed from left to right, but the one that's being tuned keeps its place.
+  Gaps are listed from left to right, but the one that's being tuned keeps its place. When a trial's
+  rails return, so do the numbers that its gaps had.
+- A coin's place is looked at 240 times a second, and a center that comes exactly onto a gap's line has
+  crossed it. Gaps that it first reaches together are told by the numbers that they had in the trial.
+- A gap's line is where it was if each end is within 1/16 mm of its old place, which is less than any
+  move of a rail's end. Rails that are erased and drawn again in the same places count as the trial's.
+- A gap whose middle is straight over a jar's side isn't above that jar.
+- Counts have a list of their own below the tuners, or below the Shake button on a phone. Their coming
+  and going moves neither the board nor a tuner, so the page never shrinks from under the window.
 - A level can have up to 40 rails, each at least 8 mm long, to the nearest millimeter.
 - Saved rails that cost more than a level's ink show as blank paper. A level's ink will never be
   lowered, so no player should meet that.
@@ -151,11 +186,13 @@ what else the page shows. Tests check when sounds are played, but nobody has lis
 ## The code
 
 - site/src/rules has the rules, with no vars or views. The claims are in trial, recording, coin,
-  watch, tally, layout, scene, gap_proof and slot_proof.
+  watch, tally, layout, scene, gaps, journey, counts, advice, gap_proof and slot_proof.
 - site/src/paint draws the parts of the board, and picture.stet puts them together. The claims are in
   cabinet, rails and shower. Words go through the port `Lettering`, where picture.tests reads them.
 - game, drafting, hands and playback hold the page's state, and app.stet lays out its views. The
   claims are in app and playback.
 
 It uses Stet's look, icons, tabs, dialog, toasts, tooltips, shortcuts, extra/data_table and extra/undo.
-It leaves out extra/zoomable, which pans by the same drags and arrow keys that draw rails here.
+It leaves out extra/zoomable, which pans by the same drags and arrow keys that draw rails here. The
+counts aren't an extra/data_table, since most of its cells would be empty, and a row for each gap
+wouldn't fit under the board.
