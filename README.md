@@ -12,8 +12,9 @@ It's written in Stet, whose pages are experimental. It has been tried only in Ch
 
 ## A question for the owner
 
-A coin that stops beside a gap counts as jammed there even if it fits. Remedy 1 then says to widen the
-gap past a size that it's already past, as the ticket has it. Should such a coin get remedy 2?
+Fast doesn't hurry a stuck coin's countdown, since that would cut the visible wait from three seconds to
+under one. So it saves little time in a trial where coins keep getting stuck. Should the wait be
+shorter with Fast on?
 
 ## How to play
 
@@ -26,6 +27,15 @@ A trial leaves each coin's path in its kind's color. Press a kind in the table t
 You get a star for sorting two thirds of the coins, two for all of them, and three for doing that
 with little ink. Every level has a solution that you can trace. Rails and stars are saved in the
 browser.
+
+## Fast play
+
+**Fast**, or the F key, plays a trial four times as fast, so each level's solution takes a quarter of
+its usual time. While any coin's countdown shows, the whole trial plays at its usual speed.
+
+Switching takes effect at once, from where the coins are. It never starts, restarts or ends a trial,
+calls off a stroke, or changes a trial's paths, totals, counts, advice or stars. Fast is off at first,
+and your choice holds for all levels, in every tab and after a reload.
 
 ## What happened at each gap
 
@@ -47,8 +57,10 @@ gaps, in the order first reached, whether there were more, and where it ended. T
 remedy that applies to any of its gaps, naming the last reached if several qualify. A gap is above a
 jar if its middle is between that jar's sides. The remedies are rules of thumb, and may not work.
 
-1. It jammed: widen that gap past the coin's size, or else narrow it or lower its far side.
-2. It stuck elsewhere: it needs a steeper slope or a way out, at its cross.
+1. It jammed at a gap whose tag, in that trial, didn't say that it fits: widen that gap past the coin's
+   size, or else narrow it or lower its far side.
+2. It stuck anywhere else, even at a gap that it fits: it needs a steeper slope or a way out, at its
+   cross.
 3. It skipped a gap above its own jar: slow it down, or widen that gap.
 4. It was too big for a gap above its own jar: widen that gap past its size.
 5. It ended in a smaller coin's jar, and went through a gap above that jar: narrow that gap below its
