@@ -197,3 +197,32 @@ test "a coin that meets no gap is sent out of its cup, or toward its jar" {
   run_trial(tab)
   expect shown_advice(tab) == ["a quarter. It fell on the floor.", "Its jar is further right."]
 }
+
+test "a quarter that stops beside a gap that it fits needs a way out, and not a wider gap" {
+  tab = open_tab("/")
+  drag(tab, 60, 380, 60, 400)
+  drag(tab, 60, 400, 280, 370)
+  run_trial(tab)
+  expect tab.texts(css(".gap strong"))[1] == "56 mm"
+  expect shown_counts(tab)[1] == "#2 Jammed: 2 quarters"
+  expect shown_advice(tab) == [
+    "a quarter. It jammed at gap 2, and got stuck.",
+    "It needs a steeper slope or a way out, at its cross.",
+  ]
+}
+
+test "of two gaps where a dime jams, the one that it doesn't fit is to be widened" {
+  tab = open_tab("/")
+  open_level(tab, 2)
+  drag(tab, 110, 280, 70, 380)
+  drag(tab, 85, 390, 190, 320)
+  run_trial(tab)
+  expect tab.texts(css(".gap strong")) == ["66 mm", "14 mm"]
+  expect shown_advice(tab)[0] == "a dime. It jammed at gap 2, jammed at gap 1, and got stuck."
+  expect shown_advice(tab)[1].starts_with("Widen gap 2 to over 18 mm to let it through")
+
+  // The remedy goes by the width that the gap had in the trial.
+  for _ in 0..5 { tab.click("Widen gap 2") }
+  expect tab.texts(css(".gap strong"))[1] == "19 mm"
+  expect shown_advice(tab)[1].starts_with("Widen a gap that you've changed to over 18 mm to let")
+}

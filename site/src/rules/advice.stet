@@ -61,8 +61,8 @@ fn name(gap: Gap, shown: [Gap]) -> Text {
 pub fn Story.remedy(self, shown: [Gap]) -> Text {
   size = @landing.kind.diameter
   own = @jars.first_where(jar => jar.kind == @landing.kind) else panic("each kind has a jar")
-  if @visits.last_where(visit => visit.passage == :jammed) is some(jam) {
-    return "Widen {name(jam.gap, shown)} to over {size} mm to let it through, "
+  if @last_tight_jam() is some(gap) {
+    return "Widen {name(gap, shown)} to over {size} mm to let it through, "
       + "or else narrow that gap or lower its far side to let it roll on."
   }
 
@@ -82,6 +82,11 @@ pub fn Story.remedy(self, shown: [Gap]) -> Text {
   }
 
   "Its jar is further {if own.middle() < @landing.place.x { "left" } else { "right" }}."
+}
+
+// The last gap where the coin jammed, and whose tag in the trial didn't say that it fits.
+fn Story.last_tight_jam(self) -> Gap? {
+  @visits.last_where(visit => visit.passage == :jammed and not visit.gap.fits(@landing.kind))?.gap
 }
 
 // The last gap above the jar where the coin did this. Its middle is taken on the grid, so that

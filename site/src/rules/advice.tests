@@ -49,6 +49,23 @@ test "each remedy gives way to those before it, and names the last gap reached t
     == "Slow it down, or widen gap 4."
 }
 
+// A penny is 26 mm across, and a tag says that it fits from 27.
+test "a jam calls for widening only at a gap whose tag didn't say that the coin fits" {
+  tight = gap_at(150)
+  roomy = Gap { rail: 0, near_side: Vector(200, 300), far_side: Vector(231, 300) }
+  expect (tight.width(), roomy.width()) == (26, 27)
+
+  cases: List<(List<Gap>, Text)> = [
+    ([tight, roomy], "Widen gap 1 to over 26 mm to let it through"),
+    ([roomy, tight], "Widen gap 1 to over 26 mm to let it through"),
+    ([roomy], "It needs a steeper slope or a way out"),
+  ]
+  for (jams, remedy) in cases {
+    story = Story { ..penny([], :stuck), visits: jams.map(gap => Visit { gap, passage: :jammed }) }
+    expect story.remedy([tight, roomy]).starts_with(remedy)
+  }
+}
+
 test "a gap is blamed only above the jar in question, and narrowed only above a smaller coin's" {
   (left, right) = ("Its jar is further left.", "Its jar is further right.")
   expect penny([(2, :skipped), (3, :skipped), (6, :too_big)], :jar(:quarter)).remedy(six) == left
