@@ -57,7 +57,9 @@ aside { grid-area: side }
   background: var(--sheet);
 }
 
-.shake { min-height: 2.9rem; font-size: 1.1rem }
+.play { display: flex; gap: 0.5rem }
+.play button { min-height: 2.9rem; font-size: 1.1rem }
+.shake { flex: 1 }
 
 @media (width < 56rem) {
   h1 { font-size: 1.15rem }
@@ -66,5 +68,5 @@ aside { grid-area: side }
   /* The counts come after the Shake button, so that it stays under the finger. */
   .level { display: flex; flex-direction: column }
   .desk, aside { display: contents }
-  .desk > .counts, aside > :not(.shake) { order: 1 }
+  .desk > .counts, aside > :not(.play) { order: 1 }
 }

@@ -7,6 +7,7 @@ import ./board { Board }
 import ./coin_table { CoinTable }
 import ./commands { Help }
 import ./drafting
+import ./fast_play { FastButton }
 import ./game
 import ./gap_counts { GapCounts }
 import ./gap_list { GapList }
@@ -60,7 +61,7 @@ view Page() {
       <Brief/>
       <div class="desk"><Toolbar/><Board/><GapList/><GapCounts/></div>
       <aside>
-        <ShakeButton/>
+        <div class="play"><ShakeButton/><FastButton/></div>
         <section class="sheet" aria-label="Results"><Totals/><CoinTable/></section>
         <div class="sheet"><Verdict/></div>
         <GuideButton/>

@@ -74,6 +74,7 @@ test "every kind of coin counts 3, 2, 1 where it's stuck, and shows each for a s
   tab.set_frame_rate(4)
   open_level(tab, 9)
   drag(tab, 10, 300, 890, 300)
+  if each(false, true) { tab.click("Fast") }
   tab.click("Shake the pig")
   wait(26s)
 

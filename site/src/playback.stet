@@ -1,11 +1,13 @@
 // The trial that's playing, or the latest one.
 import ./drafting
+import ./fast_play
 import ./game
 import ./rules/advice { Story }
 import ./rules/coins { Kind }
 import ./rules/counts { Counts }
 import ./rules/grid { Segment }
 import ./rules/layout { Layout }
+import ./rules/pace
 import ./rules/physics { ticks_per_second }
 import ./rules/recording { Recording }
 import ./rules/tally { Outcome, Stars }
@@ -72,7 +74,7 @@ fn shake() {
   @tried = game.drawn
 }
 
-// A tick is always the same length, so a trial ends in the same way at any frame rate.
+// A tick is a fixed step of play, so a trial ends in the same way at any frame rate or speed.
 task play {
   run while @is_playing
 
@@ -81,13 +83,20 @@ task play {
     now = await Window.next_frame()
     ticks_due += min(now - last_frame, longest_frame_ms) * F64(ticks_per_second) / 1000.0
     last_frame = now
-    while ticks_due >= 1.0 {
+    while ticks_due >= next_tick_cost() {
+      ticks_due -= next_tick_cost()
       tick()
-      ticks_due -= 1.0
     }
 
     award_if_finished()
   }
+}
+
+// How much of a tick's usual time the next one takes. A countdown can begin in the middle of a
+// frame, so this is asked before every tick.
+fn next_tick_cost() -> F64 {
+  trial = (@latest else panic("a trial is playing")).trial
+  1.0 / F64(pace.speed(trial, fast_play.is_on))
 }
 
 fn tick() {

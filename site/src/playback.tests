@@ -59,6 +59,25 @@ test "a stuck coin shows a countdown, and only then is counted as spilled" {
   expect shows(tab, 240, 356, countdown) and not shows(tab, 229, 356, countdown)
 }
 
+// The same countdown now runs from 0.63 seconds to 3.63.
+test "Fast brings a stuck coin's countdown on sooner, but leaves it all three seconds" {
+  set_time_limit(120s)
+  tab = open_tab("/")
+  tab.set_frame_rate(10)
+  draw_cup(tab)
+  tab.click("Fast")
+  tab.click("Shake the pig")
+  wait(600ms)
+  expect not shows(tab, 229, 356, countdown)
+  for time in [100ms, 2.9s] {
+    wait(time)
+    expect shows(tab, 229, 356, countdown) and totals(tab) == "$0.00 $0.00 $0.00 $1.00"
+  }
+
+  wait(100ms)
+  expect totals(tab) == "$0.00 $0.00 $0.25 $0.75"
+}
+
 test "stuck coins are swept onto the floor" {
   tab = open_tab("/")
   draw_cup(tab)
