@@ -2,12 +2,13 @@
 import widgets/dialog
 import widgets/shortcuts { Command }
 import ./drafting
+import ./fast_play
 import ./playback
 import ./rules/counts { Passage }
 import ./rules/gaps
 import ./rules/gesture { Tool }
 
-type Action = choose(Tool) | shake | undo | redo | help
+type Action = choose(Tool) | shake | fast | undo | redo | help
 
 const commands: List<Command<Action>> = [
   Command { id: :choose(:draw), label: "Draw", keys: "d" },
@@ -15,6 +16,7 @@ const commands: List<Command<Action>> = [
   Command { id: :choose(:cut), label: "Cut", keys: "c" },
   Command { id: :choose(:erase), label: "Erase", keys: "e" },
   Command { id: :shake, label: "Shake, or skip to the end", keys: "s" },
+  Command { id: :fast, label: "Fast play, on or off", keys: "f" },
   Command { id: :undo, label: "Undo", keys: "mod+z" },
   Command { id: :redo, label: "Redo", keys: "mod+shift+z" },
   Command { id: :help, label: "Help", keys: "?" },
@@ -28,6 +30,7 @@ pub fn hear(key: KeyEvent) {
   match @listener.press(key, commands) else return {
     :choose(tool) => drafting.choose(tool)
     :shake => if not key.repeat { playback.shake_or_skip() }
+    :fast => if not key.repeat { fast_play.toggle() }
     :undo => drafting.step_back()
     :redo => drafting.step_forward()
     :help => open_help()
@@ -54,7 +57,8 @@ pub view Help() {
         <li>"A coin drops only through a gap that's wider than it is. Allow about 4 mm extra."</li>
         <li>"Fast coins skip gaps, and slow ones jam in them. Start with a slope of about 8°."</li>
         <li>
-          "A coin that stops gets a three-second countdown, and is then swept onto the floor."
+          "A coin that stops gets a three-second countdown, and is then swept onto the floor. "
+          "Fast play slows down for that."
         </li>
         <li>"The same rails always give the same result, so you can mend one thing at a time."</li>
       </ul>

@@ -59,3 +59,9 @@ test "the help explains the four counts, in the order that they apply" {
     "Too big: the tag doesn't say that it fits.",
   ]
 }
+
+test "the help lists the key for fast play" {
+  tab = open_tab("/")
+  tab.click("How to play")
+  expect tab.texts(css("dialog :is(dt, dd)")).join("|").contains("|Fast play, on or off|F|")
+}

@@ -1,6 +1,6 @@
 import test_tabs { BrowserTab, css, open_tab, wait }
 import ./helpers {
-  drag, draw_solution, ink_used, open_level, run_trial, shown_advice, shown_counts, totals,
+  drag, draw_solution, ink_used, open_level, point, run_trial, shown_advice, shown_counts, totals,
 }
 
 with test_tabs
@@ -29,6 +29,20 @@ test "the last level's solution takes a quarter of its 20 seconds, and has the s
   tab.click("Fast")
   run_trial(tab)
   expect results(tab) == when_fast and shown_counts(tab).size == 4
+}
+
+test "pressing F during a trial speeds it up from where the coins are" {
+  set_time_limit(120s)
+  tab = open_tab("/")
+  tab.set_frame_rate(20)
+  draw_solution(tab, 2)
+  tab.click("Shake the pig")
+  wait(4s)
+  tab.press("f")
+  wait(1s)
+  expect totals(tab) == "$0.65 $0.00 $0.00 $0.85"
+  wait(1.5s)
+  expect totals(tab) == "$1.50 $0.00 $0.00 $0.00" and stars(tab) == 3
 }
 
 test "turning Fast off during a trial slows it from where the coins are" {
@@ -69,6 +83,35 @@ test "a fast trial's results stay when Fast is turned off, and are the same if i
   wait(1s)
   tab.click("Skip to the end")
   expect results(tab) == watched
+}
+
+test "a held F switches once and shakes nothing, and the choice outlasts a level and a reload" {
+  tab = open_tab("/")
+  expect not shows_fast(tab)
+  tab.key_down("f")
+  tab.key_repeat("f")
+  tab.key_up("f")
+  wait(2s)
+  expect shows_fast(tab) and totals(tab) == "$0.00 $0.00 $0.00 $1.00"
+
+  open_level(tab, 3)
+  tab.reload()
+  expect shows_fast(tab)
+  tab.click("Fast")
+  tab.reload()
+  expect not shows_fast(tab)
+}
+
+test "pressing F leaves a stroke going, and Undo leaves Fast on" {
+  tab = open_tab("/")
+  point(tab, 210, 290)
+  tab.pointer_down()
+  tab.press("f")
+  point(tab, 530, 350)
+  tab.pointer_up()
+  expect shows_fast(tab) and ink_used(tab) == 326
+  tab.click("Undo")
+  expect shows_fast(tab) and ink_used(tab) == 0
 }
 
 test "Fast is off for a game that was saved before there was a choice" {
