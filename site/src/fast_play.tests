@@ -1,6 +1,7 @@
 import test_tabs { BrowserTab, css, open_tab, wait }
 import ./helpers {
-  drag, draw_solution, ink_used, open_level, point, run_trial, shown_advice, shown_counts, totals,
+  board, drag, draw_solution, ink_used, open_level, point, run_trial, shown_advice, shown_counts,
+  totals,
 }
 
 with test_tabs
@@ -112,6 +113,18 @@ test "pressing F leaves a stroke going, and Undo leaves Fast on" {
   expect shows_fast(tab) and ink_used(tab) == 326
   tab.click("Undo")
   expect shows_fast(tab) and ink_used(tab) == 0
+}
+
+test "the keyboard's stroke goes on after Fast is switched by its key, a click or a tap" {
+  tab = open_tab("/")
+  tab.press_in(board, "enter")
+  for key in ["right", "f", "right"] { tab.press(key) }
+  tab.click("Fast")
+  expect not shows_fast(tab)
+  tab.press("right")
+  tab.tap("Fast")
+  for key in ["right", "enter"] { tab.press(key) }
+  expect shows_fast(tab) and ink_used(tab) == 40
 }
 
 test "Fast is off for a game that was saved before there was a choice" {
