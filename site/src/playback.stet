@@ -1,4 +1,5 @@
 // The trial that's playing, or the latest one.
+import tab as this_tab
 import ./drafting
 import ./fast_play
 import ./game
@@ -77,6 +78,9 @@ fn shake() {
 // A tick is a fixed step of play, so a trial ends in the same way at any frame rate or speed.
 task play {
   run while @is_playing
+
+  // With Fast on, the longest frame would skip a second of play, so hiding resets the clock.
+  restart on fast_play.is_on and not this_tab.visible
 
   var last_frame = await Window.next_frame(), ticks_due = 0.0
   loop {

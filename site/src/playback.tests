@@ -127,6 +127,21 @@ test "a trial waits while its tab is hidden" {
   expect totals(tab) == "$0.00 $0.00 $0.00 $1.00"
 }
 
+// With Fast on, the first coin lands after 0.45 seconds.
+test "a fast trial waits too, and doesn't leap ahead when its tab comes back" {
+  tab = open_tab("/")
+  tab.click("Fast")
+  tab.click("Shake the pig")
+  wait(300ms)
+  tab.hide()
+  wait(1m)
+  tab.show()
+  wait(100ms)
+  expect totals(tab) == "$0.00 $0.00 $0.00 $1.00"
+  wait(150ms)
+  expect totals(tab) == "$0.00 $0.00 $0.25 $0.75"
+}
+
 // A row of pixels across the paths, and one across the coins on the floor.
 fn traces(tab: BrowserTab) -> List<TestColor> {
   [480.0, 620.0].flat_map(y => List.filled_by(50, i => color_at(tab, 350.0 + F64(i) * 6.0, y)))
