@@ -1,3 +1,4 @@
+import random
 import test_tabs { BrowserTab, TestColor, css, open_tab, wait }
 import ./helpers {
   color_at, drag, draw_cup, draw_slope, ink_left, open_level, point, run_trial, shows, totals,
@@ -149,12 +150,16 @@ fn traces(tab: BrowserTab) -> List<TestColor> {
 
 // These rails are on a knife's edge. Four dimes and a quarter get in, two quarters jam, and the
 // other two coins fall on the floor.
-test "a trial ends in the same way whether it's skipped, watched, or watched in part" {
-  set_time_limit(120s)
-  tab = open_tab("/")
+fn draw_knife_edge(tab: BrowserTab) {
   open_level(tab, 2)
   drag(tab, 120, 290, 350, 306)
   drag(tab, 394, 310, 545, 325)
+}
+
+test "a trial ends in the same way whether it's skipped, watched, or watched in part" {
+  set_time_limit(120s)
+  tab = open_tab("/")
+  draw_knife_edge(tab)
   run_trial(tab)
   expect totals(tab) == "$0.65 $0.00 $0.85 $0.00"
   skipped = (tab.texts(css(".sheet")), traces(tab))
@@ -165,6 +170,26 @@ test "a trial ends in the same way whether it's skipped, watched, or watched in 
     wait(5s)
     if is_cut_short { tab.click("Skip to the end") } else { wait(15s) }
     expect (tab.texts(css(".sheet")), traces(tab)) == skipped
+  }
+}
+
+test "a trial ends in the same way however often Fast is switched" {
+  set_time_limit(180s)
+  var rng = random.new(1)
+  tab = open_tab("/")
+  draw_knife_edge(tab)
+  run_trial(tab)
+  skipped = (tab.texts(css(".sheet, .counts")), traces(tab))
+
+  for rate in [4, 9] {
+    tab.set_frame_rate(rate)
+    tab.click("Shake the pig")
+    for _ in 0..40 {
+      tab.press("f")
+      wait(Duration.from_ms(rng.below(900)))
+    }
+
+    expect (tab.texts(css(".sheet, .counts")), traces(tab)) == skipped
   }
 }
 
@@ -200,7 +225,7 @@ test "rails that were cleared can still be brought back after another tab opens 
   expect ink_left(tab) == 300
 }
 
-type Errand = open_a_level | draw_on_another_level | earn_stars | mute
+type Errand = open_a_level | draw_on_another_level | earn_stars | mute | switch_fast
 
 test "whatever else another tab saves, this one keeps its tool, its trial and its Undo" {
   set_time_limit(120s)
@@ -222,6 +247,10 @@ test "whatever else another tab saves, this one keeps its tool, its trial and it
     }
     :earn_stars => run_trial(other)
     :mute => other.click("Turn sound off")
+    :switch_fast => {
+      other.click("Fast")
+      expect tab.attribute("Fast", "aria-pressed") == "true"
+    }
   }
 
   expect tab.is_visible("Skip to the end") and tab.attribute("Cut", "aria-pressed") == "true"

@@ -24,14 +24,16 @@ test "each spilled coin thuds once, until the sound is turned off for good"
 }
 
 // A knock's volume is in proportion to its speed, so this compares the physics to the last bit.
-test "a trial has just the same knocks at any frame rate" with test_tabs, Speaker = FakeSpeaker {} {
+test "a trial has just the same knocks at any frame rate or speed"
+    with test_tabs, Speaker = FakeSpeaker {} {
   set_time_limit(120s)
   tab = open_tab("/")
   drag(tab, 200, 250, 300, 330)
   drag(tab, 450, 350, 330, 470)
 
   var heard = List<List<Note>>()
-  for rate in [2, 7, 50] {
+  for (rate, is_fast) in [(2, false), (7, false), (50, false), (7, true)] {
+    if is_fast { tab.click("Fast") }
     start = Speaker.notes.size
     tab.set_frame_rate(rate)
     tab.click("Shake the pig")
@@ -39,5 +41,5 @@ test "a trial has just the same knocks at any frame rate" with test_tabs, Speake
     heard.push(Speaker.notes[start..])
   }
 
-  expect heard[0].size >= 12 and heard[1] == heard[0] and heard[2] == heard[0]
+  expect heard[0].size >= 12 and heard.all(notes => notes == heard[0])
 }
