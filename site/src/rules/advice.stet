@@ -86,6 +86,15 @@ pub fn Story.remedy(self, shown: [Gap]) -> Text {
 
 // The last gap where the coin jammed, and whose tag in the trial didn't say that it fits.
 fn Story.last_tight_jam(self) -> Gap? {
+  // It's never a gap that was already wider than the coin.
+  claim match result {
+    some(gap) => gap.width() <= @landing.kind.diameter
+      and any visit in @visits { visit.passage == :jammed and identical(visit.gap, gap) }
+    none => every visit in @visits {
+      visit.passage != :jammed or visit.gap.width() > @landing.kind.diameter
+    }
+  }
+
   @visits.last_where(visit => visit.passage == :jammed and not visit.gap.fits(@landing.kind))?.gap
 }
 
