@@ -111,12 +111,19 @@ space beside another coin.
 - A countdown runs just when its coin has been still for long enough, as defined below.
 - A coin is counted as stuck only after all three seconds of it, and is then added to the spilled money.
 - Painting the countdowns writes the seconds that are left on every coin that has one.
+- The speed that's chosen for a tick is the usual one if it carries a countdown on or gives up on a
+  coin, even with Fast on.
 - Only the code for skipping to the end, changing the rails or opening a level asks for a trial to be
   finished at once, which cuts the wait short.
 
 That this code does so just when you skip, change a rail or leave the level is only tested. So is that
 the page plays those seconds in real time, that the pig doesn't hide them, and that no coin sinks into
 another.
+
+**Fast changes only how soon things happen.** It's proved that the speed that's chosen is four times the
+usual one just when Fast is on and no countdown is running, and otherwise the usual one. That the page
+plays at that speed is only tested. So is that switching changes no result and calls off no stroke, and
+that no level's solution starts a countdown.
 
 **A gap counts each coin that reached it exactly once, and no other,** whether you watch or skip. It's
 proved that:
@@ -137,7 +144,9 @@ present number, gives those of a gap with the same line, and finds one if there 
 lines, and that the page shows what was looked up, are only tested.
 
 It's proved that the advice's coin is the first to end outside its jar, and that there's one whenever
-any coin does. Its story, its remedy and its bold path are only tested.
+any coin does. It's also proved that the gap that's picked for remedy 1 is one of the story's jams, no
+wider than the coin, and that one is picked if there is one. That it's the last of those is only tested,
+as are the story, the remedy that's shown and the bold path.
 
 **It's also proved** that a layout keeps to the paper, its ink and the limits on rails below, and that
 one which does is never refused; that a rail costs its length; that stars follow the rule above from
@@ -179,6 +188,8 @@ what else the page shows. Tests check when sounds are played, but nobody has lis
 - A gap whose middle is straight over a jar's side isn't above that jar.
 - Counts have a list of their own below the tuners, or below the Shake button on a phone. Their coming
   and going moves neither the board nor a tuner, so the page never shrinks from under the window.
+- Clicking or tapping Fast during a stroke leaves the focus on the board. Tabbing off the board, even
+  to Fast, still calls off the keyboard's stroke.
 - A level can have up to 40 rails, each at least 8 mm long, to the nearest millimeter.
 - Saved rails that cost more than a level's ink show as blank paper. A level's ink will never be
   lowered, so no player should meet that.
@@ -198,11 +209,11 @@ what else the page shows. Tests check when sounds are played, but nobody has lis
 ## The code
 
 - site/src/rules has the rules, with no vars or views. The claims are in trial, recording, coin,
-  watch, tally, layout, scene, gaps, journey, counts, advice, gap_proof and slot_proof.
+  watch, pace, tally, layout, scene, gaps, journey, counts, advice, gap_proof and slot_proof.
 - site/src/paint draws the parts of the board, and picture.stet puts them together. The claims are in
   cabinet, rails and shower. Words go through the port `Lettering`, where picture.tests reads them.
-- game, drafting, hands and playback hold the page's state, and app.stet lays out its views. The
-  claims are in app and playback.
+- game, drafting, hands, playback and fast_play hold the page's state, and app.stet lays out its views.
+  The claims are in app and playback.
 
 It uses Stet's look, icons, tabs, dialog, toasts, tooltips, shortcuts, extra/data_table and extra/undo.
 It leaves out extra/zoomable, which pans by the same drags and arrow keys that draw rails here. The
