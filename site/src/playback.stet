@@ -1,5 +1,4 @@
 // The trial that's playing, or the latest one.
-import tab as this_tab
 import ./drafting
 import ./fast_play
 import ./game
@@ -75,12 +74,22 @@ fn shake() {
   @tried = game.drawn
 }
 
+// With Fast on, the longest frame would skip a second of play, so hiding the tab resets the clock.
+var clock_resets = 0
+
+task follow_the_tab {
+  run while fast_play.is_on
+
+  loop {
+    await Window.wait_for(["visibilitychange"])
+    @clock_resets += 1
+  }
+}
+
 // A tick is a fixed step of play, so a trial ends in the same way at any frame rate or speed.
 task play {
   run while @is_playing
-
-  // With Fast on, the longest frame would skip a second of play, so hiding resets the clock.
-  restart on fast_play.is_on and not this_tab.visible
+  restart on @clock_resets
 
   var last_frame = await Window.next_frame(), ticks_due = 0.0
   loop {
