@@ -102,68 +102,76 @@ proved that:
 - A coin makes a proposed move just when it's allowed.
 - No part of an allowed move takes its center across such a gap, between any two places on those.
 
-That coins do get through wider gaps is only tested. So is finding and measuring the gaps, placing
-their tags, and that coins and rails are painted at their true sizes. The check doesn't cover the
-space beside another coin.
+It's only tested that coins do get through wider gaps, that gaps are found, measured and tagged
+correctly, and that coins and rails are painted at their true sizes. The check doesn't cover the space
+beside another coin.
 
 **Stuck coins are counted as spilled after a visible wait.** It's proved that:
 
-- A countdown runs just when its coin has been still for long enough, as defined below.
-- A coin is counted as stuck only after all three seconds of it, and is then added to the spilled money.
+- A countdown runs just when its coin has been still for three quarters of a second, as "What was
+  decided" defines it.
+- A coin is counted as stuck only after the countdown's full three seconds, and is then added to the
+  spilled money.
 - Painting the countdowns writes the seconds that are left on every coin that has one.
-- The speed that's chosen for a tick is the usual one if it carries a countdown on or gives up on a
-  coin, even with Fast on.
+- The usual speed is chosen for the whole of a countdown, even with Fast on.
 - Only the code for skipping to the end, changing the rails or opening a level asks for a trial to be
   finished at once, which cuts the wait short.
 
-That this code does so just when you skip, change a rail or leave the level is only tested. So is that
-the page plays those seconds in real time, that the pig doesn't hide them, and that no coin sinks into
-another.
+It's only tested that nothing else you do runs that code, that the page plays the three seconds in real
+time, and that the pig doesn't hide them.
 
-**Fast changes only how soon things happen.** It's proved that the speed that's chosen is four times the
-usual one just when Fast is on and no countdown is running, and otherwise the usual one. That the page
-plays at that speed is only tested. So is that switching changes no result and calls off no stroke, and
-that no level's solution starts a countdown.
+**Fast changes only how soon things happen.** It's proved that four times the usual speed is chosen when
+Fast is on and no countdown is running, and the usual speed otherwise. It's only tested that the page
+plays at the chosen speed, that switching changes no result and calls off no stroke, and that no level's
+solution starts a countdown.
 
 **A gap counts each coin that reached it exactly once, and no other,** whether you watch or skip. It's
 proved that:
 
-- Each tick of a recording adds just the gaps that each loose coin reaches and the lines that it crosses,
-  and forgets none.
-- Between them, a gap's four counts have each coin that's recorded there once, under its own kind.
+- At each move, the gaps that a coin reaches and the lines that it crosses are recorded, and no others.
+  None is forgotten.
+- Each coin that's recorded at a gap is in just one of its four counts, under its own kind.
 
 The geometry of reaching and crossing, and which count applies, are only tested, against a plain model.
-So is that watching and skipping show the same counts.
+It's also only tested that watching and skipping show the same counts.
 
 **No coin is reported as going through a gap narrower than itself.** It's proved that a coin is counted
 as going through only if one of its moves was found to cross the line, and those are the checked moves
 above. But gaps and crossings are measured in floating point, so the rule as a whole is only tested.
 
 **Counts and advice never point to the wrong gap.** It's proved that looking up a gap's counts, or its
-present number, gives those of a gap with the same line, and finds one if there is one. Comparing two
-lines, and that the page shows what was looked up, are only tested.
+present number, goes by the gap's line, and finds a match if there is one. Comparing two lines is only
+tested. It isn't proved that a gap you leave alone keeps its line, and sometimes it doesn't, so it loses
+its counts (REVIEWS.md, bug 2).
 
 It's proved that the advice's coin is the first to end outside its jar, and that there's one whenever
-any coin does. It's also proved that the gap that's picked for remedy 1 is one of the story's jams, no
-wider than the coin, and that one is picked if there is one. That it's the last of those is only tested,
-as are the story, the remedy that's shown and the bold path.
+any coin does. It's also proved that remedy 1 picks a gap where the story says that the coin jammed, and
+whose tagged width is no more than the coin's, whenever there is one. Picking the last of several is
+only tested, as are the story, the remedy that's shown and the bold path.
 
-**It's also proved** that a layout keeps to the paper, its ink and the limits on rails below, and that
-one which does is never refused; that a rail costs its length; that stars follow the rule above from
-the coins' fates and the ink used; and that a jar is painted with its own kind's name, and a tag with
-its number and its gap's measured width. That this is the tuner's number is only tested, as is where
-the paper's edges lie.
+**It's also proved** that:
 
-**Where the proofs stop.** No index or precondition can fail in a trial, its physics or its recording,
-but a panic elsewhere isn't ruled out. The proofs share the code's conversions between millimeters and
-its grid, and those that reach into the page assume Stet's experimental model of pages. The ones about
-painting say what a painter asks for when it's called. That the page calls it with the current level
-and trial, and that the result shows on the canvas, is only tested.
+- Rails keep to the paper, the level's ink and the limits on rails below, and rails that do are never
+  refused. Where the paper's edges lie is only tested.
+- A rail costs its length, to the nearest millimeter.
+- Stars follow the rule above, from where the coins ended and the ink used.
+- A jar is painted with its own kind's name, and a tag with a number and its gap's measured width. It's
+  only tested that a tag and its tuner have the same number.
 
-**The rest is only tested:** the physics, that each level's solution earns three stars, that a trial is
-the same at several frame rates and when it's skipped, that coins roll only among their own rails, the
-stars for a trial that's left, the tools, the keyboard's pen, Undo and Redo, saving, a second tab, and
-what else the page shows. Tests check when sounds are played, but nobody has listened to them.
+**Where the proofs stop.** A crash isn't ruled out, even during a trial. No index or precondition can
+fail in the trial's, the physics' or the recording's own code, but that leaves out helpers that they
+call, such as the vector arithmetic, and the rest of the page. The proofs share the code's conversions
+between millimeters and its grid, and those that reach into the page assume Stet's experimental model
+of pages. They cover the answers that are worked out, and what the painting code asks for. It's only
+tested that the page uses the current level and trial, and shows those answers.
+
+**The same rails give the same trial.** None of this is proved. It's tested at several frame rates and
+with skipping, but it can fail if a rail is drawn from its other end (REVIEWS.md, bug 1).
+
+**The rest is only tested:** the physics, including how far coins sink into each other, that each
+level's solution earns three stars, that a trial runs on the rails on show, the stars for a trial that's
+left, the tools and tuners, the keyboard's pen, Undo and Redo, saving, a second tab, and what else the
+page shows. Tests check when sounds are played, but nobody has listened to them.
 
 ## What was decided
 
