@@ -61,3 +61,58 @@ narrower than itself. The bugs below were found that way, and then seen on the p
 - **A coin can go through a gap whose tag says that it doesn't fit.** On level 9, a quarter went through
   (594,288)-(644,304), which is 48.498 mm wide and tagged 48. It's wider than the coin, so the spec holds.
   Four of the boards had such a gap.
+
+## 2027-01-08, a second review, at b18e401
+
+The code is the same as above, so bugs 1 to 3 stand, and the numbers go on from there. Screen sizes are
+in CSS pixels. The phones were Chromium's emulation, with touch events, and not real ones.
+
+**Tried on the built page, in Chromium:** phones upright and sideways, swipes and a pinch; double clicks;
+drawing, cutting and tuning by keyboard; shortcuts with the help open, and after the focused button is
+disabled or removed; Undo with storage full or blocked; a tab that's frozen, or left and reached by Back,
+while another edits its level; dark mode; and skipping level 9 in a bowl of 40 rails, which took under
+2 seconds. Only the phones and a double click with Cut showed bugs.
+
+**Tried on the rules alone:** each level's solution, drawn from every choice of ends and in shuffled
+orders, always sorted every coin. In about 16,000 generated trials, no two coins sank more than 6 mm into
+each other once they were half a second out of the pig. On about 20,000 boards, each gap was tuned both
+ways and each rail was cut twice at its middle, which found bug 6.
+
+### Bugs, worst first
+
+**4. On a phone held sideways, the board traps the player, and each try to scroll draws a rail.**
+
+- Input: on a touch screen of 844×390, open level 1. Flick up once from just above the board, to bring it
+  into view. The page stops about 210 pixels down. Now swipe up or down, to reach Shake or the tools.
+- Right: the player can get to Shake and Undo, and scrolling doesn't change the rails. README.md says
+  that a finger will do.
+- Seen: the board is 828×589, so it fills the screen, with no button in view. No swipe scrolls the page,
+  even one that starts in the 8-pixel margin. Each draws a rail, which is saved, and three used up all
+  600 mm of ink. A reload comes back to the same place. Turning the phone upright gets out.
+- It's the same at 667×375 and 740×360. At those three sizes the pig and the jars never fit on the screen
+  together, either. At 915×412 the page has two columns, and can be scrolled.
+
+**5. A narrow phone scrolls sideways.**
+
+- Input: open the page on a touch screen of 320×568, and swipe left over the level's description.
+- Right: nothing moves. TICKET.md says that "a phone never scrolls sideways".
+- Seen: the page is 349 pixels wide, and slides 29 to the left. Until it does, the Erase button is cut
+  off by the screen's edge. It's too wide at 344×882 as well, and fits at 360.
+
+**6. A second click with Cut, on the same spot, can count as a change though nothing looks different.**
+
+- Input: on level 2, draw (115,301)-(336,317), and click it with Cut at (226,309). Shake, and after a
+  second click the same spot again, which is now the middle of the gap.
+- Right: the trial goes on, since that gap is cut already. README.md says that a press that changes no
+  rail leaves a trial running.
+- Seen: the trial ends at once. The gap is still 22 mm and the ink still 195 mm, but there are no counts,
+  and the advice is marked "From before your changes" and speaks of "a gap that you've changed". In the
+  save, one end has moved by 1/16 mm.
+- With no trial, a double click there takes two Undos, and the first seems to do nothing. Of 40 double
+  clicks at whole pixels along (120,290)-(600,357), at 1280×800, two moved an end in this way.
+
+### For the owner to decide
+
+- **Pinching the board draws a rail, and doesn't zoom.** At 390×844, one pinch left a rail of 137 mm.
+  README.md says why the board has no zoom of its own, but a dime is under 8 pixels wide there, so
+  players are likely to try it. Undo takes the rail away.
