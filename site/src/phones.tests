@@ -1,6 +1,7 @@
 // The page on touch screens. Sizes and places on the screen are in CSS pixels.
+import random
 import test_tabs { BoundingBox, BrowserTab, css, open_blank_tab }
-import ./helpers { board, ink_used, run_trial, totals, touch }
+import ./helpers { board, draw_solution, ink_used, run_trial, totals, touch }
 
 with test_tabs
 
@@ -26,8 +27,10 @@ fn Phone.room_to_swipe(self) -> (F64, F64)? {
   box = @tab.bounding_box(board)
   above = box.y.clamp(0.0, @height)
   below = (@height - box.y - box.height).clamp(0.0, @height)
+  right = @width - box.x - box.width
   strips = [
     (box.x, (box.x / 2.0, @height / 2.0)),
+    (right, (@width - right / 2.0, @height / 2.0)),
     (above, (@width / 2.0, above / 2.0)),
     (below, (@width / 2.0, @height - below / 2.0)),
   ]
@@ -72,4 +75,44 @@ test "a phone held sideways shows the whole board, and swipes reach Shake and Un
   tab.finger_up()
   run_trial(tab)
   expect ink_used(tab) == 326 and totals(tab) == "$1.00 $0.00 $0.00 $0.00"
+}
+
+// Swipes in short steps until the page stops, and returns how many buttons never showed whole.
+fn Phone.buttons_missed(self, step: F64) -> Int {
+  var seen = Set<Int>(), buttons = List<BoundingBox>()
+  loop {
+    latest = @tab.bounding_boxes(css("button"))
+    if latest == buttons { return buttons.size - seen.size }
+    buttons = latest
+    for index, box in buttons {
+      if @shows_all_of(box) { _ = seen.add(index) }
+    }
+
+    @swipe(step)
+  }
+}
+
+// The short and long sides of the smallest, squarest and largest screens, and of some in between.
+fn screens() -> List<(Int, Int)> {
+  var rng = random.new(1)
+  extremes: List<(Int, Int)> = [(320, 480), (320, 960), (480, 520), (480, 960)]
+  extremes + List.filled_by(4, _ => (320 + rng.below(160), 520 + rng.below(440)))
+}
+
+test "on any phone, either way up, the board fits and swipes reach every button, drawing nothing" {
+  set_time_limit(120s)
+  (short, long) = screens()[each(0..8)]
+  tab = open_phone(1280, 800).tab
+  draw_solution(tab, 9)
+  run_trial(tab)
+  saved = tab.stored(:local, "piggy-bank")
+
+  for (width, height) in [(long, short), (short, long)] {
+    tab.resize(width, height)
+    tab.scroll_by(page, 0, -9000)
+    phone = Phone { tab, width: F64(width), height: F64(height) }
+    expect phone.buttons_missed(90) == 0 and phone.buttons_missed(-120) == 0
+    expect phone.swipe_to(board) and not tab.overflows_horizontally(page)
+    expect tab.stored(:local, "piggy-bank") == saved
+  }
 }
