@@ -196,6 +196,8 @@ page shows. Tests check when sounds are played, but nobody has listened to them.
 - A gap whose middle is straight over a jar's side isn't above that jar.
 - Counts have a list of their own below the tuners, or below the Shake button on a phone. Their coming
   and going moves neither the board nor a tuner, so the page never shrinks from under the window.
+- The board is never taller than the window. A swipe on it draws, and a pinch doesn't zoom it. So a phone
+  held sideways has at least 44 pixels beside the board, where a swipe scrolls the page.
 - Clicking or tapping Fast during a stroke leaves the focus on the board. Tabbing off the board, even
   to Fast, still calls off the keyboard's stroke.
 - A level can have up to 40 rails, each at least 8 mm long, to the nearest millimeter.
