@@ -1,6 +1,11 @@
 .tools { display: flex; flex-wrap: wrap; align-items: center; gap: 0.5rem }
 .edits { display: flex }
 
+/* On the narrowest phones, the tools give up some padding so that all four are on the screen. */
+@media (width < 22.5rem) {
+  .segmented button { padding-inline: 0.25rem }
+}
+
 .ink {
   display: flex;
   flex: 1 1 14rem;
