@@ -226,3 +226,43 @@ test "of two gaps where a dime jams, the one that it doesn't fit is to be widene
   expect tab.texts(css(".gap strong"))[1] == "19 mm"
   expect shown_advice(tab)[1].starts_with("Widen a gap that you've changed to over 18 mm to let")
 }
+
+fn results_of_a_trial(tab: BrowserTab) -> List<Text> {
+  run_trial(tab)
+  [totals(tab)] + shown_counts(tab) + shown_advice(tab)
+}
+
+// On level 9, coins pile up between these two rails, where the least difference grows.
+fn draw_chute(tab: BrowserTab) {
+  open_level(tab, 9)
+  drag(tab, 20, 230, 110, 340)
+  drag(tab, 220, 280, 130, 340)
+}
+
+test "rails give the same results when they're drawn from their other ends, in either order" {
+  set_time_limit(120s)
+  tab = open_tab("/")
+  draw_chute(tab)
+  first = results_of_a_trial(tab)
+  upward = [(110.0, 340.0, 20.0, 230.0), (130.0, 340.0, 220.0, 280.0)]
+  for rails in [upward[..], upward.reversed()[..]] {
+    tab.click("Clear the paper")
+    for (from_x, from_y, to_x, to_y) in rails { drag(tab, from_x, from_y, to_x, to_y) }
+    expect results_of_a_trial(tab) == first
+  }
+}
+
+test "rails give the same results after their ends are moved away and back" {
+  set_time_limit(120s)
+  tab = open_tab("/")
+  draw_chute(tab)
+  first = results_of_a_trial(tab)
+  tab.click("Move")
+  for (x, y) in [(20.0, 230.0), (220.0, 280.0)] {
+    drag(tab, x, y, x + 20.0, y)
+    expect tab.is_visible(css(".verdict .outdated"))
+    drag(tab, x + 20.0, y, x, y)
+  }
+
+  expect tab.count(css(".outdated")) == 0 and results_of_a_trial(tab) == first
+}
