@@ -46,6 +46,19 @@ pub fn Layout.ink_used(self) -> Int { @rails.sum(ink_for) }
 
 pub fn Layout.ink_left(self) -> Int { @ink - @ink_used() }
 
+// Rails in the same places make the very same layout, so nothing that's worked out from one can
+// depend on how it was drawn.
+pub proof fn only_places_matter(one: Layout, other: Layout) {
+  require every place: Segment { one.rails_at(place) == other.rails_at(place) }
+
+  claim one.rails == other.rails
+}
+
+// How many rails join these two points, from either end.
+spec fn Layout.rails_at(self, place: Segment) -> Int {
+  @rails.count(rail => rail == place or rail == Segment { from: place.to, to: place.from })
+}
+
 // Rails look the same whatever order they were drawn in, and from whichever end.
 pub fn Layout.looks_like(self, other: Layout) -> Bool {
   undirected(@rails) == undirected(other.rails)
