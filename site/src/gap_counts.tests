@@ -185,3 +185,36 @@ test "through random changes, counts and advice point to the trial's gap or to n
 
   expect numbers.size >= 3 and numbers.has(none)
 }
+
+const skipped_dimes = "Skipped: 5 dimes Too big: 4 quarters"
+
+// The gap is a step down, which measures 26 mm from either rail's end.
+fn after_a_trial_on_a_step() -> BrowserTab {
+  tab = open_tab("/")
+  open_level(tab, 2)
+  drag(tab, 120, 290, 350, 322)
+  drag(tab, 349, 352, 600, 357)
+  run_trial(tab)
+  expect tab.texts(css(".gap strong")) == ["26 mm"] and shown_counts(tab) == ["#1 {skipped_dimes}"]
+  tab
+}
+
+test "a step's counts and advice return when its upper rail is erased and drawn again" {
+  tab = after_a_trial_on_a_step()
+  tab.click("Erase")
+  click_at(tab, 235, 306)
+  expect shown_counts(tab) == []
+  tab.click("Draw")
+  drag(tab, 120, 290, 350, 322)
+  expect shown_counts(tab) == ["#1 {skipped_dimes}"] and tab.count(css(".outdated")) == 0
+  expect shown_advice(tab)[1] == "Slow it down, or widen gap 1."
+}
+
+test "a step keeps its counts, under its new number, when its upper rail is cut far from it" {
+  tab = after_a_trial_on_a_step()
+  tab.click("Cut")
+  click_at(tab, 170, 297)
+  expect tab.texts(css(".gap strong")) == ["22 mm", "26 mm"]
+  expect shown_counts(tab) == ["#2 {skipped_dimes}"] and tab.is_visible(css(".verdict .outdated"))
+  expect shown_advice(tab)[1] == "Slow it down, or widen gap 2."
+}
