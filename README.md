@@ -165,8 +165,10 @@ between millimeters and its grid, and those that reach into the page assume Stet
 of pages. They cover the answers that are worked out, and what the painting code asks for. It's only
 tested that the page uses the current level and trial, and shows those answers.
 
-**The same rails give the same trial.** None of this is proved. It's tested at several frame rates and
-with skipping, but it can fail if a rail is drawn from its other end (REVIEWS.md, bug 1).
+**Rails in the same places give the same results.** It's proved that the game holds them as the very
+same list, whichever end they were begun at, in whatever order and by whatever edits, and that the list
+has just the rails that were drawn. It's only tested that the gaps and the trial are worked out from that
+list, and that a trial is the same at several frame rates and with skipping.
 
 **The rest is only tested:** the physics, including how far coins sink into each other, that each
 level's solution earns three stars, that a trial runs on the rails on show, the stars for a trial that's
@@ -175,7 +177,8 @@ page shows. Tests check when sounds are played, but nobody has listened to them.
 
 ## What was decided
 
-- The same rails always give the same trial, at any frame rate.
+- Rails in the same places always give the same gaps, paths, totals, counts, advice and stars, however
+  they were drawn and at any frame rate. Only the gaps' numbers can differ, after tuning.
 - Coins are in the order of the real ones' sizes, but further apart: 18, 26, 36, 48 and 62 mm.
 - A rolling coin keeps its speed as it climbs out of a gap. A real one would jam far too often.
 - Coins in a pile may overlap by a few millimeters. The pig doesn't wait for a pile that reaches its

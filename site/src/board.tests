@@ -99,3 +99,17 @@ test "rails can still be drawn and undone when nothing can be saved" {
   tab.click("Undo")
   expect ink_left(tab) == 500
 }
+
+test "saved rails open whatever their order and direction, and a click on one changes nothing" {
+  lower = `{"from": {"x": 3200, "y": 6400}, "to": {"x": 1600, "y": 6400}}`
+  higher = `{"from": {"x": 1600, "y": 3200}, "to": {"x": 4800, "y": 3200}}`
+  tab = open_blank_tab()
+  tab.store(:local, "piggy-bank", `{"work": {"first-roll": {"rails": [` + "{lower}, {higher}]}}}")
+  tab.visit("/")
+  expect ink_left(tab) == 300 and has_rail_at(tab, 155, 400) and has_rail_at(tab, 155, 200)
+
+  tab.click("Move")
+  tab.click("Shake the pig")
+  click_at(tab, 150, 400)
+  expect tab.is_visible("Skip to the end") and tab.is_disabled("Undo")
+}

@@ -54,7 +54,7 @@ pub live story: Story? = if @latest is some(latest) and not @is_playing {
 }
 
 // Whether the rails on show differ from the trial's.
-pub live is_outdated = not drafting.shown.looks_like(@tried)
+pub live is_outdated = drafting.shown.rails != @tried.rails
 
 pub fn still_in_the_pig() -> List<Kind> {
   coins = (@latest else return game.level.scene.purse).trial.coins

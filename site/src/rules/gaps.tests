@@ -53,7 +53,7 @@ test "tuning keeps a bend joined, and slides a rail that passes a bar's tip" {
   level = line(100, 330, 600, 330)
   bent = Layout([level, line(200, 200, 300, 300), line(300, 300, 400, 200)], 900)
   expect find(bent.rails, [])[0].widened(bent, 1).rails
-    == [level, line(200, 200, 300, 299), line(300, 299, 400, 200)]
+    == [line(200, 200, 300, 299), line(400, 200, 300, 299), level]
   expect find([level], [line(500, 150, 500, 290)])[0].widened(Layout([level], 500), 1).rails
     == [line(100, 331, 600, 331)]
 }

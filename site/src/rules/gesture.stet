@@ -66,16 +66,12 @@ pub fn Gesture.apply(self, before: Layout, guides: [Segment]) -> Layout {
     :stretch(index, anchor, end) => {
       if shift == Vector {} { return before }
       ink = before.ink_left() + ink_for(rails.remove(index))
-      stretched = reach_for(anchor, snap(end.place() + shift, rails + guides), ink)
-      if stretched.to == end { return before }
-      rails.insert(index, stretched)
+      rails.push(reach_for(anchor, snap(end.place() + shift, rails + guides), ink))
     }
     :slide(index) => rails[index] = slid(rails[index], shift)
     :cut(index) => {
       rail = rails.remove(index)
-      pieces = cut(rail, @start, @pointer)
-      if pieces == [rail] { return before }
-      rails += pieces
+      rails += cut(rail, @start, @pointer)
     }
     :erase(index) => _ = rails.remove(index)
   }

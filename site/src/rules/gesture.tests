@@ -3,9 +3,10 @@ import ./grid { line }
 const level_rail = line(100, 200, 300, 200)
 
 fn dragged(tool: Tool, rails: [Segment], drag: Segment, ink: Size = 500) -> List<Segment> {
-  var gesture = Gesture.begin(tool, rails, drag.from.place(), 10.0) else return rails
+  before = Layout(rails, ink)
+  var gesture = Gesture.begin(tool, before.rails, drag.from.place(), 10.0) else return before.rails
   gesture.pointer = drag.to.place()
-  gesture.apply(Layout(rails, ink), []).rails
+  gesture.apply(before, []).rails
 }
 
 test "a new rail stops at the paper's edge, or where the ink runs out" {
@@ -16,7 +17,7 @@ test "a new rail stops at the paper's edge, or where the ink runs out" {
 }
 
 test "a new rail joins an end that it comes close to" {
-  expect dragged(:draw, [level_rail], line(400, 300, 304, 203))[1] == line(400, 300, 300, 200)
+  expect dragged(:draw, [level_rail], line(400, 300, 304, 203))[1] == line(300, 200, 400, 300)
   expect dragged(:draw, [level_rail], line(304, 203, 400, 300))[1] == line(300, 200, 400, 300)
 }
 

@@ -27,6 +27,9 @@ pub fn Point.squared_distance(self, other: Point) -> Int {
   (@x - other.x) * (@x - other.x) + (@y - other.y) * (@y - other.y)
 }
 
+// Numbers the grid's points in the order that one reads: from the top, and then from the left.
+pub fn Point.rank(self) -> Int { @y * (max_coordinate + 1) + @x }
+
 // Makes a segment from its ends' coordinates in millimeters.
 pub fn line(from_x: F64, from_y: F64, to_x: F64, to_y: F64) -> Segment {
   Segment.between(Vector(from_x, from_y), Vector(to_x, to_y))
@@ -35,6 +38,8 @@ pub fn line(from_x: F64, from_y: F64, to_x: F64, to_y: F64) -> Segment {
 pub fn Segment.between(from: Vector, to: Vector) -> Segment {
   Segment { from: Point.nearest(from), to: Point.nearest(to) }
 }
+
+pub fn Segment.reversed(self) -> Segment { Segment { from: @to, to: @from } }
 
 // This is in millimeters.
 pub fn Segment.length(self) -> F64 { @from.place().distance(@to.place()) }

@@ -17,11 +17,16 @@ pub type Layout { pub readonly rails: List<Segment>, pub readonly ink: Size }
   claim @rails.sum(ink_for) <= @ink
   claim every rail in @rails { is_on_paper(rail.from) and is_on_paper(rail.to) }
   claim @rails.size <= 40 and every rail in @rails { ink_for(rail) >= 8 }
+  // It keeps no trace of which end or which rail came first, since rounding would make that matter.
+  claim every rail in @rails { rail == downhill(rail) }
+  claim @rails.sorted(comes_before)
 
 pub type Refusal = out_of_ink | off_the_paper | too_short | too_many
 
 pub fn Layout.new(rails: [Segment], ink: Size) -> Layout {
-  claim if succeeds { result.rails == rails and result.ink == ink }
+  claim if succeeds {
+    is_permutation(result.rails, rails.map(downhill)) and result.ink == ink
+  }
 
   // Rails that keep to the rules are never refused.
   spec are_all_fair = every rail in rails {
@@ -37,7 +42,9 @@ pub fn Layout.new(rails: [Segment], ink: Size) -> Layout {
     fail Refusal.off_the_paper
   }
 
-  Layout { rails, ink }
+  var ordered = rails.map(downhill)
+  ordered.sort_with(comes_before)
+  Layout { rails: ordered, ink }
 }
 
 pub fn Layout.blank(ink: Size) -> Layout { Layout { rails: [], ink } }
@@ -52,20 +59,32 @@ pub proof fn only_places_matter(one: Layout, other: Layout) {
   require every place: Segment { one.rails_at(place) == other.rails_at(place) }
 
   claim one.rails == other.rails
+
+  prove every rail in one.rails + other.rails {
+    one.rails.count_of(rail) == other.rails.count_of(rail)
+  } by {
+    prove rail == downhill(rail)
+    prove one.rails_at(rail) == one.rails.count_of(rail)
+    prove other.rails_at(rail) == other.rails.count_of(rail)
+  }
+
+  permutation_sorted(one.rails, other.rails, comes_before)
 }
 
 // How many rails join these two points, from either end.
 spec fn Layout.rails_at(self, place: Segment) -> Int {
-  @rails.count(rail => rail == place or rail == Segment { from: place.to, to: place.from })
+  @rails.count(rail => rail == place or rail == place.reversed())
 }
 
-// Rails look the same whatever order they were drawn in, and from whichever end.
-pub fn Layout.looks_like(self, other: Layout) -> Bool {
-  undirected(@rails) == undirected(other.rails)
+// A rail runs from its higher end, or from its left one if it's level.
+fn downhill(rail: Segment) -> Segment {
+  claim result == rail or result == rail.reversed()
+
+  if rail.from.rank() <= rail.to.rank() { rail } else { rail.reversed() }
 }
 
-fn undirected(rails: [Segment]) -> List<List<(Int, Int)>> {
-  rails.map(rail => [rail.from, rail.to].map(end => (Int(end.x), Int(end.y))).sorted()).sorted()
+fn comes_before(rail: Segment, other: Segment) -> Bool {
+  (rail.from.rank(), rail.to.rank()) < (other.from.rank(), other.to.rank())
 }
 
 // A rail costs its length, to the nearest millimeter.

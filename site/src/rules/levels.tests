@@ -3,9 +3,10 @@ import ./tally
 import ./trial { Trial }
 
 fn stars_for(level: Level, rails: [Segment]) -> Int {
-  var trial = Trial(level.scene, rails)
+  layout = Layout(rails, level.ink)
+  var trial = Trial(level.scene, layout.rails)
   while not trial.is_over() { trial.tick() }
-  tally.stars(tally.outcomes(trial), Layout(rails, level.ink).ink_used(), level.par)
+  tally.stars(tally.outcomes(trial), layout.ink_used(), level.par)
 }
 
 test "each level's solution earns three stars, and blank paper earns none" {
