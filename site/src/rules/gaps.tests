@@ -123,3 +123,26 @@ test "a gap above a slope keeps its line when that slope is cut further along" {
   expect find(click.apply(before, []).rails, []).map(other => other.has_line_of(gap))
     == [true, false]
 }
+
+type Overlap = Int where -4 <= it <= 12
+type Drop = Int where 10 <= it <= 70
+type Fall = Int where -60 <= it <= 60
+
+// A step can be measured from either rail's end, often with the same width.
+test "any step keeps its line, whichever of its rails is cut far from it" (
+  overlap: Overlap,
+  drop: Drop,
+  falls: (Fall, Fall),
+) {
+  (x, y) = (F64(450 - overlap), F64(280 + drop))
+  rails = [line(50, 280.0 - F64(falls.0), 450, 280), line(x, y, x + 400.0, y + F64(falls.1))]
+  before = Layout(rails, 900)
+  for rail in rails {
+    for along in [0.3, 0.7] {
+      place = rail.from.place().toward(rail.to.place(), along)
+      click = Gesture.begin(:cut, before.rails, place, 10.0) else panic("missed")
+      left = find(click.apply(before, []).rails, [])
+      for gap in find(before.rails, []) { expect gap.position_among(left) is not none }
+    }
+  }
+}
