@@ -43,7 +43,7 @@ pub fn Gap.is_crossed_by(self, from: Vector, to: Vector) -> Bool {
     and (@near_side - from).dot(across_move) * (@far_side - from).dot(across_move) < 0.0
 }
 
-// Either side may be the near one, since that goes by the order of the rails.
+// Either side may be the near one, since a gap between two ends is found from both.
 pub fn Gap.has_line_of(self, other: Gap) -> Bool {
   (is_at(@near_side, other.near_side) and is_at(@far_side, other.far_side))
     or (is_at(@near_side, other.far_side) and is_at(@far_side, other.near_side))
@@ -70,7 +70,7 @@ pub fn find(rails: [Segment], fixed: [Segment]) -> List<Gap> {
   solids = rails + fixed
   gaps =
     approaches(rails, fixed).filter(gap => 1 <= gap.width() <= widest_gap and gap.is_open(solids))
-  without_repeats(gaps).sorted_by(gap => Point.nearest(gap.middle()).x)
+  without_repeats(gaps, rails).sorted_by(gap => Point.nearest(gap.middle()).x)
 }
 
 // Two segments that don't cross are closest at an end of one of them.
@@ -99,13 +99,22 @@ fn Gap.is_open(self, solids: [Segment]) -> Bool {
 }
 
 // A gap between two ends is found from both, and the narrower reading is the one that matters.
-fn without_repeats(gaps: [Gap]) -> List<Gap> {
+fn without_repeats(gaps: [Gap], rails: [Segment]) -> List<Gap> {
   var kept = List<Gap>()
-  for gap in gaps.sorted_by(gap => gap.width()) {
+  for gap in gaps.sorted_by(gap => (gap.width(), gap.precedence(rails[gap.rail]))) {
     if kept.all(other => other.middle().distance(gap.middle()) > 8.0) { kept.push(gap) }
   }
 
   kept
+}
+
+// Of readings that are as wide, one from a rail's end comes first, and then the higher. This goes by
+// the reading alone, and not by the order of the rails, which a cut far away can change.
+fn Gap.precedence(self, rail: Segment) -> (Bool, Int, F64) {
+  is_beside_rail = not [rail.from.place(), rail.to.place()].has(@near_side)
+  tip = if is_beside_rail { @far_side } else { @near_side }
+  across = @far_side - @near_side
+  (is_beside_rail, Point.nearest(tip).rank(), across.y.atan2(across.x))
 }
 
 // Moves the near side away from the far one by this many millimeters, or toward it if negative. An
