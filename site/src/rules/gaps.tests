@@ -129,20 +129,30 @@ type Drop = Int where 10 <= it <= 70
 type Fall = Int where -60 <= it <= 60
 
 // A step can be measured from either rail's end, often with the same width.
+fn outlasts_far_cuts(overlap: Overlap, drop: Drop, falls: (Fall, Fall)) -> Bool {
+  (x, y) = (F64(450 - overlap), F64(280 + drop))
+  rails = [line(50, 280.0 - F64(falls.0), 450, 280), line(x, y, x + 400.0, y + F64(falls.1))]
+  before = Layout(rails, 900)
+  places =
+    rails.flat_map(rail => [0.3, 0.7].map(at => rail.from.place().toward(rail.to.place(), at)))
+  places.all(place => {
+    click = Gesture.begin(:cut, before.rails, place, 10.0) else panic("missed")
+    left = find(click.apply(before, []).rails, [])
+    find(before.rails, []).all(gap => gap.position_among(left) is not none)
+  })
+}
+
 test "any step keeps its line, whichever of its rails is cut far from it" (
   overlap: Overlap,
   drop: Drop,
   falls: (Fall, Fall),
 ) {
-  (x, y) = (F64(450 - overlap), F64(280 + drop))
-  rails = [line(50, 280.0 - F64(falls.0), 450, 280), line(x, y, x + 400.0, y + F64(falls.1))]
-  before = Layout(rails, 900)
-  for rail in rails {
-    for along in [0.3, 0.7] {
-      place = rail.from.place().toward(rail.to.place(), along)
-      click = Gesture.begin(:cut, before.rails, place, 10.0) else panic("missed")
-      left = find(click.apply(before, []).rails, [])
-      for gap in find(before.rails, []) { expect gap.position_among(left) is not none }
-    }
-  }
+  expect outlasts_far_cuts(overlap, drop, falls)
+}
+
+// In each, one reading is so nearly blocked that tilting a rail by a hair decides it.
+test "a step keeps its line even if a cut's rounding could tip it" {
+  expect outlasts_far_cuts(0, 25, (-20, -4))
+  expect outlasts_far_cuts(7, 52, (9, 20))
+  expect outlasts_far_cuts(8, 47, (-47, -59))
 }
