@@ -141,8 +141,7 @@ above. But gaps and crossings are measured in floating point, so the rule as a w
 
 **Counts and advice never point to the wrong gap.** It's proved that looking up a gap's counts, or its
 present number, goes by the gap's line, and finds a match if there is one. Comparing two lines is only
-tested. It isn't proved that a gap you leave alone keeps its line, and sometimes it doesn't, so it loses
-its counts (REVIEWS.md, bug 2).
+tested. So is the rule that a gap keeps its line when one of its rails is drawn again, or cut far from it.
 
 It's proved that the advice's coin is the first to end outside its jar, and that there's one whenever
 any coin does. It's also proved that remedy 1 picks a gap where the story says that the coin jammed, and
@@ -190,12 +189,14 @@ page shows. Tests check when sounds are played, but nobody has listened to them.
 - A gap gets a tag if it's at most 70 mm wide, and lies between a rail and another rail, a bar, a wall
   or a jar's rim, with nothing else in the way. One between two fixed things, such as two jars, has none.
 - Tuning a gap moves the rail's end, or the whole rail if the gap is beside it. Joined ends stay joined.
+  If it can be measured from either of two ends, and is as wide from both, it's the higher that moves.
   Gaps are listed from left to right, but the one that's being tuned keeps its place. When a trial's
   rails return, so do the numbers that its gaps had.
 - A coin's place is looked at 240 times a second, and a center that comes exactly onto a gap's line has
   crossed it. Gaps that it first reaches together are told by the numbers that they had in the trial.
 - A gap's line is where it was if each end is within 1/16 mm of its old place, which is less than any
   move of a rail's end. Rails that are erased and drawn again in the same places count as the trial's.
+- A cut's new ends are rounded to 1/16 mm, in whichever way leaves the most gaps' lines where they were.
 - A gap whose middle is straight over a jar's side isn't above that jar.
 - Counts have a list of their own below the tuners, or below the Shake button on a phone. Their coming
   and going moves neither the board nor a tuner, so the page never shrinks from under the window.

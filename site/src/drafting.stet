@@ -32,12 +32,12 @@ pub live has_guides =
 pub live guides: List<Segment> = if @has_guides { game.level.solution } else { [] }
 
 // The rails as they'd be if the stroke ended now.
-pub live shown = preview(game.drawn, @stroke, @guides)
+pub live shown = preview(game.drawn, @stroke, @guides, game.fixed)
 
 // When a trial's rails return, so do the numbers that its gaps had.
 live trial_gaps: List<Gap> = if playback.is_outdated { [] } else { playback.latest?.gaps else [] }
 
-pub live openings = list_gaps(@shown, game.level.scene.solids(), @trial_gaps, @tuned)
+pub live openings = list_gaps(@shown, game.fixed, @trial_gaps, @tuned)
 
 // A stroke finishes a running trial as soon as it shows other rails, and not before.
 task follow_the_stroke {
@@ -47,8 +47,8 @@ task follow_the_stroke {
   playback.make_way_for(@shown.rails)
 }
 
-fn preview(drawn: Layout, unfinished: Gesture?, magnets: [Segment]) -> Layout {
-  (unfinished else return drawn).apply(drawn, magnets) catch _ { drawn }
+fn preview(drawn: Layout, unfinished: Gesture?, magnets: [Segment], fixed: [Segment]) -> Layout {
+  (unfinished else return drawn).apply(drawn, magnets, fixed) catch _ { drawn }
 }
 
 // Tuning can carry a gap past another. It keeps its position until the rails change in some other
@@ -80,7 +80,7 @@ pub fn move_to(place: Vector) {
 
 pub fn release() {
   finished = @stroke else return
-  commit(finished.apply(game.drawn, @guides)) catch refusal {
+  commit(finished.apply(game.drawn, @guides, game.fixed)) catch refusal {
     cancel()
 
     // A click that draws nothing isn't worth a message.

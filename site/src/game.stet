@@ -23,6 +23,7 @@ live saved = storage.slot("piggy-bank", Saved {}, on.outside_change: hear_anothe
 pub var level_index = levels.all.find_where(other => other.id == @saved.value.last_opened) else 0
 pub live level = levels.all[@level_index]
 pub live kinds = Kind.all.filter(kind => @level.scene.purse.has(kind))
+pub live fixed = @level.scene.solids()
 
 pub live drawn = restore(@saved.value.rails_on(@level), @level.ink)
 

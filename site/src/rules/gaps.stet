@@ -108,8 +108,8 @@ fn without_repeats(gaps: [Gap], rails: [Segment]) -> List<Gap> {
   kept
 }
 
-// Of readings that are as wide, one from a rail's end comes first, and then the higher. This goes by
-// the reading alone, and not by the order of the rails, which a cut far away can change.
+// Of readings that are as wide, one from a rail's end comes first, and then the higher. This goes
+// by the reading alone, and not by the order of the rails, which a cut far away can change.
 fn Gap.precedence(self, rail: Segment) -> (Bool, Int, F64) {
   is_beside_rail = not [rail.from.place(), rail.to.place()].has(@near_side)
   tip = if is_beside_rail { @far_side } else { @near_side }

@@ -31,7 +31,7 @@ test "a coin fits only a gap that's wider than it is" {
 test "on any slope, a clicked gap is 22 mm and changes a millimeter at a time" {
   whole = Layout([line(100, 150, 500, 150.0 + F64(each(0..30)) * 11.0)], 600)
   click = Gesture.begin(:cut, whole.rails, whole.rails[0].middle(), 10.0) else panic("missed")
-  var parted = click.apply(whole, [])
+  var parted = click.apply(whole, [], [])
   for (change, width) in [(0, 22), (1, 23), (1, 24), (-1, 23)] {
     parted = find(parted.rails, [])[0].widened(parted, change)
     expect widths(parted.rails) == [width]
@@ -120,7 +120,7 @@ test "a gap above a slope keeps its line when that slope is cut further along" {
   place = slope.closest_to(Vector(each(450.0, 533.0, 600.0), 300))
   click = Gesture.begin(:cut, before.rails, place, 10.0) else panic("missed")
   gap = find(before.rails, [])[0]
-  expect find(click.apply(before, []).rails, []).map(other => other.has_line_of(gap))
+  expect find(click.apply(before, [], []).rails, []).map(other => other.has_line_of(gap))
     == [true, false]
 }
 
@@ -137,7 +137,7 @@ fn outlasts_far_cuts(overlap: Overlap, drop: Drop, falls: (Fall, Fall)) -> Bool 
     rails.flat_map(rail => [0.3, 0.7].map(at => rail.from.place().toward(rail.to.place(), at)))
   places.all(place => {
     click = Gesture.begin(:cut, before.rails, place, 10.0) else panic("missed")
-    left = find(click.apply(before, []).rails, [])
+    left = find(click.apply(before, [], []).rails, [])
     find(before.rails, []).all(gap => gap.position_among(left) is not none)
   })
 }

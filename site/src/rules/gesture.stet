@@ -1,6 +1,7 @@
 // What a drag on the board does to the rails. A gesture is always applied to the layout that it
 // began on, so one that's called off leaves nothing behind.
 import ./clearance { thickness }
+import ./gaps
 import ./grid { Point, Segment }
 import ./layout { Layout, Refusal, ink_for, onto_paper, shortest_rail }
 import ./vector { Vector }
@@ -9,6 +10,11 @@ import ./vector { Vector }
 const snap_distance = 8.0
 const shortest_drag = 6.0
 pub const clicked_gap = 22
+
+// Each is under half a step of the grid, so it only sways which way a cut's new ends are rounded.
+const nudges = [
+  Vector(0, 0), Vector(0.03, 0.03), Vector(0.03, -0.03), Vector(-0.03, 0.03), Vector(-0.03, -0.03),
+]
 
 pub type Tool = draw | move | cut | erase
 
@@ -54,7 +60,7 @@ fn grab(rails: [Segment], index: Int, place: Vector, reach: F64) -> Grip {
 
 // Returns the layout as it would be if the gesture ended now. A rail's end snaps to the ends of the
 // other rails, and to those of the guides.
-pub fn Gesture.apply(self, before: Layout, guides: [Segment]) -> Layout {
+pub fn Gesture.apply(self, before: Layout, guides: [Segment], fixed: [Segment]) -> Layout {
   var rails = copy before.rails
   shift = @pointer - @start
   match @grip {
@@ -71,7 +77,8 @@ pub fn Gesture.apply(self, before: Layout, guides: [Segment]) -> Layout {
     :slide(index) => rails[index] = slid(rails[index], shift)
     :cut(index) => {
       rail = rails.remove(index)
-      rails += cut(rail, @start, @pointer)
+      choices = nudges.map(nudge => Layout(cut(rail, @start, @pointer, nudge) + rails, before.ink))
+      return steadiest(choices, before, fixed)
     }
     :erase(index) => _ = rails.remove(index)
   }
@@ -101,7 +108,7 @@ fn slid(rail: Segment, shift: Vector) -> Segment {
 }
 
 // Returns what's left on either side of a gap that's a whole number of millimeters wide.
-fn cut(rail: Segment, start: Vector, pointer: Vector) -> List<Segment> {
+fn cut(rail: Segment, start: Vector, pointer: Vector, nudge: Vector) -> List<Segment> {
   origin = rail.from.place()
   direction = (rail.to.place() - origin).direction()
   dragged = (pointer - start).dot(direction).round()
@@ -113,5 +120,22 @@ fn cut(rail: Segment, start: Vector, pointer: Vector) -> List<Segment> {
   half = (width + F64(thickness)) / 2.0
   [(0.0, min(middle - half, rail.length())), (max(middle + half, 0.0), rail.length())]
     .filter(((from, to)) => to - from >= shortest_rail)
-    .map(((from, to)) => Segment.between(origin + direction * from, origin + direction * to))
+    .map(((from, to)) => {
+      Segment.between(origin + direction * from + nudge, origin + direction * to + nudge)
+    })
+}
+
+// Rounding a cut's ends tilts the rest of the rail by a hair, which can tip a gap that's far from
+// the cut into being measured somewhere else. This takes the first choice that moves the fewest
+// gaps.
+fn steadiest(choices: [Layout], before: Layout, fixed: [Segment]) -> Layout {
+  earlier = gaps.find(before.rails, fixed)
+  var moved = List<Int>()
+  for choice in choices {
+    found = gaps.find(choice.rails, fixed)
+    moved.push(earlier.count(gap => gap.position_among(found) is none))
+    if moved.last() == 0 { break }
+  }
+
+  choices[moved.find_min_by(count => count) else panic("there's a choice")]
 }

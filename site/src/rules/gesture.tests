@@ -6,7 +6,7 @@ fn dragged(tool: Tool, rails: [Segment], drag: Segment, ink: Size = 500) -> List
   before = Layout(rails, ink)
   var gesture = Gesture.begin(tool, before.rails, drag.from.place(), 10.0) else return before.rails
   gesture.pointer = drag.to.place()
-  gesture.apply(before, []).rails
+  gesture.apply(before, [], []).rails
 }
 
 test "a new rail stops at the paper's edge, or where the ink runs out" {
@@ -78,7 +78,7 @@ test "at any reach, a rail's middle moves both of its ends, and an end moves alo
   var gesture = Gesture.begin(:move, [rail], place, F64(reach)) else panic("missed")
   gesture.pointer = place + Vector(0, 50)
 
-  moved = gesture.apply(Layout([rail], 900), []).rails[0]
+  moved = gesture.apply(Layout([rail], 900), [], []).rails[0]
   wanted = line(100, heights.0, F64(100 + length), heights.1)
   expect moved == wanted or moved == Segment { from: wanted.to, to: wanted.from }
 }
