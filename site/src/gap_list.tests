@@ -146,3 +146,43 @@ test "the light goes out after a button that had the focus is disabled" {
   tab.click(css("h1"))
   expect not shows(tab, 220, 194, glow)
 }
+
+const lost_tag = "That would take away this gap's tag. Use Move to go further."
+
+// Gap 3 lies between the second and third rails, and the first rail's end is nearly in its way.
+test "a Widen that would lose its gap is refused, and never passes to another gap" {
+  set_time_limit(120s)
+  tab = open_tab("/")
+  open_level(tab, 8)
+  drag(tab, 138, 163, 228, 186)
+  drag(tab, 260, 186, 415, 199)
+  drag(tab, 227, 231, 393, 336)
+  drag(tab, 509, 428, 625, 454)
+  expect tab.texts(css(".gap strong")) == ["41 mm", "28 mm", "52 mm", "59 mm", "44 mm"]
+
+  tab.click("Widen gap 3")
+  saved = tab.stored(:local, "piggy-bank")
+  expect not tab.has_text(css("body"), lost_tag)
+  for _ in 0..3 {
+    tab.click("Widen gap 3")
+    expect tab.texts(css(".gap strong")) == ["41 mm", "29 mm", "53 mm", "59 mm", "44 mm"]
+    expect tab.has_text(css("body"), lost_tag) and tab.stored(:local, "piggy-bank") == saved
+  }
+}
+
+// The rails are parallel, so there's a gap at each end, until one end is the narrower.
+test "the last tuner stays under the hand when the gap before it loses its tag" {
+  set_time_limit(120s)
+  tab = open_tab("/")
+  drag(tab, 300, 200, 400, 200)
+  drag(tab, 100, 234, 500, 234)
+  expect tab.texts(css(".gap strong")) == ["30 mm", "30 mm"]
+  place = tab.bounding_box("Narrow gap 2")
+  tab.focus("Narrow gap 2")
+  for _ in 0..8 { tab.press("enter") }
+  expect tab.texts(css(".gap")) == ["#1 22 mm fits nothing"]
+  expect tab.bounding_box("Narrow gap 1") == place and shows(tab, 406, 222, glow)
+
+  run_trial(tab)
+  expect tab.bounding_box(css(".counts .entry")).x == tab.bounding_box(css(".gap")).x
+}
