@@ -8,6 +8,7 @@ import ./rules/gesture { Gesture, Tool }
 import ./rules/grid { Segment }
 import ./rules/layout { Layout, Refusal, max_rails }
 import ./rules/levels
+import ./rules/tuning { Tuned }
 import ./rules/vector { Vector }
 
 pub var tool = Tool.draw
@@ -17,9 +18,6 @@ pub var stroke: Gesture? = none
 var histories = List.filled(levels.all.size, History<Layout>.new())
 pub live can_undo = @histories[game.level_index].can_undo()
 pub live can_redo = @histories[game.level_index].can_redo()
-
-// The gap that was tuned last: its position in the list, its middle, and the rails that resulted.
-data Tuned { position: Int, middle: Vector, layout: Layout }
 
 var tuned: Tuned? = none
 
@@ -37,7 +35,7 @@ pub live shown = preview(game.drawn, @stroke, @guides, game.fixed)
 // When a trial's rails return, so do the numbers that its gaps had.
 live trial_gaps: List<Gap> = if playback.is_outdated { [] } else { playback.latest?.gaps else [] }
 
-pub live openings = list_gaps(@shown, game.fixed, @trial_gaps, @tuned)
+pub live openings = tuning.arrange(@shown, game.fixed, @trial_gaps, @tuned)
 
 // A stroke finishes a running trial as soon as it shows other rails, and not before.
 task follow_the_stroke {
@@ -49,20 +47,6 @@ task follow_the_stroke {
 
 fn preview(drawn: Layout, unfinished: Gesture?, magnets: [Segment], fixed: [Segment]) -> Layout {
   (unfinished else return drawn).apply(drawn, magnets, fixed) catch _ { drawn }
-}
-
-// Tuning can carry a gap past another. It keeps its position until the rails change in some other
-// way, so that its buttons stay under the player's hand.
-fn list_gaps(layout: Layout, fixed: [Segment], order: [Gap], latest: Tuned?) -> List<Gap> {
-  var found = gaps.find(layout.rails, fixed)
-  found.sort_by(gap => gap.position_among(order) else order.size)
-  if latest is some(held) and held.layout == layout and held.position < found.size {
-    gap = found.min_by(other => other.middle().distance(held.middle)) else panic("there's a gap")
-    found.retain(other => other != gap)
-    found.insert(held.position, gap)
-  }
-
-  found
 }
 
 pub fn choose(chosen: Tool) {
@@ -93,9 +77,12 @@ pub fn cancel() { @stroke = none }
 pub fn widen(position: Int, mm: Int) {
   // During a stroke, the listed gaps are those of rails that haven't been drawn yet.
   if @stroke is not none { return }
-  gap = @openings[position]
-  commit(gap.widened(game.drawn, mm)) catch refusal { explain(refusal) }
-  @tuned = Tuned { position, middle: gap.middle(), layout: game.drawn }
+  next = tuning.press(@openings[position], position, mm, game.drawn, game.fixed) catch refusal {
+    return explain(refusal)
+  }
+
+  commit(next.layout)
+  @tuned = next
 }
 
 pub fn clear() { commit(Layout.blank(game.level.ink)) }

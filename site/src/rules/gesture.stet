@@ -77,7 +77,8 @@ pub fn Gesture.apply(self, before: Layout, guides: [Segment], fixed: [Segment]) 
     :slide(index) => rails[index] = slid(rails[index], shift)
     :cut(index) => {
       rail = rails.remove(index)
-      choices = nudges.map(nudge => Layout(cut(rail, @start, @pointer, nudge) + rails, before.ink))
+      choices =
+        nudges.map(nudge => Layout(copy rails + cut(rail, @start, @pointer, nudge), before.ink))
       return steadiest(choices, before, fixed)
     }
     :erase(index) => _ = rails.remove(index)
