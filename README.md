@@ -190,8 +190,11 @@ page shows. Tests check when sounds are played, but nobody has listened to them.
   or a jar's rim, with nothing else in the way. One between two fixed things, such as two jars, has none.
 - Tuning a gap moves the rail's end, or the whole rail if the gap is beside it. Joined ends stay joined.
   If it can be measured from either of two ends, and is as wide from both, it's the higher that moves.
-  Gaps are listed from left to right, but the one that's being tuned keeps its place. When a trial's
-  rails return, so do the numbers that its gaps had.
+- **A tuner's press changes its own gap by just 1 mm, or is refused with a message.** It's refused if it
+  would take that gap's tag away, as when something else would come in the way or become its side.
+- Gaps are listed from left to right, but the tuner that was pressed last keeps its place. If other gaps
+  lose their tags, that may leave blanks before it, and lower its number. When a trial's rails return, so
+  do the numbers that its gaps had.
 - A coin's place is looked at 240 times a second, and a center that comes exactly onto a gap's line has
   crossed it. Gaps that it first reaches together are told by the numbers that they had in the trial.
 - A gap's line is where it was if each end is within 1/16 mm of its old place, which is less than any

@@ -35,7 +35,11 @@ pub live shown = preview(game.drawn, @stroke, @guides, game.fixed)
 // When a trial's rails return, so do the numbers that its gaps had.
 live trial_gaps: List<Gap> = if playback.is_outdated { [] } else { playback.latest?.gaps else [] }
 
-pub live openings = tuning.arrange(@shown, game.fixed, @trial_gaps, @tuned)
+pub live tuners = tuning.arrange(@shown, game.fixed, @trial_gaps, @tuned)
+pub live openings = @tuners.filter_map(gap => gap)
+
+// A gap is numbered by its position among the gaps, which leaves out any blanks before its tuner.
+pub fn position_at(place: Size) -> Int { @tuners[..place].count(gap => gap is not none) }
 
 // A stroke finishes a running trial as soon as it shows other rails, and not before.
 task follow_the_stroke {
@@ -74,10 +78,11 @@ pub fn release() {
 
 pub fn cancel() { @stroke = none }
 
-pub fn widen(position: Int, mm: Int) {
+pub fn widen(place: Size, mm: Int) {
   // During a stroke, the listed gaps are those of rails that haven't been drawn yet.
   if @stroke is not none { return }
-  next = tuning.press(@openings[position], position, mm, game.drawn, game.fixed) catch refusal {
+  gap = @tuners[place] else panic("a blank has no buttons")
+  next = tuning.press(gap, place, mm, game.drawn, game.fixed) catch refusal {
     return explain(refusal)
   }
 
@@ -100,6 +105,7 @@ fn explain(refusal: Refusal) {
     :off_the_paper => "Rails have to stay on the paper."
     :too_short => "That rail can't get any shorter."
     :too_many => "There's only room for {max_rails} rails."
+    :loses_its_tag => "That would take away this gap's tag. Use Move to go further."
   })
 }
 

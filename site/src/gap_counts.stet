@@ -6,15 +6,15 @@ import ./playback
 import ./rules/counts
 
 pub view GapCounts() {
-  live kept = drafting.openings.map(gap => counts.kept_by(gap, playback.gap_counts))
+  live kept = drafting.tuners.map(gap => counts.kept_by(try gap, playback.gap_counts))
 
   if @kept.any(found => found is not none) {
     <section class="counts" aria-label="What happened at each gap">
       <OutdatedMark/>
       <ul role="list">
-        for position, found in @kept key position {
+        for place, found in @kept key place {
           match found {
-            some(own) => <Entry position={position} lines={own.lines()}/>
+            some(own) => <Entry position={drafting.position_at(place)} lines={own.lines()}/>
             // A blank keeps the later gaps' counts under their tuners.
             none => <li aria-hidden="true"></li>
           }

@@ -7,6 +7,9 @@
   outline: none;
 }
 
+/* A row of blanks is as tall as one of tuners, so that the tuner after them doesn't move. */
+.gaps:has(.blank) { grid-auto-rows: 1fr }
+
 p { grid-column: 1 / -1; margin: 0 }
 
 .gap {

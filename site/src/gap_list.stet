@@ -7,40 +7,47 @@ import ./rules/gaps { Gap }
 import ./rules/gesture { Tool, clicked_gap }
 import ./toolbar { IconButton }
 
-// The positions of the tuners that have the pointer and the focus.
+// The places of the tuners that have the pointer and the focus.
 var pointed: Int? = none
 var focused: Int? = none
 
-pub live lit = [@pointed, @focused].filter_map(position => drafting.openings.get(try position))
+pub live lit = [@pointed, @focused].filter_map(gap_at)
+
+fn gap_at(place: Int?) -> Gap? { try drafting.tuners.get(try place) }
 
 // A tuner that's removed doesn't hear the pointer or the focus leave.
 task forget_removed_tuners {
-  restart on drafting.openings.size
+  restart on drafting.tuners
 
-  if @pointed is some(position) and position >= drafting.openings.size { @pointed = none }
-  if @focused is some(position) and position >= drafting.openings.size { @focused = none }
+  if gap_at(@pointed) is none { @pointed = none }
+  if gap_at(@focused) is none { @focused = none }
 }
 
 pub view GapList() {
   <div class="gaps" tabindex="-1">
-    for index, gap in drafting.openings key index { <GapTuner gap={gap} position={index}/> }
+    for place, tuner in drafting.tuners key place {
+      match tuner {
+        some(gap) => <GapTuner gap={gap} place={place} position={drafting.position_at(place)}/>
+        none => <div class="blank"></div>
+      }
+    }
     if drafting.openings.is_empty() { <p class="muted">{instructions(drafting.tool)}</p> }
   </div>
 }
 
-view GapTuner(gap: Gap, position: Int) {
+view GapTuner(gap: Gap, place: Size, position: Int) {
   <div
     class="gap"
-    on.pointerenter={@pointed = position}
+    on.pointerenter={@pointed = place}
     on.pointerleave={@pointed = none}
-    on.focusin={@focused = position}
+    on.focusin={@focused = place}
     on.focusout={@focused = none}
   >
     <IconButton
       label="Narrow gap {position + 1}"
       icon={icons.minus}
       disabled={gap.width() <= 1}
-      on.click={drafting.widen(position, -1)}
+      on.click={drafting.widen(place, -1)}
     />
     <span>
       <span><GapNumber position={position}/>" " <strong>"{gap.width()} mm"</strong></span>
@@ -51,7 +58,7 @@ view GapTuner(gap: Gap, position: Int) {
       label="Widen gap {position + 1}"
       icon={icons.plus}
       disabled={gap.width() >= gaps.widest_gap}
-      on.click={drafting.widen(position, 1)}
+      on.click={drafting.widen(place, 1)}
     />
   </div>
 }

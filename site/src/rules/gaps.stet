@@ -102,11 +102,13 @@ fn Gap.is_open(self, solids: [Segment]) -> Bool {
 fn without_repeats(gaps: [Gap], rails: [Segment]) -> List<Gap> {
   var kept = List<Gap>()
   for gap in gaps.sorted_by(gap => (gap.width(), gap.precedence(rails[gap.rail]))) {
-    if kept.all(other => other.middle().distance(gap.middle()) > 8.0) { kept.push(gap) }
+    if not kept.any(other => other.repeats(gap)) { kept.push(gap) }
   }
 
   kept
 }
+
+pub fn Gap.repeats(self, other: Gap) -> Bool { @middle().distance(other.middle()) <= 8.0 }
 
 // Of readings that are as wide, one from a rail's end comes first, and then the higher. This goes
 // by the reading alone, and not by the order of the rails, which a cut far away can change.
