@@ -266,3 +266,21 @@ test "rails give the same results after their ends are moved away and back" {
 
   expect tab.count(css(".outdated")) == 0 and results_of_a_trial(tab) == first
 }
+
+// The quarter reaches the two middle gaps at the same moment, and jams at both. A reload forgets
+// that one was tuned past the other.
+test "the advice is about the same gap however tuning has numbered the gaps" {
+  set_time_limit(120s)
+  tab = open_tab("/")
+  open_level(tab, 2)
+  drag(tab, 97, 289, 199, 316)
+  drag(tab, 137, 342, 274, 383)
+  drag(tab, 221, 272, 225, 319)
+  tab.click("Widen gap 2")
+  for number in [2, 3] {
+    run_trial(tab)
+    expect tab.texts(css(".gap strong"))[number - 1] == "23 mm"
+    expect shown_advice(tab)[1].starts_with("Widen gap {number} to over 48 mm")
+    tab.reload()
+  }
+}
