@@ -196,7 +196,7 @@ page shows. Tests check when sounds are played, but nobody has listened to them.
   lose their tags, that may leave blanks before it, and lower its number. When a trial's rails return, so
   do the numbers that its gaps had.
 - A coin's place is looked at 240 times a second, and a center that comes exactly onto a gap's line has
-  crossed it. Gaps that it first reaches together are told by the numbers that they had in the trial.
+  crossed it. Gaps that it first reaches together are told from left to right, however they were numbered.
 - A gap's line is where it was if each end is within 1/16 mm of its old place, which is less than any
   move of a rail's end. Rails that are erased and drawn again in the same places count as the trial's.
 - A cut's new ends are rounded to 1/16 mm, in whichever way leaves the most gaps' lines where they were.

@@ -33,7 +33,7 @@ pub live guides: List<Segment> = if @has_guides { game.level.solution } else { [
 pub live shown = preview(game.drawn, @stroke, @guides, game.fixed)
 
 // When a trial's rails return, so do the numbers that its gaps had.
-live trial_gaps: List<Gap> = if playback.is_outdated { [] } else { playback.latest?.gaps else [] }
+live trial_gaps: List<Gap> = if playback.is_outdated { [] } else { playback.numbered_gaps }
 
 pub live tuners = tuning.arrange(@shown, game.fixed, @trial_gaps, @tuned)
 pub live openings = @tuners.filter_map(gap => gap)

@@ -5,6 +5,7 @@ import ./game
 import ./rules/advice { Story }
 import ./rules/coins { Kind }
 import ./rules/counts { Counts }
+import ./rules/gaps { Gap }
 import ./rules/grid { Segment }
 import ./rules/layout { Layout }
 import ./rules/pace
@@ -20,6 +21,9 @@ pub var latest: Recording? = none
 
 // The rails that the trial ran on, which may have been changed since.
 pub var tried = Layout.blank(0)
+
+// The trial's gaps, in the order that they were numbered. Its results don't depend on that.
+pub var numbered_gaps: List<Gap> = []
 
 // If this is set, only the paths of that kind of coin are shown.
 pub var spotlight: Kind? = none
@@ -69,8 +73,9 @@ fn shake() {
   drafting.cancel()
   sound.wake()
 
-  // The gaps' order depends on the last trial, so they're read before any of that is replaced.
-  @latest = Recording(game.level.scene, game.drawn.rails, drafting.openings)
+  // The gaps' numbers depend on the last trial, so they're read before any of that is replaced.
+  @numbered_gaps = drafting.openings
+  @latest = Recording(game.level.scene, game.drawn.rails, gaps.find(game.drawn.rails, game.fixed))
   @tried = game.drawn
 }
 
@@ -140,5 +145,6 @@ pub fn toggle_spotlight(kind: Kind) {
 
 pub fn reset() {
   @latest = none
+  @numbered_gaps = []
   @spotlight = none
 }

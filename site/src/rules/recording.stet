@@ -39,7 +39,7 @@ pub type Recording {
   pub readonly trial: Trial,
   pub readonly paths: List<List<Vector>>,  // There's one for each of the trial's coins.
   pub readonly landings: List<Landing>,
-  pub readonly gaps: List<Gap>,  // These are in the order that they had when the pig was shaken.
+  pub readonly gaps: List<Gap>,  // These are from left to right, however they were numbered.
   pub readonly journeys: List<Journey>,
 }
   claim @paths.size == @trial.coins.size
