@@ -1,6 +1,7 @@
-import test_tabs { BrowserTab, open_tab, wait }
+import test_tabs { BrowserTab, css, open_tab, wait }
 import ./helpers {
-  board, click_at, drag, draw_cup, draw_slope, ink_left, point, shows, totals, touch,
+  board, click_at, drag, draw_cup, draw_slope, ink_left, ink_used, open_level, point, run_trial,
+  shows, totals, touch,
 }
 
 with test_tabs
@@ -134,4 +135,38 @@ test "a shaky click on an end that snaps back into place leaves the trial runnin
   tab.click("Shake the pig")
   drag(tab, 210, 290, 212, 291)
   expect ink_left(tab) == 274 and is_still_running(tab)
+}
+
+fn with_a_clicked_gap() -> BrowserTab {
+  tab = open_tab("/")
+  open_level(tab, 2)
+  drag(tab, 115, 301, 336, 317)
+  expect ink_used(tab) == 222
+  tab.click("Cut")
+  click_at(tab, 226, 309)
+  expect tab.texts(css(".gap strong")) == ["22 mm"] and ink_used(tab) == 195
+  tab
+}
+
+test "a second click with Cut on the same spot leaves the trial, the counts and Undo alone" {
+  set_time_limit(120s)
+  tab = with_a_clicked_gap()
+  tab.set_frame_rate(5)
+  run_trial(tab)
+  undisturbed = tab.texts(css(".sheet, .counts"))
+
+  tab.click("Shake the pig")
+  wait(1s)
+  click_at(tab, 226, 309)
+  expect tab.is_visible("Skip to the end") and totals(tab) == "$0.00 $0.00 $0.00 $1.50"
+  tab.click("Skip to the end")
+  expect tab.texts(css(".sheet, .counts")) == undisturbed and tab.count(css(".outdated")) == 0
+  tab.click("Undo")
+  expect ink_used(tab) == 222
+}
+
+test "a second click with Cut 5 mm further on widens the gap" {
+  tab = with_a_clicked_gap()
+  click_at(tab, 231, 309)
+  expect tab.texts(css(".gap strong")) == ["27 mm"] and ink_used(tab) == 190
 }

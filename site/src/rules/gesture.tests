@@ -109,3 +109,16 @@ test "a gesture that changes nothing to the eye leaves the rails just as they we
     }
   }
 }
+
+fn clicked(rails: [Segment], place: Vector) -> List<Segment> {
+  before = Layout(rails, 900)
+  click = Gesture.begin(:cut, before.rails, place, 36.0) else return before.rails
+  click.apply(before, [], []).rails
+}
+
+// A click's cut reaches 13 mm to either side.
+test "a cut has to take half a millimeter off a rail, however short that is" {
+  rail = each(level_rail, line(292.25, 200, 300, 200))
+  expect clicked([rail], Vector(312.6, 200)) == [rail]
+  expect clicked([level_rail], Vector(312.5, 200)) == [line(100, 200, 299.5, 200)]
+}
