@@ -122,3 +122,18 @@ test "a cut has to take half a millimeter off a rail, however short that is" {
   expect clicked([rail], Vector(312.6, 200)) == [rail]
   expect clicked([level_rail], Vector(312.5, 200)) == [line(100, 200, 299.5, 200)]
 }
+
+type Span = Int where -150 <= it <= 150
+
+test "a second click with Cut changes nothing, wherever the first was, and on any rail" (
+  span: (Span, Span),
+  miss: (Offset, Offset),
+) {
+  rail = line(400, 320, F64(400 + span.0), F64(320 + span.1))
+  if rail.length() < 7.5 { return }
+  for target in [rail.from.place(), rail.middle(), rail.to.place()] {
+    place = target + Vector(F64(miss.0), F64(miss.1)) * 0.7
+    once = clicked([rail], place)
+    expect clicked(once, place) == once
+  }
+}
