@@ -199,6 +199,7 @@ page shows. Tests check when sounds are played, but nobody has listened to them.
   crossed it. Gaps that it first reaches together are told from left to right, however they were numbered.
 - A gap's line is where it was if each end is within 1/16 mm of its old place, which is less than any
   move of a rail's end. Rails that are erased and drawn again in the same places count as the trial's.
+- A cut that would take less than half a millimeter off a rail is no change at all.
 - A cut's new ends are rounded to 1/16 mm, in whichever way leaves the most gaps' lines where they were.
 - A gap whose middle is straight over a jar's side isn't above that jar.
 - Counts have a list of their own below the tuners, or below the Shake button on a phone. Their coming

@@ -9,6 +9,7 @@ import ./vector { Vector }
 // These are in millimeters.
 const snap_distance = 8.0
 const shortest_drag = 6.0
+const least_cut = 0.5
 pub const clicked_gap = 22
 
 // Each is under half a step of the grid, so it only sways which way a cut's new ends are rounded.
@@ -119,7 +120,8 @@ fn cut(rail: Segment, start: Vector, pointer: Vector, nudge: Vector) -> List<Seg
 
   // The rails' rounded tips reach into the gap, so a little more than its width is taken out.
   half = (width + F64(thickness)) / 2.0
-  [(0.0, min(middle - half, rail.length())), (max(middle + half, 0.0), rail.length())]
+  if min(middle + half, rail.length()) - max(middle - half, 0.0) < least_cut { return [rail] }
+  [(0.0, middle - half), (middle + half, rail.length())]
     .filter(((from, to)) => to - from >= shortest_rail)
     .map(((from, to)) => {
       Segment.between(origin + direction * from + nudge, origin + direction * to + nudge)
