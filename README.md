@@ -10,12 +10,6 @@ It's written in Stet, whose pages are experimental. It has been tried only in Ch
     stet prove
     stet test
 
-## A question for the owner
-
-Fast doesn't hurry a stuck coin's countdown, since that would cut the visible wait from three seconds to
-under one. So it saves little time in a trial where coins keep getting stuck. Should the wait be
-shorter with Fast on?
-
 ## How to play
 
 **Draw** a slope of about 8°, **Cut** gaps in it, and **Shake the pig**. Each gap is tagged with its
@@ -31,7 +25,8 @@ browser.
 ## Fast play
 
 **Fast**, or the F key, plays a trial four times as fast, so each level's solution takes a quarter of
-its usual time. While any coin's countdown shows, the whole trial plays at its usual speed.
+its usual time. While any coin's countdown shows, the whole trial plays at its usual speed. So a stuck
+coin's wait stays three seconds with Fast on.
 
 Switching takes effect at once, from where the coins are. It never starts, restarts or ends a trial,
 calls off a stroke, or changes a trial's paths, totals, counts, advice or stars. Fast is off at first,
@@ -171,8 +166,9 @@ list, and that a trial is the same at several frame rates and with skipping.
 
 **The rest is only tested:** the physics, including how far coins sink into each other, that each
 level's solution earns three stars, that a trial runs on the rails on show, the stars for a trial that's
-left, the tools and tuners, the keyboard's pen, Undo and Redo, saving, a second tab, and what else the
-page shows. Tests check when sounds are played, but nobody has listened to them.
+left, the tools and tuners, the keyboard's pen, Undo and Redo, saving, a second tab, scrolling on
+phones, and what else the page shows. The phones are Chromium's emulation, and not real ones. Tests check
+when sounds are played, but nobody has listened to them.
 
 ## What was decided
 
