@@ -136,7 +136,8 @@ above. But gaps and crossings are measured in floating point, so the rule as a w
 
 **Counts and advice never point to the wrong gap.** It's proved that looking up a gap's counts, or its
 present number, goes by the gap's line, and finds a match if there is one. Comparing two lines is only
-tested. So is the rule that a gap keeps its line when one of its rails is drawn again, or cut far from it.
+tested. So is the rule that a gap keeps its line when one of its rails is drawn again, or cut far
+from it.
 
 It's proved that the advice's coin is the first to end outside its jar, and that there's one whenever
 any coin does. It's also proved that remedy 1 picks a gap where the story says that the coin jammed, and
@@ -160,9 +161,9 @@ of pages. They cover the answers that are worked out, and what the painting code
 tested that the page uses the current level and trial, and shows those answers.
 
 **Rails in the same places give the same results.** It's proved that the game holds them as the very
-same list, whichever end they were begun at, in whatever order and by whatever edits, and that the list
-has just the rails that were drawn. It's only tested that the gaps and the trial are worked out from that
-list, and that a trial is the same at several frame rates and with skipping.
+same list, whichever end they were begun at, in whatever order and by whatever edits, and that making
+that list neither adds, loses nor moves a rail. It's only tested that the gaps and the trial are worked
+out from that list alone, and that a trial is the same at several frame rates and with skipping.
 
 **The rest is only tested:** the physics, including how far coins sink into each other, that each
 level's solution earns three stars, that a trial runs on the rails on show, the stars for a trial that's
@@ -192,7 +193,7 @@ when sounds are played, but nobody has listened to them.
   lose their tags, that may leave blanks before it, and lower its number. When a trial's rails return, so
   do the numbers that its gaps had.
 - A coin's place is looked at 240 times a second, and a center that comes exactly onto a gap's line has
-  crossed it. Gaps that it first reaches together are told from left to right, however they were numbered.
+  crossed it. Gaps that it first reaches together are told from left to right, whatever their numbers.
 - A gap's line is where it was if each end is within 1/16 mm of its old place, which is less than any
   move of a rail's end. Rails that are erased and drawn again in the same places count as the trial's.
 - A cut that would take less than half a millimeter off a rail is no change at all.
@@ -200,8 +201,8 @@ when sounds are played, but nobody has listened to them.
 - A gap whose middle is straight over a jar's side isn't above that jar.
 - Counts have a list of their own below the tuners, or below the Shake button on a phone. Their coming
   and going moves neither the board nor a tuner, so the page never shrinks from under the window.
-- The board is never taller than the window. A swipe on it draws, and a pinch doesn't zoom it. So a phone
-  held sideways has at least 44 pixels beside the board, where a swipe scrolls the page.
+- The board is never taller than the window, and has no pinch zoom. A swipe on it draws, so a phone held
+  sideways has at least 44 pixels beside it, where a swipe scrolls the page.
 - Clicking or tapping Fast during a stroke leaves the focus on the board. Tabbing off the board, even
   to Fast, still calls off the keyboard's stroke.
 - A level can have up to 40 rails, each at least 8 mm long, to the nearest millimeter.

@@ -39,8 +39,6 @@ pub fn Segment.between(from: Vector, to: Vector) -> Segment {
   Segment { from: Point.nearest(from), to: Point.nearest(to) }
 }
 
-pub fn Segment.reversed(self) -> Segment { Segment { from: @to, to: @from } }
-
 // This is in millimeters.
 pub fn Segment.length(self) -> F64 { @from.place().distance(@to.place()) }
 

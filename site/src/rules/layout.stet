@@ -63,7 +63,6 @@ pub proof fn only_places_matter(one: Layout, other: Layout) {
   prove every rail in one.rails + other.rails {
     one.rails.count_of(rail) == other.rails.count_of(rail)
   } by {
-    prove rail == downhill(rail)
     prove one.rails_at(rail) == one.rails.count_of(rail)
     prove other.rails_at(rail) == other.rails.count_of(rail)
   }
@@ -73,14 +72,14 @@ pub proof fn only_places_matter(one: Layout, other: Layout) {
 
 // How many rails join these two points, from either end.
 spec fn Layout.rails_at(self, place: Segment) -> Int {
-  @rails.count(rail => rail == place or rail == place.reversed())
+  @rails.count(rail => rail == place or (rail.from == place.to and rail.to == place.from))
 }
 
 // A rail runs from its higher end, or from its left one if it's level.
 fn downhill(rail: Segment) -> Segment {
-  claim result == rail or result == rail.reversed()
+  claim result == rail or (result.from == rail.to and result.to == rail.from)
 
-  if rail.from.rank() <= rail.to.rank() { rail } else { rail.reversed() }
+  if rail.from.rank() <= rail.to.rank() { rail } else { Segment { from: rail.to, to: rail.from } }
 }
 
 fn comes_before(rail: Segment, other: Segment) -> Bool {
