@@ -192,6 +192,7 @@ when sounds are played, but nobody has listened to them.
 - Gaps are listed from left to right, but the tuner that was pressed last keeps its place. If other gaps
   lose their tags, that may leave blanks before it, and lower its number. When a trial's rails return, so
   do the numbers that its gaps had.
+- Of two gaps that are straight above each other, the narrower is listed first, or else the lower.
 - A coin's place is looked at 240 times a second, and a center that comes exactly onto a gap's line has
   crossed it. Gaps that it first reaches together are told from left to right, whatever their numbers.
 - A gap's line is where it was if each end is within 1/16 mm of its old place, which is less than any

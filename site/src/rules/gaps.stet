@@ -65,12 +65,15 @@ fn is_at(place: Vector, other: Vector) -> Bool { place.distance(other) < 1.0 / F
 // What the gap at this position in the list is marked with. The sign tells it from a width.
 pub fn mark(position: Int) -> Text { "#{position + 1}" }
 
-// Lists the gaps from left to right.
+// Lists the gaps from left to right. Of two in a column, the narrower is first, or else the lower.
 pub fn find(rails: [Segment], fixed: [Segment]) -> List<Gap> {
   solids = rails + fixed
   gaps =
     approaches(rails, fixed).filter(gap => 1 <= gap.width() <= widest_gap and gap.is_open(solids))
-  without_repeats(gaps, rails).sorted_by(gap => Point.nearest(gap.middle()).x)
+  without_repeats(gaps, rails).sorted_by(gap => {
+    middle = Point.nearest(gap.middle())
+    (Int(middle.x), gap.width(), -middle.y)
+  })
 }
 
 // Two segments that don't cross are closest at an end of one of them.
