@@ -3,7 +3,7 @@
 
 /* On the narrowest phones, the tools give up some padding so that all four are on the screen. */
 @media (width < 22.5rem) {
-  .segmented button { padding-inline: 0.25rem }
+  .segmented button { gap: 0.15rem; padding-inline: 0.45rem }
 }
 
 .ink {
