@@ -1,4 +1,5 @@
 import test_tabs { css, open_tab }
+import ./colors
 import ./helpers { drag, has_rail_at, ink_left, open_level, run_trial, shows, totals }
 import ./rules/levels
 
@@ -6,23 +7,23 @@ with test_tabs
 
 test "the pig hangs over the paper, and the jar has its coin's color" {
   tab = open_tab("/")
-  expect shows(tab, 260, 70, 0xfbdcdb)
-  expect shows(tab, 245, 305, 0xfbf5e6)
-  expect shows(tab, 630, 521, 0x9a72dc)
+  expect shows(tab, 260, 70, colors.pig)
+  expect shows(tab, 245, 305, colors.paper)
+  expect shows(tab, 630, 521, colors.quarter_tint)
 }
 
 test "a jar's label has lettering on it" {
   tab = open_tab("/")
-  expect List.filled_by(40, i => 610.0 + F64(i)).any(x => shows(tab, x, 534, 0x472a7d))
+  expect List.filled_by(40, i => 610.0 + F64(i)).any(x => shows(tab, x, 534, colors.quarter_shade))
 }
 
 // The coins in the corner stand on y = 94.
 test "coins and rails are painted at the sizes that they're judged by" {
-  wallpaper = 0x1f4550
   tab = open_tab("/")
   open_level(tab, 9)
   for (x, top) in [(633.0, 76.0), (671.0, 68.0), (718.0, 58.0), (776.0, 46.0), (847.0, 32.0)] {
-    expect shows(tab, x, top - 2.0, wallpaper) and not shows(tab, x, top + 2.5, wallpaper)
+    expect shows(tab, x, top - 2.0, colors.wallpaper)
+      and not shows(tab, x, top + 2.5, colors.wallpaper)
   }
 
   drag(tab, 100, 205, 300, 205)
@@ -44,15 +45,13 @@ test "each level has its own rails, and no trial or Undo carries over to another
   expect ink_left(tab) == 300
 }
 
-const guide = 0xc2415d
-
 test "a newcomer is shown a line to trace, but later solutions have to be asked for" {
   tab = open_tab("/")
-  expect shows(tab, 210, 290, guide)
+  expect shows(tab, 210, 290, colors.ribbon)
   open_level(tab, 2)
-  expect not shows(tab, 120, 290, guide)
+  expect not shows(tab, 120, 290, colors.ribbon)
   tab.click("Show a solution to trace")
-  expect shows(tab, 120, 290, guide)
+  expect shows(tab, 120, 290, colors.ribbon)
   open_level(tab, 3)
   expect tab.is_visible("Show a solution to trace")
 }

@@ -1,5 +1,6 @@
 import test_tabs { css, open_tab }
-import ./helpers { click_at, drag, open_level, run_trial, shows }
+import ./colors
+import ./helpers { drag, open_level, run_trial, shows }
 
 with test_tabs
 
@@ -20,9 +21,10 @@ test "each kind's paths have its color, and pressing a kind hides the others" {
   open_level(tab, 2)
   drag(tab, 120, 290, 600, 340)
   run_trial(tab)
-  expect shows(tab, 504, 318.7, 0x3d93dc) and shows(tab, 504, 303.6, 0x9a72dc)
+  expect shows(tab, 504, 318.7, colors.dime_tint) and shows(tab, 504, 303.6, colors.quarter_tint)
   tab.click("dime 18 mm")
-  expect shows(tab, 504, 318.7, 0x3d93dc) and not shows(tab, 504, 303.6, 0x9a72dc)
+  expect shows(tab, 504, 318.7, colors.dime_tint)
+    and not shows(tab, 504, 303.6, colors.quarter_tint)
   tab.click("dime 18 mm")
-  expect shows(tab, 504, 303.6, 0x9a72dc)
+  expect shows(tab, 504, 303.6, colors.quarter_tint)
 }

@@ -1,12 +1,11 @@
 import test_tabs { BrowserTab, css, open_tab, wait }
+import ./colors
 import ./helpers {
   board, click_at, drag, draw_cup, draw_slope, ink_left, ink_used, open_level, point, run_trial,
   shows, totals, touch,
 }
 
 with test_tabs
-
-const countdown = 0xd1343f
 
 fn one_second_into_the_cup() -> BrowserTab {
   tab = open_tab("/")
@@ -36,7 +35,7 @@ test "stuck coins get their whole wait after clicks that change no rail" {
   click_at(tab, 210, 360)
   expect is_still_running(tab)
   wait(3s)
-  expect shows(tab, 229, 356, countdown)
+  expect shows(tab, 229, 356, colors.alarm)
   wait(4s)
   expect totals(tab) == "$0.00 $0.00 $0.25 $0.75"
   wait(4s)

@@ -1,4 +1,5 @@
 import test_tabs { BrowserTab, css, open_tab }
+import ./colors
 import ./helpers { click_at, drag, draw_solution, open_level, point, run_trial, shows, totals }
 
 with test_tabs
@@ -10,7 +11,7 @@ test "coins do what a gap's label says, down to the last millimeter" {
   tab.click("Cut")
   click_at(tab, 360, 315)
   expect tab.texts(css(".gap")) == ["#1 22 mm fits dimes"]
-  expect shows(tab, 386, 348.3, 0x3d93dc)
+  expect shows(tab, 386, 348.3, colors.dime_tint)
 
   for _ in 0..3 { tab.click("Narrow gap 1") }
   expect tab.texts(css(".gap")) == ["#1 19 mm fits dimes"]
@@ -94,15 +95,13 @@ test "a jar's label doesn't hide the tag of a gap just above it" {
   drag(tab, 605, 490, 655, 490)
 
   // The tag has a dot for quarters, which is clear of the label's edge if it's below the gap.
-  expect [458.0, 525.0].any(y => shows(tab, 656, y, 0x9a72dc))
+  expect [458.0, 525.0].any(y => shows(tab, 656, y, colors.quarter_tint))
 }
-
-const glow = 0xffd23f
 
 // The numbers of the gaps that are lit, in the last level's solution.
 fn lit_gaps(tab: BrowserTab) -> List<Int> {
   places = [(275.0, 371.0), (318.0, 250.0), (456.0, 272.0), (619.0, 292.0)]
-  [1, 2, 3, 4].filter(number => shows(tab, places[number - 1].0, places[number - 1].1, glow))
+  [1, 2, 3, 4].filter(number => shows(tab, places[number - 1].0, places[number - 1].1, colors.glow))
 }
 
 test "pointing at a tuner, or focusing it, lights its gap and no other" {
@@ -130,11 +129,11 @@ test "a tuner that goes while it's lit leaves no light on the next to take its n
   drag(tab, 240, 200, 340, 200)
   tab.hover("Widen gap 1")
   tab.focus("Widen gap 1")
-  expect shows(tab, 220, 194, glow)
+  expect shows(tab, 220, 194, colors.glow)
   tab.press("ctrl+z")
   point(tab, 450, 100)
   tab.press("ctrl+shift+z")
-  expect tab.count(css(".gap")) == 1 and not shows(tab, 220, 194, glow)
+  expect tab.count(css(".gap")) == 1 and not shows(tab, 220, 194, colors.glow)
 }
 
 test "the light goes out after a button that had the focus is disabled" {
@@ -142,9 +141,9 @@ test "the light goes out after a button that had the focus is disabled" {
   drag(tab, 100, 200, 200, 200)
   drag(tab, 273, 200, 340, 200)
   tab.click("Widen gap 1")
-  expect tab.is_disabled("Widen gap 1") and shows(tab, 220, 194, glow)
+  expect tab.is_disabled("Widen gap 1") and shows(tab, 220, 194, colors.glow)
   tab.click(css("h1"))
-  expect not shows(tab, 220, 194, glow)
+  expect not shows(tab, 220, 194, colors.glow)
 }
 
 const lost_tag = "That would take away this gap's tag. Use Move to go further."
@@ -181,7 +180,7 @@ test "the last tuner stays under the hand when the gap before it loses its tag" 
   tab.focus("Narrow gap 2")
   for _ in 0..8 { tab.press("enter") }
   expect tab.texts(css(".gap")) == ["#1 22 mm fits nothing"]
-  expect tab.bounding_box("Narrow gap 1") == place and shows(tab, 406, 222, glow)
+  expect tab.bounding_box("Narrow gap 1") == place and shows(tab, 406, 222, colors.glow)
 
   run_trial(tab)
   expect tab.bounding_box(css(".counts .entry")).x == tab.bounding_box(css(".gap")).x

@@ -1,4 +1,5 @@
 import test_tabs { BrowserTab, open_tab }
+import ./colors
 import ./helpers { board, click_at, drag, ink_used, shows, touch }
 
 with test_tabs
@@ -13,7 +14,7 @@ fn ready_to_erase() -> BrowserTab {
 
 // Looks at the upper and lower arms of the pen's cross.
 fn has_pen_at(tab: BrowserTab, x: F64, y: F64) -> Bool {
-  shows(tab, x, y - 9.0, 0xc2415d) and shows(tab, x, y + 9.0, 0xc2415d)
+  shows(tab, x, y - 9.0, colors.ribbon) and shows(tab, x, y + 9.0, colors.ribbon)
 }
 
 test "the pen shows as soon as Tab reaches the board" {

@@ -1,5 +1,6 @@
 // Steps that the page tests share. Places on the board are in its millimeters.
 import test_tabs { BrowserTab, TestColor, css }
+import ./colors
 import ./rules/levels
 
 pub const board = css("canvas")
@@ -28,7 +29,7 @@ pub fn ink_left(tab: BrowserTab) -> Int? { tab.texts(css(".ink"))[0].split(' ').
 
 pub fn ink_used(tab: BrowserTab) -> Int? { tab.texts(css(".ink"))[0].split(' ').list()[1].to_int() }
 
-pub fn has_rail_at(tab: BrowserTab, x: F64, y: F64) -> Bool { shows(tab, x, y, 0x23305c) }
+pub fn has_rail_at(tab: BrowserTab, x: F64, y: F64) -> Bool { shows(tab, x, y, colors.rail) }
 
 pub fn color_at(tab: BrowserTab, x: F64, y: F64) -> TestColor {
   tab.color_at(board, x * scale(tab), y * scale(tab))

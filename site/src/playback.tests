@@ -1,30 +1,29 @@
 import random
 import test_tabs { BrowserTab, TestColor, css, open_tab, wait }
+import ./colors
 import ./helpers {
   color_at, drag, draw_cup, draw_slope, ink_left, open_level, point, run_trial, shows, totals,
 }
 
 with test_tabs
 
-const quarter_face = 0xf1e9ff
-const quarter_path = 0x9a72dc
-const countdown = 0xd1343f
-
 test "a slope carries the quarters to their jar, where they stack up, and leaves their path" {
   tab = open_tab("/")
   tab.set_frame_rate(5)
   draw_slope(tab)
   expect totals(tab) == "$0.00 $0.00 $0.00 $1.00"
-  expect not shows(tab, 374.8, 294.2, quarter_path) and not shows(tab, 660, 584.5, quarter_face)
+  expect not shows(tab, 374.8, 294.2, colors.quarter_tint)
+    and not shows(tab, 660, 584.5, colors.quarter_face)
 
   tab.click("Shake the pig")
   wait(9s)
   expect tab.texts(css(".takings")) == ["$1.00 of $1.00 in the right jars"]
-  expect shows(tab, 374.8, 294.2, quarter_path) and shows(tab, 660, 584.5, quarter_face)
+  expect shows(tab, 374.8, 294.2, colors.quarter_tint)
+    and shows(tab, 660, 584.5, colors.quarter_face)
 
   // The path fades once it no longer goes with the rails.
   tab.click("Undo")
-  expect not shows(tab, 374.8, 294.2, quarter_path)
+  expect not shows(tab, 374.8, 294.2, colors.quarter_tint)
 
   tab.click("Shake the pig")
   expect totals(tab) == "$0.00 $0.00 $0.00 $1.00"
@@ -32,11 +31,11 @@ test "a slope carries the quarters to their jar, where they stack up, and leaves
 
 test "with no rails, the money leaves the pig and lies on the floor" {
   tab = open_tab("/")
-  expect shows(tab, 845, 58, quarter_face)
+  expect shows(tab, 845, 58, colors.quarter_face)
   run_trial(tab)
-  expect not shows(tab, 845, 58, quarter_face)
+  expect not shows(tab, 845, 58, colors.quarter_face)
   expect totals(tab) == "$0.00 $0.00 $1.00 $0.00"
-  expect [612.0, 615.0, 618.0, 621.0, 628.0].any(y => shows(tab, 240, y, quarter_face))
+  expect [612.0, 615.0, 618.0, 621.0, 628.0].any(y => shows(tab, 240, y, colors.quarter_face))
 }
 
 // The first quarter stops bouncing at 1.75 seconds, so its countdown runs from 2.5 to 5.5.
@@ -46,10 +45,10 @@ test "a stuck coin shows a countdown, and only then is counted as spilled" {
   draw_cup(tab)
   tab.click("Shake the pig")
   wait(2.4s)
-  expect not shows(tab, 229, 356, countdown)
+  expect not shows(tab, 229, 356, colors.alarm)
   for _ in 0..3 {
     wait(900ms)
-    expect shows(tab, 229, 356, countdown) and totals(tab) == "$0.00 $0.00 $0.00 $1.00"
+    expect shows(tab, 229, 356, colors.alarm) and totals(tab) == "$0.00 $0.00 $0.00 $1.00"
   }
 
   wait(800ms)
@@ -57,7 +56,7 @@ test "a stuck coin shows a countdown, and only then is counted as spilled" {
 
   // A cross is left where its center was.
   tab.click("Skip to the end")
-  expect shows(tab, 240, 356, countdown) and not shows(tab, 229, 356, countdown)
+  expect shows(tab, 240, 356, colors.alarm) and not shows(tab, 229, 356, colors.alarm)
 }
 
 // The same countdown now runs from 0.63 seconds to 3.63.
@@ -69,10 +68,10 @@ test "Fast brings a stuck coin's countdown on sooner, but leaves it all three se
   tab.click("Fast")
   tab.click("Shake the pig")
   wait(600ms)
-  expect not shows(tab, 229, 356, countdown)
+  expect not shows(tab, 229, 356, colors.alarm)
   for time in [100ms, 2.9s] {
     wait(time)
-    expect shows(tab, 229, 356, countdown) and totals(tab) == "$0.00 $0.00 $0.00 $1.00"
+    expect shows(tab, 229, 356, colors.alarm) and totals(tab) == "$0.00 $0.00 $0.00 $1.00"
   }
 
   wait(100ms)
@@ -83,10 +82,10 @@ test "stuck coins are swept onto the floor" {
   tab = open_tab("/")
   draw_cup(tab)
   floor = [612.0, 615.0, 618.0, 621.0, 628.0]
-  expect not floor.any(y => shows(tab, 225, y, quarter_face))
+  expect not floor.any(y => shows(tab, 225, y, colors.quarter_face))
   run_trial(tab)
   expect tab.has_text(css(".story"), "a quarter. It got stuck.")
-  expect floor.any(y => shows(tab, 225, y, quarter_face))
+  expect floor.any(y => shows(tab, 225, y, colors.quarter_face))
 }
 
 // The third quarter lodges at (240, 115), and its countdown runs from 3.9 seconds to 6.9.
@@ -95,12 +94,12 @@ test "the pig doesn't hide the countdown or the cross of a coin that's stuck beh
   tab.set_frame_rate(5)
   drag(tab, 140, 140, 232, 140)
   drag(tab, 248, 140, 340, 140)
-  expect not shows(tab, 229, 112, countdown) and not shows(tab, 234.5, 109.5, countdown)
+  expect not shows(tab, 229, 112, colors.alarm) and not shows(tab, 234.5, 109.5, colors.alarm)
   tab.click("Shake the pig")
   wait(5.4s)
-  expect shows(tab, 229, 112, countdown)
+  expect shows(tab, 229, 112, colors.alarm)
   tab.click("Skip to the end")
-  expect shows(tab, 234.5, 109.5, countdown)
+  expect shows(tab, 234.5, 109.5, colors.alarm)
 }
 
 test "changing the rails in the middle of a trial plays it out first" {

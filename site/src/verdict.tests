@@ -1,4 +1,5 @@
 import test_tabs { BrowserTab, css, open_tab, wait }
+import ./colors
 import ./helpers {
   drag, draw_cup, draw_narrow_gap, draw_slope, open_level, run_trial, shown_advice, shown_counts,
   shows, totals,
@@ -21,19 +22,18 @@ test "a trial that's watched to its end earns its stars, and leads to the next l
 }
 
 test "a winning trial earns its stars when it's left for another level" {
-  quarter_path = 0xc5a4d9  // The paper shows through a single path.
   tab = open_tab("/")
   tab.set_frame_rate(5)
   draw_slope(tab)
   tab.click("Shake the pig")
   wait(2s)
   under_the_pig = List.filled_by(20, i => 230.0 + F64(i))
-  expect under_the_pig.any(x => shows(tab, x, 145, quarter_path))
+  expect under_the_pig.any(x => shows(tab, x, 145, colors.lone_quarter_path))
 
   open_level(tab, 2)
   expect stars_on_first_tab(tab) == 3 and tab.count(css("[role=tab] .earned")) == 3
   expect totals(tab) == "$0.00 $0.00 $0.00 $1.50"
-  expect not under_the_pig.any(x => shows(tab, x, 145, quarter_path))
+  expect not under_the_pig.any(x => shows(tab, x, 145, colors.lone_quarter_path))
   tab.reload()
   expect stars_on_first_tab(tab) == 3
 }
@@ -91,15 +91,12 @@ test "with no gap, the dimes go in with the quarters, and earn nothing" {
 fn has_dime_stacked_at(tab: BrowserTab, stacks: [F64]) -> Bool {
   for x in stacks {
     for y in 566..598 by 2 {
-      if shows(tab, x, F64(y), 0x3d93dc) { return true }
+      if shows(tab, x, F64(y), colors.dime_tint) { return true }
     }
   }
 
   false
 }
-
-const dime_edge = 0x17456f
-const quarter_edge = 0x472a7d
 
 // Looks under level 2's pig for the dark edge of a bold path.
 fn has_bold_path(tab: BrowserTab, edge: Int) -> Bool {
@@ -116,13 +113,13 @@ test "a gap that's too narrow for the dimes is to be widened, and then there's n
     "Widen gap 1 to over 18 mm.",
   ]
 
-  expect has_bold_path(tab, dime_edge)
+  expect has_bold_path(tab, colors.dime_shade)
 
   for _ in 0..6 { tab.click("Widen gap 1") }
   run_trial(tab)
   expect shown_counts(tab) == ["#1 Went through: 5 dimes Too big: 4 quarters"]
   expect tab.count(css("h3 .earned")) == 3 and shown_advice(tab) == []
-  expect not has_bold_path(tab, dime_edge) and not has_bold_path(tab, quarter_edge)
+  expect not has_bold_path(tab, colors.dime_shade) and not has_bold_path(tab, colors.quarter_shade)
 }
 
 test "counts and advice follow a gap's number, leave it once it's changed, and return with Undo" {
@@ -167,11 +164,11 @@ test "a gap that drops the quarters in with the dimes is to be narrowed" {
     "Narrow gap 1 to under 48 mm.",
   ]
 
-  expect has_bold_path(tab, quarter_edge) and not has_bold_path(tab, dime_edge)
+  expect has_bold_path(tab, colors.quarter_shade) and not has_bold_path(tab, colors.dime_shade)
   tab.click("dime 18 mm")
-  expect not has_bold_path(tab, quarter_edge) and not has_bold_path(tab, dime_edge)
+  expect not has_bold_path(tab, colors.quarter_shade) and not has_bold_path(tab, colors.dime_shade)
   tab.click("quarter 48 mm")
-  expect has_bold_path(tab, quarter_edge)
+  expect has_bold_path(tab, colors.quarter_shade)
 }
 
 test "quarters that are wedged in a funnel are told of both ways out" {
