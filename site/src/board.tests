@@ -1,5 +1,5 @@
 import test_tabs { open_blank_tab, open_tab }
-import ./helpers { board, click_at, drag, has_rail_at, ink_left, point }
+import ./helpers { board, click_at, drag, has_rail_at, ink_left, point, save_game }
 
 with test_tabs
 
@@ -82,10 +82,9 @@ test "a rail that another tab erases while it's held is let go" {
 }
 
 test "saved rails are loaded only if the level has the ink for them" {
-  (end, left) = each((1600, 500), (14000, 600))
+  (end, left) = each((100, 500), (875, 600))
   tab = open_blank_tab()
-  rail = `{"from": {"x": 0, "y": 3200}, "to": {"x": END, "y": 3200}}`.replace("END", "{end}")
-  tab.store(:local, "piggy-bank", `{"work": {"first-roll": {"rails": [` + rail + "]}}}")
+  save_game(tab, [(0, 200, end, 200)])
   tab.visit("/")
   expect ink_left(tab) == left
 }
@@ -101,10 +100,8 @@ test "rails can still be drawn and undone when nothing can be saved" {
 }
 
 test "saved rails open whatever their order and direction, and a click on one changes nothing" {
-  lower = `{"from": {"x": 3200, "y": 6400}, "to": {"x": 1600, "y": 6400}}`
-  higher = `{"from": {"x": 1600, "y": 3200}, "to": {"x": 4800, "y": 3200}}`
   tab = open_blank_tab()
-  tab.store(:local, "piggy-bank", `{"work": {"first-roll": {"rails": [` + "{lower}, {higher}]}}}")
+  save_game(tab, [(200, 400, 100, 400), (100, 200, 300, 200)])
   tab.visit("/")
   expect ink_left(tab) == 300 and has_rail_at(tab, 155, 400) and has_rail_at(tab, 155, 200)
 

@@ -1,8 +1,8 @@
 import test_tabs { BrowserTab, css, open_tab, wait }
 import ./colors
 import ./helpers {
-  board, click_at, drag, draw_cup, draw_slope, ink_left, ink_used, open_level, point, run_trial,
-  shows, totals, touch,
+  board, click_at, click_with_cut, drag, draw_cup, draw_slope, ink_left, ink_used, open_level,
+  point, results, run_trial, shows, totals, touch, widths,
 }
 
 with test_tabs
@@ -141,9 +141,8 @@ fn with_a_clicked_gap() -> BrowserTab {
   open_level(tab, 2)
   drag(tab, 115, 301, 336, 317)
   expect ink_used(tab) == 222
-  tab.click("Cut")
-  click_at(tab, 226, 309)
-  expect tab.texts(css(".gap strong")) == ["22 mm"] and ink_used(tab) == 195
+  click_with_cut(tab, 226, 309)
+  expect widths(tab) == ["22 mm"] and ink_used(tab) == 195
   tab
 }
 
@@ -152,14 +151,14 @@ test "a second click with Cut on the same spot leaves the trial, the counts and 
   tab = with_a_clicked_gap()
   tab.set_frame_rate(5)
   run_trial(tab)
-  undisturbed = tab.texts(css(".sheet, .counts"))
+  undisturbed = results(tab)
 
   tab.click("Shake the pig")
   wait(1s)
   click_at(tab, 226, 309)
   expect tab.is_visible("Skip to the end") and totals(tab) == "$0.00 $0.00 $0.00 $1.50"
   tab.click("Skip to the end")
-  expect tab.texts(css(".sheet, .counts")) == undisturbed and tab.count(css(".outdated")) == 0
+  expect results(tab) == undisturbed and tab.count(css(".outdated")) == 0
   tab.click("Undo")
   expect ink_used(tab) == 222
 }
@@ -167,5 +166,5 @@ test "a second click with Cut on the same spot leaves the trial, the counts and 
 test "a second click with Cut 5 mm further on widens the gap" {
   tab = with_a_clicked_gap()
   click_at(tab, 231, 309)
-  expect tab.texts(css(".gap strong")) == ["27 mm"] and ink_used(tab) == 190
+  expect widths(tab) == ["27 mm"] and ink_used(tab) == 190
 }

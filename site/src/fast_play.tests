@@ -1,7 +1,7 @@
 import test_tabs { BrowserTab, css, open_tab, wait }
 import ./helpers {
-  board, drag, draw_solution, ink_used, open_level, point, run_trial, shown_advice, shown_counts,
-  totals,
+  board, draw_solution, draw_steep_gap, ink_used, open_level, point, results, run_trial, save_game,
+  shown_advice, shown_counts, stars, totals,
 }
 
 with test_tabs
@@ -9,10 +9,6 @@ with test_tabs
 fn shows_fast(tab: BrowserTab) -> Bool {
   (tab.attribute("Fast", "aria-pressed") else panic("the button has a state")) == "true"
 }
-
-fn stars(tab: BrowserTab) -> Int { tab.count(css("h3 .earned")) }
-
-fn results(tab: BrowserTab) -> List<Text> { tab.texts(css(".sheet, .counts")) }
 
 test "the last level's solution takes a quarter of its 20 seconds, and has the same counts" {
   set_time_limit(120s)
@@ -65,9 +61,7 @@ test "a fast trial's results stay when Fast is turned off, and are the same if i
   set_time_limit(120s)
   tab = open_tab("/")
   tab.set_frame_rate(20)
-  open_level(tab, 2)
-  drag(tab, 120, 250, 350, 312)
-  drag(tab, 375, 319, 600, 379)
+  draw_steep_gap(tab)
   tab.click("Fast")
   tab.click("Shake the pig")
   wait(3s)
@@ -128,9 +122,8 @@ test "the keyboard's stroke goes on after Fast is switched by its key, a click o
 }
 
 test "Fast is off for a game that was saved before there was a choice" {
-  rail = `{"from": {"x": 0, "y": 3200}, "to": {"x": 1600, "y": 3200}}`
   tab = open_tab("/")
-  tab.store(:local, "piggy-bank", `{"work": {"first-roll": {"rails": [` + rail + "]}}}")
+  save_game(tab, [(0, 200, 100, 200)])
   tab.reload()
   expect ink_used(tab) == 100 and not shows_fast(tab)
   tab.click("Fast")

@@ -1,6 +1,6 @@
 import random
 import test_tabs { open_tab }
-import ./helpers { drag, draw_slope, ink_used, open_level }
+import ./helpers { drag, draw_slope, ink_used, open_level, save_game }
 
 with test_tabs
 
@@ -99,14 +99,12 @@ test "two tabs that edit three levels at random agree with a plain list for each
 test "neither Undo nor Redo replaces rails that this tab hasn't heard of" {
   set_time_limit(120s)
   looks_away = each(false, true)
-  rail = `{"from": {"x": 0, "y": 3200}, "to": {"x": 1600, "y": 3200}}`
-  theirs = `{"work": {"first-roll": {"rails": [` + rail + "]}}}"
   tab = open_tab("/")
   for key in ["ctrl+z", "ctrl+shift+z"] {
     draw_slope(tab)
     tab.click("Clear the paper")
     tab.click("Undo")
-    tab.store(:local, "piggy-bank", theirs, is_heard: false)
+    save_game(tab, [(0, 200, 100, 200)], is_heard: false)
     if looks_away {
       open_level(tab, 2)
       open_level(tab, 1)

@@ -1,8 +1,8 @@
 import random
 import test_tabs { BoundingBox, BrowserTab, css, open_tab, role, wait }
 import ./helpers {
-  click_at, drag, draw_narrow_gap, draw_solution, open_level, point, run_trial, shown_advice,
-  shown_counts,
+  click_at, click_with_cut, drag, draw_narrow_gap, draw_solution, draw_steep_gap, open_level, point,
+  run_trial, shown_advice, shown_counts, widths,
 }
 
 with test_tabs
@@ -17,9 +17,7 @@ test "counts and advice come when a trial ends, watched or skipped, and go at th
   set_time_limit(120s)
   tab = open_tab("/")
   tab.set_frame_rate(4)
-  open_level(tab, 2)
-  drag(tab, 120, 250, 350, 312)
-  drag(tab, 375, 319, 600, 379)
+  draw_steep_gap(tab)
   for is_skipped in [false, true] {
     tab.click("Shake the pig")
     wait(3s)
@@ -40,7 +38,7 @@ test "the last level's solution has counts at each gap, until the level is left"
   tab = open_tab("/")
   draw_solution(tab, 9)
   run_trial(tab)
-  expect tab.texts(css(".gap strong")) == ["21 mm", "34 mm", "39 mm", "55 mm"]
+  expect widths(tab) == ["21 mm", "34 mm", "39 mm", "55 mm"]
   expect shown_counts(tab) == [
     "#1 Went through: 4 dimes Too big: 4 pennies",
     "#2 Went through: 4 dimes, 4 pennies Too big: 4 nickels, 4 quarters, 3 dollars",
@@ -173,7 +171,7 @@ test "through random changes, counts and advice point to the trial's gap or to n
       else => tab.press("ctrl+z")
     }
 
-    number = tab.texts(css(".gap strong")).find("16 mm").map(position => position + 1)
+    number = widths(tab).find("16 mm").map(position => position + 1)
     _ = numbers.add(number)
     (counts, name): (List<Text>, Text) = match number {
       some(present) => (["#{present} {all_too_big}"], "gap {present}")
@@ -195,7 +193,7 @@ fn after_a_trial_on_a_step() -> BrowserTab {
   drag(tab, 120, 290, 350, 322)
   drag(tab, 349, 352, 600, 357)
   run_trial(tab)
-  expect tab.texts(css(".gap strong")) == ["26 mm"] and shown_counts(tab) == ["#1 {skipped_dimes}"]
+  expect widths(tab) == ["26 mm"] and shown_counts(tab) == ["#1 {skipped_dimes}"]
   tab
 }
 
@@ -212,9 +210,8 @@ test "a step's counts and advice return when its upper rail is erased and drawn 
 
 test "a step keeps its counts, under its new number, when its upper rail is cut far from it" {
   tab = after_a_trial_on_a_step()
-  tab.click("Cut")
-  click_at(tab, 170, 297)
-  expect tab.texts(css(".gap strong")) == ["22 mm", "26 mm"]
+  click_with_cut(tab, 170, 297)
+  expect widths(tab) == ["22 mm", "26 mm"]
   expect shown_counts(tab) == ["#2 {skipped_dimes}"] and tab.is_visible(css(".verdict .outdated"))
   expect shown_advice(tab)[1] == "Slow it down, or widen gap 2."
 }

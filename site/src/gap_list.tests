@@ -1,6 +1,9 @@
 import test_tabs { BrowserTab, css, open_tab }
 import ./colors
-import ./helpers { click_at, drag, draw_solution, open_level, point, run_trial, shows, totals }
+import ./helpers {
+  click_with_cut, drag, draw_solution, open_level, point, run_trial, saved_game, shows, totals,
+  widths,
+}
 
 with test_tabs
 
@@ -8,8 +11,7 @@ test "coins do what a gap's label says, down to the last millimeter" {
   tab = open_tab("/")
   open_level(tab, 2)
   drag(tab, 120, 290, 600, 340)
-  tab.click("Cut")
-  click_at(tab, 360, 315)
+  click_with_cut(tab, 360, 315)
   expect tab.texts(css(".gap")) == ["#1 22 mm fits dimes"]
   expect shows(tab, 386, 348.3, colors.dime_tint)
 
@@ -53,16 +55,15 @@ test "pressing Widen again widens the same gap, even with another just below it"
   tab = open_tab("/")
   drag(tab, 100, 200, 350, 200)
   drag(tab, 100, 400, 350, 400)
-  tab.click("Cut")
-  click_at(tab, 221, 200)
+  click_with_cut(tab, 221, 200)
   drag(tab, 200, 400, 240, 400)
-  expect tab.texts(css(".gap strong")) == ["40 mm", "22 mm"]
+  expect widths(tab) == ["40 mm", "22 mm"]
   for _ in 0..6 { tab.click("Widen gap 2") }
-  expect tab.texts(css(".gap strong")) == ["40 mm", "28 mm"]
+  expect widths(tab) == ["40 mm", "28 mm"]
 }
 
 fn listed_width(tab: BrowserTab, position: Int) -> Int {
-  tab.texts(css(".gap strong"))[position].cut(' ').0.to_int() else panic("a width")
+  widths(tab)[position].cut(' ').0.to_int() else panic("a width")
 }
 
 test "however three gaps are stacked, each press of a button changes its own gap by 1 mm" {
@@ -157,15 +158,15 @@ test "a Widen that would lose its gap is refused, and never passes to another ga
   drag(tab, 260, 186, 415, 199)
   drag(tab, 227, 231, 393, 336)
   drag(tab, 509, 428, 625, 454)
-  expect tab.texts(css(".gap strong")) == ["41 mm", "28 mm", "52 mm", "59 mm", "44 mm"]
+  expect widths(tab) == ["41 mm", "28 mm", "52 mm", "59 mm", "44 mm"]
 
   tab.click("Widen gap 3")
-  saved = tab.stored(:local, "piggy-bank")
+  saved = saved_game(tab)
   expect not tab.has_text(css("body"), lost_tag)
   for _ in 0..3 {
     tab.click("Widen gap 3")
-    expect tab.texts(css(".gap strong")) == ["41 mm", "29 mm", "53 mm", "59 mm", "44 mm"]
-    expect tab.has_text(css("body"), lost_tag) and tab.stored(:local, "piggy-bank") == saved
+    expect widths(tab) == ["41 mm", "29 mm", "53 mm", "59 mm", "44 mm"]
+    expect tab.has_text(css("body"), lost_tag) and saved_game(tab) == saved
   }
 }
 
@@ -175,7 +176,7 @@ test "the last tuner stays under the hand when the gap before it loses its tag" 
   tab = open_tab("/")
   drag(tab, 300, 200, 400, 200)
   drag(tab, 100, 234, 500, 234)
-  expect tab.texts(css(".gap strong")) == ["30 mm", "30 mm"]
+  expect widths(tab) == ["30 mm", "30 mm"]
   place = tab.bounding_box("Narrow gap 2")
   tab.focus("Narrow gap 2")
   for _ in 0..8 { tab.press("enter") }

@@ -20,6 +20,12 @@ pub fn drag(tab: BrowserTab, from_x: F64, from_y: F64, to_x: F64, to_y: F64) {
 
 pub fn click_at(tab: BrowserTab, x: F64, y: F64) { drag(tab, x, y, x, y) }
 
+// This leaves Cut in the hand.
+pub fn click_with_cut(tab: BrowserTab, x: F64, y: F64) {
+  tab.click("Cut")
+  click_at(tab, x, y)
+}
+
 pub fn touch(tab: BrowserTab, x: F64, y: F64) {
   tab.finger_down(board, x * scale(tab), y * scale(tab))
 }
@@ -50,6 +56,31 @@ pub fn run_trial(tab: BrowserTab) {
 // The money in the right jars, in the wrong ones, spilled, and still to come.
 pub fn totals(tab: BrowserTab) -> Text { tab.texts(css(".takings strong, .totals dd")).join(" ") }
 
+// All that the page says of a trial: the totals, the table, the stars, the advice and the counts.
+pub fn results(tab: BrowserTab) -> List<Text> { tab.texts(css(".sheet, .counts")) }
+
+// The stars that the latest trial earned.
+pub fn stars(tab: BrowserTab) -> Int { tab.count(css("h3 .earned")) }
+
+// Each gap's width, in the order of their numbers.
+pub fn widths(tab: BrowserTab) -> List<Text> { tab.texts(css(".gap strong")) }
+
+pub fn saved_game(tab: BrowserTab) -> Text? { tab.stored(:local, "piggy-bank") }
+
+// Saves a game with these rails on level 1, as another tab or an earlier visit would have. The JSON
+// is written by hand, so that a change to the format can't pass.
+pub fn save_game(tab: BrowserTab, rails: [(Int, Int, Int, Int)], is_heard: Bool = true) {
+  listed = rails.map(((from_x, from_y, to_x, to_y)) => {
+    `{"from": ` + saved_point(from_x, from_y) + `, "to": ` + saved_point(to_x, to_y) + `}`
+  })
+
+  game = `{"work": {"first-roll": {"rails": [` + listed.join(", ") + `]}}}`
+  tab.store(:local, "piggy-bank", game, is_heard: is_heard)
+}
+
+// A save counts in sixteenths of a millimeter.
+fn saved_point(x: Int, y: Int) -> Text { "\{\"x\": {x * 16}, \"y\": {y * 16}}" }
+
 pub fn open_level(tab: BrowserTab, number: Int) { tab.click(css("[role=tab]:nth-child({number})")) }
 
 // On level 1, every coin gets stuck in the cup, which costs 200 mm.
@@ -74,6 +105,13 @@ pub fn draw_narrow_gap(tab: BrowserTab) {
   open_level(tab, 2)
   drag(tab, 120, 290, 350, 322)
   drag(tab, 370, 325, 600, 357)
+}
+
+// On level 2, the gap is 22 mm wide, but the dimes are going so fast that they skip it.
+pub fn draw_steep_gap(tab: BrowserTab) {
+  open_level(tab, 2)
+  drag(tab, 120, 250, 350, 312)
+  drag(tab, 375, 319, 600, 379)
 }
 
 pub fn shown_counts(tab: BrowserTab) -> List<Text> { tab.texts(css(".counts .entry")) }

@@ -1,7 +1,7 @@
 // The page on touch screens. Sizes and places on the screen are in CSS pixels.
 import random
 import test_tabs { BoundingBox, BrowserTab, css, open_blank_tab }
-import ./helpers { board, draw_solution, ink_used, run_trial, totals, touch }
+import ./helpers { board, draw_solution, ink_used, run_trial, saved_game, totals, touch }
 
 with test_tabs
 
@@ -105,7 +105,7 @@ test "on any phone, either way up, the board fits and swipes reach every button,
   tab = open_phone(1280, 800).tab
   draw_solution(tab, 9)
   run_trial(tab)
-  saved = tab.stored(:local, "piggy-bank")
+  saved = saved_game(tab)
 
   for (width, height) in [(long, short), (short, long)] {
     tab.resize(width, height)
@@ -113,6 +113,6 @@ test "on any phone, either way up, the board fits and swipes reach every button,
     phone = Phone { tab, width: F64(width), height: F64(height) }
     expect phone.buttons_missed(90) == 0 and phone.buttons_missed(-120) == 0
     expect phone.swipe_to(board) and not tab.overflows_horizontally(page)
-    expect tab.stored(:local, "piggy-bank") == saved
+    expect saved_game(tab) == saved
   }
 }

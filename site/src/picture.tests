@@ -1,6 +1,6 @@
 // Reads the words that are painted on the board.
 import test_tabs { css, open_tab, wait }
-import ./helpers { click_at, drag, open_level, run_trial }
+import ./helpers { click_with_cut, drag, draw_steep_gap, open_level, run_trial, widths }
 import ./paint/pen { Lettering }
 import ./rules/coins { Kind }
 import ./rules/grid { line }
@@ -39,15 +39,14 @@ test "each jar is labeled with the coins that belong in it" {
 test "each gap's tag gives its width, as the list does, and follows it as it's tuned" {
   tab = open_tab("/")
   drag(tab, 100, 200, 600, 200)
-  tab.click("Cut")
-  click_at(tab, 200, 200)
+  click_with_cut(tab, 200, 200)
   drag(tab, 400, 200, 440, 200)
   expect row(Lettering.words, [214, 434], 232) == "22 40"
 
   tab.click("Narrow gap 1")
   tab.click("Widen gap 2")
   expect row(Lettering.words, [214, 434], 232) == "21 41"
-  expect tab.texts(css(".gap strong")) == ["21 mm", "41 mm"]
+  expect widths(tab) == ["21 mm", "41 mm"]
 }
 
 test "a rail's slope is written under it, or over it at the foot of the paper" {
@@ -104,8 +103,7 @@ test "a gap's tag and tuner have the same number, even once it's been tuned past
   tab = open_tab("/")
   drag(tab, 100, 200, 350, 200)
   drag(tab, 100, 400, 350, 400)
-  tab.click("Cut")
-  click_at(tab, 221, 200)
+  click_with_cut(tab, 221, 200)
   drag(tab, 200, 400, 240, 400)
   for _ in 0..6 { tab.click("Widen gap 2") }
   expect tab.texts(css(".gap b, .gap strong")) == ["#1", "40 mm", "#2", "28 mm"]
@@ -116,9 +114,7 @@ test "a gap's tag and tuner have the same number, even once it's been tuned past
 test "tags stay during a trial, and are painted before the coins" {
   tab = open_tab("/")
   tab.set_frame_rate(4)
-  open_level(tab, 2)
-  drag(tab, 120, 250, 350, 312)
-  drag(tab, 375, 319, 600, 379)
+  draw_steep_gap(tab)
   tab.click("Shake the pig")
   wait(2.75s)
   earlier = Lettering.words.size

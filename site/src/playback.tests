@@ -2,7 +2,8 @@ import random
 import test_tabs { BrowserTab, TestColor, css, open_tab, wait }
 import ./colors
 import ./helpers {
-  color_at, drag, draw_cup, draw_slope, ink_left, open_level, point, run_trial, shows, totals,
+  color_at, drag, draw_cup, draw_slope, ink_left, open_level, point, results, run_trial, shows,
+  totals,
 }
 
 with test_tabs
@@ -161,14 +162,14 @@ test "a trial ends in the same way whether it's skipped, watched, or watched in 
   draw_knife_edge(tab)
   run_trial(tab)
   expect totals(tab) == "$0.65 $0.00 $0.85 $0.00"
-  skipped = (tab.texts(css(".sheet")), traces(tab))
+  skipped = (results(tab), traces(tab))
 
   for (rate, is_cut_short) in [(4, false), (7, false), (11, true)] {
     tab.set_frame_rate(rate)
     tab.click("Shake the pig")
     wait(5s)
     if is_cut_short { tab.click("Skip to the end") } else { wait(15s) }
-    expect (tab.texts(css(".sheet")), traces(tab)) == skipped
+    expect (results(tab), traces(tab)) == skipped
   }
 }
 
@@ -178,7 +179,7 @@ test "a trial ends in the same way however often Fast is switched" {
   tab = open_tab("/")
   draw_knife_edge(tab)
   run_trial(tab)
-  skipped = (tab.texts(css(".sheet, .counts")), traces(tab))
+  skipped = (results(tab), traces(tab))
 
   for rate in [4, 9] {
     tab.set_frame_rate(rate)
@@ -188,7 +189,7 @@ test "a trial ends in the same way however often Fast is switched" {
       wait(Duration.from_ms(rng.below(900)))
     }
 
-    expect (tab.texts(css(".sheet, .counts")), traces(tab)) == skipped
+    expect (results(tab), traces(tab)) == skipped
   }
 }
 

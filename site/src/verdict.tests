@@ -1,8 +1,8 @@
 import test_tabs { BrowserTab, css, open_tab, wait }
 import ./colors
 import ./helpers {
-  drag, draw_cup, draw_narrow_gap, draw_slope, open_level, run_trial, shown_advice, shown_counts,
-  shows, totals,
+  drag, draw_cup, draw_narrow_gap, draw_slope, open_level, results, run_trial, shown_advice,
+  shown_counts, shows, stars, totals, widths,
 }
 
 with test_tabs
@@ -118,7 +118,7 @@ test "a gap that's too narrow for the dimes is to be widened, and then there's n
   for _ in 0..6 { tab.click("Widen gap 1") }
   run_trial(tab)
   expect shown_counts(tab) == ["#1 Went through: 5 dimes Too big: 4 quarters"]
-  expect tab.count(css("h3 .earned")) == 3 and shown_advice(tab) == []
+  expect stars(tab) == 3 and shown_advice(tab) == []
   expect not has_bold_path(tab, colors.dime_shade) and not has_bold_path(tab, colors.quarter_shade)
 }
 
@@ -126,11 +126,11 @@ test "counts and advice follow a gap's number, leave it once it's changed, and r
   tab = open_tab("/")
   draw_narrow_gap(tab)
   run_trial(tab)
-  at_the_end = tab.texts(css(".gaps, .counts, .verdict"))
+  at_the_end = (tab.texts(css(".gaps")), results(tab))
   expect tab.count(css(".outdated")) == 0
 
   drag(tab, 30, 200, 60, 200)
-  expect tab.texts(css(".gap strong")) == ["26 mm", "16 mm"]
+  expect widths(tab) == ["26 mm", "16 mm"]
   expect shown_counts(tab) == ["#2 Too big: 5 dimes, 4 quarters"]
   expect tab.texts(css(".outdated")) == ["From before your changes", "From before your changes"]
   expect shown_advice(tab) == [
@@ -146,7 +146,7 @@ test "counts and advice follow a gap's number, leave it once it's changed, and r
   ]
 
   for _ in 0..2 { tab.click("Undo") }
-  expect tab.texts(css(".gaps, .counts, .verdict")) == at_the_end
+  expect (tab.texts(css(".gaps")), results(tab)) == at_the_end
   tab.click("Redo")
   run_trial(tab)
   expect shown_counts(tab) == ["#1 Nothing reached it.", "#2 Too big: 5 dimes, 4 quarters"]
@@ -200,7 +200,7 @@ test "a quarter that stops beside a gap that it fits needs a way out, and not a 
   drag(tab, 60, 380, 60, 400)
   drag(tab, 60, 400, 280, 370)
   run_trial(tab)
-  expect tab.texts(css(".gap strong"))[1] == "56 mm"
+  expect widths(tab)[1] == "56 mm"
   expect shown_counts(tab)[1] == "#2 Jammed: 2 quarters"
   expect shown_advice(tab) == [
     "a quarter. It jammed at gap 2, and got stuck.",
@@ -214,19 +214,14 @@ test "of two gaps where a dime jams, the one that it doesn't fit is to be widene
   drag(tab, 110, 280, 70, 380)
   drag(tab, 85, 390, 190, 320)
   run_trial(tab)
-  expect tab.texts(css(".gap strong")) == ["66 mm", "14 mm"]
+  expect widths(tab) == ["66 mm", "14 mm"]
   expect shown_advice(tab)[0] == "a dime. It jammed at gap 2, jammed at gap 1, and got stuck."
   expect shown_advice(tab)[1].starts_with("Widen gap 2 to over 18 mm to let it through")
 
   // The remedy goes by the width that the gap had in the trial.
   for _ in 0..5 { tab.click("Widen gap 2") }
-  expect tab.texts(css(".gap strong"))[1] == "19 mm"
+  expect widths(tab)[1] == "19 mm"
   expect shown_advice(tab)[1].starts_with("Widen a gap that you've changed to over 18 mm to let")
-}
-
-fn results_of_a_trial(tab: BrowserTab) -> List<Text> {
-  run_trial(tab)
-  [totals(tab)] + shown_counts(tab) + shown_advice(tab)
 }
 
 // On level 9, coins pile up between these two rails, where the least difference grows.
@@ -240,12 +235,14 @@ test "rails give the same results when they're drawn from their other ends, in e
   set_time_limit(120s)
   tab = open_tab("/")
   draw_chute(tab)
-  first = results_of_a_trial(tab)
+  run_trial(tab)
+  first = results(tab)
   upward = [(110.0, 340.0, 20.0, 230.0), (130.0, 340.0, 220.0, 280.0)]
   for rails in [upward[..], upward.reversed()[..]] {
     tab.click("Clear the paper")
     for (from_x, from_y, to_x, to_y) in rails { drag(tab, from_x, from_y, to_x, to_y) }
-    expect results_of_a_trial(tab) == first
+    run_trial(tab)
+    expect results(tab) == first
   }
 }
 
@@ -253,7 +250,8 @@ test "rails give the same results after their ends are moved away and back" {
   set_time_limit(120s)
   tab = open_tab("/")
   draw_chute(tab)
-  first = results_of_a_trial(tab)
+  run_trial(tab)
+  first = results(tab)
   tab.click("Move")
   for (x, y) in [(20.0, 230.0), (220.0, 280.0)] {
     drag(tab, x, y, x + 20.0, y)
@@ -261,7 +259,9 @@ test "rails give the same results after their ends are moved away and back" {
     drag(tab, x + 20.0, y, x, y)
   }
 
-  expect tab.count(css(".outdated")) == 0 and results_of_a_trial(tab) == first
+  expect tab.count(css(".outdated")) == 0
+  run_trial(tab)
+  expect results(tab) == first
 }
 
 // The quarter reaches the two middle gaps at the same moment, and jams at both. A reload forgets
@@ -276,7 +276,7 @@ test "the advice is about the same gap however tuning has numbered the gaps" {
   tab.click("Widen gap 2")
   for number in [2, 3] {
     run_trial(tab)
-    expect tab.texts(css(".gap strong"))[number - 1] == "23 mm"
+    expect widths(tab)[number - 1] == "23 mm"
     expect shown_advice(tab)[1].starts_with("Widen gap {number} to over 48 mm")
     tab.reload()
   }

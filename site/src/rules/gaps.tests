@@ -1,6 +1,6 @@
 import ./clearance { has_room }
-import ./gesture { Gesture }
 import ./grid { line }
+import ./helpers { click_with_cut }
 import ./layout { Refusal }
 import ./levels
 
@@ -30,8 +30,7 @@ test "a coin fits only a gap that's wider than it is" {
 
 test "on any slope, a clicked gap is 22 mm and changes a millimeter at a time" {
   whole = Layout([line(100, 150, 500, 150.0 + F64(each(0..30)) * 11.0)], 600)
-  click = Gesture.begin(:cut, whole.rails, whole.rails[0].middle(), 10.0) else panic("missed")
-  var parted = click.apply(whole, [], [])
+  var parted = click_with_cut(whole, whole.rails[0].middle())
   for (change, width) in [(0, 22), (1, 23), (1, 24), (-1, 23)] {
     parted = find(parted.rails, [])[0].widened(parted, change)
     expect widths(parted.rails) == [width]
@@ -118,9 +117,8 @@ test "a gap above a slope keeps its line when that slope is cut further along" {
   slope = line(100, 300, 700, 300.0 + F64(each(0..20)) * 7.0)
   before = Layout([line(200, 200, 200, 280), slope], 900)
   place = slope.closest_to(Vector(each(450.0, 533.0, 600.0), 300))
-  click = Gesture.begin(:cut, before.rails, place, 10.0) else panic("missed")
   gap = find(before.rails, [])[0]
-  expect find(click.apply(before, [], []).rails, []).map(other => other.has_line_of(gap))
+  expect find(click_with_cut(before, place).rails, []).map(other => other.has_line_of(gap))
     == [true, false]
 }
 
@@ -136,8 +134,7 @@ fn outlasts_far_cuts(overlap: Overlap, drop: Drop, falls: (Fall, Fall)) -> Bool 
   places =
     rails.flat_map(rail => [0.3, 0.7].map(at => rail.from.place().toward(rail.to.place(), at)))
   places.all(place => {
-    click = Gesture.begin(:cut, before.rails, place, 10.0) else panic("missed")
-    left = find(click.apply(before, [], []).rails, [])
+    left = find(click_with_cut(before, place).rails, [])
     find(before.rails, []).all(gap => gap.position_among(left) is not none)
   })
 }

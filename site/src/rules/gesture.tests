@@ -1,12 +1,11 @@
 import ./grid { line }
+import ./helpers { stroke }
 
 const level_rail = line(100, 200, 300, 200)
 
 fn dragged(tool: Tool, rails: [Segment], drag: Segment, ink: Size = 500) -> List<Segment> {
   before = Layout(rails, ink)
-  var gesture = Gesture.begin(tool, before.rails, drag.from.place(), 10.0) else return before.rails
-  gesture.pointer = drag.to.place()
-  gesture.apply(before, [], []).rails
+  (stroke(tool, before, drag.from.place(), drag.to.place(), 10.0) else before).rails
 }
 
 test "a new rail stops at the paper's edge, or where the ink runs out" {
@@ -75,10 +74,8 @@ test "at any reach, a rail's middle moves both of its ends, and an end moves alo
   rail = line(100, 200, F64(100 + length), 200)
   (along, heights) = each((0.0, (250.0, 200.0)), (0.5, (250.0, 250.0)), (1.0, (200.0, 250.0)))
   place = rail.from.place().toward(rail.to.place(), along) + Vector(0, F64(reach) / 2.0)
-  var gesture = Gesture.begin(:move, [rail], place, F64(reach)) else panic("missed")
-  gesture.pointer = place + Vector(0, 50)
-
-  moved = gesture.apply(Layout([rail], 900), [], []).rails[0]
+  after = stroke(:move, Layout([rail], 900), place, place + Vector(0, 50), F64(reach))
+  moved = (after else panic("missed")).rails[0]
   wanted = line(100, heights.0, F64(100 + length), heights.1)
   expect moved == wanted or moved == Segment { from: wanted.to, to: wanted.from }
 }
@@ -110,17 +107,17 @@ test "a gesture that changes nothing to the eye leaves the rails just as they we
   }
 }
 
-fn clicked(rails: [Segment], place: Vector) -> List<Segment> {
+// A finger picks up a rail from as far as 36 mm, and one that finds none changes nothing.
+fn tapped(rails: [Segment], place: Vector) -> List<Segment> {
   before = Layout(rails, 900)
-  click = Gesture.begin(:cut, before.rails, place, 36.0) else return before.rails
-  click.apply(before, [], []).rails
+  (stroke(:cut, before, place, place, 36.0) else before).rails
 }
 
 // A click's cut reaches 13 mm to either side.
 test "a cut has to take half a millimeter off a rail, however short that is" {
   rail = each(level_rail, line(292.25, 200, 300, 200))
-  expect clicked([rail], Vector(312.6, 200)) == [rail]
-  expect clicked([level_rail], Vector(312.5, 200)) == [line(100, 200, 299.5, 200)]
+  expect tapped([rail], Vector(312.6, 200)) == [rail]
+  expect tapped([level_rail], Vector(312.5, 200)) == [line(100, 200, 299.5, 200)]
 }
 
 type Span = Int where -150 <= it <= 150
@@ -133,7 +130,7 @@ test "a second click with Cut changes nothing, wherever the first was, and on an
   if rail.length() < 7.5 { return }
   for target in [rail.from.place(), rail.middle(), rail.to.place()] {
     place = target + Vector(F64(miss.0), F64(miss.1)) * 0.7
-    once = clicked([rail], place)
-    expect clicked(once, place) == once
+    once = tapped([rail], place)
+    expect tapped(once, place) == once
   }
 }
