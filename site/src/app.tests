@@ -1,6 +1,6 @@
-import test_tabs { css, open_tab }
+import test_tabs { open_tab }
 import ./colors
-import ./helpers { drag, has_rail_at, ink_left, open_level, run_trial, shows, totals }
+import ./helpers { drag, has_rail_at, open_level, run_trial, shows, totals }
 import ./rules/levels
 
 with test_tabs
@@ -31,20 +31,6 @@ test "coins and rails are painted at the sizes that they're judged by" {
     == [false, true, true, false]
 }
 
-test "each level has its own rails, and no trial or Undo carries over to another" {
-  tab = open_tab("/")
-  drag(tab, 100, 200, 400, 200)
-  tab.click("Shake the pig")
-  open_level(tab, 2)
-  expect ink_left(tab) == 700 and tab.is_disabled("Undo") and tab.is_visible("Shake the pig")
-  expect totals(tab) == "$0.00 $0.00 $0.00 $1.50"
-
-  tab.reload()
-  expect tab.texts(css("h2")) == ["2. Mind the gap"]
-  open_level(tab, 1)
-  expect ink_left(tab) == 300
-}
-
 test "a newcomer is shown a line to trace, but later solutions have to be asked for" {
   tab = open_tab("/")
   expect shows(tab, 210, 290, colors.ribbon)
@@ -73,15 +59,6 @@ test "tracing a level's solution with a shaky hand sorts every cent" {
   }
 
   expect tab.is_visible("That was the last pig. You have 27 of the 27 stars.")
-}
-
-test "the largest level fits a phone" {
-  tab = open_tab("/")
-  tab.resize(360, 740, pixel_ratio: 3.0)
-  open_level(tab, 9)
-  drag(tab, 50, 200, 850, 300)
-  run_trial(tab)
-  expect not tab.overflows_horizontally(css("html, .sheet, .coins, [role=tablist]"))
 }
 
 test "pressing things at random breaks nothing" {

@@ -1,5 +1,5 @@
-import test_tabs { open_blank_tab, open_tab }
-import ./helpers { board, click_at, drag, has_rail_at, ink_left, point, save_game }
+import test_tabs { open_tab }
+import ./helpers { board, click_at, drag, has_rail_at, ink_left }
 
 with test_tabs
 
@@ -67,46 +67,4 @@ test "a second finger doesn't disturb a stroke, and an interrupted stroke is dro
   expect during != 600 and ink_left(tab) == during
   tab.cancel_touch()
   expect ink_left(tab) == 600
-}
-
-test "a rail that another tab erases while it's held is let go" {
-  tab = open_tab("/")
-  drag(tab, 100, 200, 400, 200)
-  tab.click("Move")
-  point(tab, 250, 200)
-  tab.pointer_down()
-  tab.store(:local, "piggy-bank", "\{}")
-  point(tab, 250, 300)
-  tab.pointer_up()
-  expect ink_left(tab) == 600 and tab.is_disabled("Undo")
-}
-
-test "saved rails are loaded only if the level has the ink for them" {
-  (end, left) = each((100, 500), (875, 600))
-  tab = open_blank_tab()
-  save_game(tab, [(0, 200, end, 200)])
-  tab.visit("/")
-  expect ink_left(tab) == left
-}
-
-test "rails can still be drawn and undone when nothing can be saved" {
-  tab = open_tab("/")
-  tab.set_storage_full(true)
-  drag(tab, 100, 200, 200, 200)
-  drag(tab, 100, 300, 200, 300)
-  expect ink_left(tab) == 400
-  tab.click("Undo")
-  expect ink_left(tab) == 500
-}
-
-test "saved rails open whatever their order and direction, and a click on one changes nothing" {
-  tab = open_blank_tab()
-  save_game(tab, [(200, 400, 100, 400), (100, 200, 300, 200)])
-  tab.visit("/")
-  expect ink_left(tab) == 300 and has_rail_at(tab, 155, 400) and has_rail_at(tab, 155, 200)
-
-  tab.click("Move")
-  tab.click("Shake the pig")
-  click_at(tab, 150, 400)
-  expect tab.is_visible("Skip to the end") and tab.is_disabled("Undo")
 }

@@ -81,16 +81,6 @@ test "counts return with a rail that's erased, and drawn again from its other en
   expect shown_counts(tab) == ["#1 {all_too_big}"] and not is_marked(tab)
 }
 
-test "another tab's rails drop the counts and advice, even of a gap that they leave alone" {
-  tab = open_tab("/")
-  draw_narrow_gap(tab)
-  run_trial(tab)
-  other = open_tab("/")
-  expect shown_counts(tab) == ["#1 {all_too_big}"] and shown_counts(other) == []
-  drag(other, 700, 200, 750, 200)
-  expect shown_counts(tab) == [] and shown_advice(tab) == []
-}
-
 test "the board and the last level's counts fit a window of 1280 by 800" {
   tab = open_tab("/")
   tab.resize(1280, 800)

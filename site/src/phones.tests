@@ -1,7 +1,9 @@
 // The page on touch screens. Sizes and places on the screen are in CSS pixels.
 import random
-import test_tabs { BoundingBox, BrowserTab, css, open_blank_tab }
-import ./helpers { board, draw_solution, ink_used, run_trial, saved_game, totals, touch }
+import test_tabs { BoundingBox, BrowserTab, css, open_blank_tab, open_tab }
+import ./helpers {
+  board, drag, draw_solution, ink_used, open_level, run_trial, saved_game, totals, touch,
+}
 
 with test_tabs
 
@@ -115,4 +117,13 @@ test "on any phone, either way up, the board fits and swipes reach every button,
     expect phone.swipe_to(board) and not tab.overflows_horizontally(page)
     expect saved_game(tab) == saved
   }
+}
+
+test "the largest level fits a phone" {
+  tab = open_tab("/")
+  tab.resize(360, 740, pixel_ratio: 3.0)
+  open_level(tab, 9)
+  drag(tab, 50, 200, 850, 300)
+  run_trial(tab)
+  expect not tab.overflows_horizontally(css("html, .sheet, .coins, [role=tablist]"))
 }

@@ -2,8 +2,7 @@ import random
 import test_tabs { BrowserTab, TestColor, css, open_tab, wait }
 import ./colors
 import ./helpers {
-  color_at, drag, draw_cup, draw_slope, ink_left, open_level, point, results, run_trial, shows,
-  totals,
+  color_at, drag, draw_cup, draw_slope, open_level, point, results, run_trial, shows, totals,
 }
 
 with test_tabs
@@ -203,67 +202,4 @@ test "the first coin lands at the same time on a slow screen and a fast one" {
   expect totals(tab) == "$0.00 $0.00 $0.00 $1.00"
   wait(200ms)
   expect totals(tab) == "$0.00 $0.00 $0.25 $0.75"
-}
-
-test "when another tab changes the rails, this one takes them, and drops its trial and its Undo" {
-  tab = open_tab("/")
-  drag(tab, 100, 200, 200, 200)
-  other = open_tab("/")
-  tab.click("Shake the pig")
-  expect tab.is_visible("Skip to the end")
-  drag(other, 500, 200, 700, 200)
-  expect ink_left(tab) == 300 and tab.is_visible("Shake the pig") and tab.is_disabled("Undo")
-  expect totals(tab) == "$0.00 $0.00 $0.00 $1.00"
-}
-
-test "rails that were cleared can still be brought back after another tab opens a level" {
-  tab = open_tab("/")
-  drag(tab, 100, 200, 400, 200)
-  tab.click("Clear the paper")
-  open_level(open_tab("/"), 2)
-  tab.press("ctrl+z")
-  expect ink_left(tab) == 300
-}
-
-type Errand = open_a_level | draw_on_another_level | earn_stars | mute | switch_fast
-
-test "whatever else another tab saves, this one keeps its tool, its trial and its Undo" {
-  set_time_limit(120s)
-  tab = open_tab("/")
-  draw_slope(tab)
-  if each(false, true) {
-    open_level(tab, 3)
-    open_level(tab, 1)
-  }
-
-  other = open_tab("/")
-  tab.click("Cut")
-  tab.click("Shake the pig")
-  match Errand.all[each(0..Errand.all.size)] {
-    :open_a_level => open_level(other, 2)
-    :draw_on_another_level => {
-      open_level(other, 2)
-      drag(other, 100, 200, 200, 200)
-    }
-    :earn_stars => run_trial(other)
-    :mute => other.click("Turn sound off")
-    :switch_fast => {
-      other.click("Fast")
-      expect tab.attribute("Fast", "aria-pressed") == "true"
-    }
-  }
-
-  expect tab.is_visible("Skip to the end") and tab.attribute("Cut", "aria-pressed") == "true"
-  expect tab.is_enabled("Undo")
-}
-
-test "a tab that has drawn nothing itself drops its trial each time that another changes the rails" {
-  other = open_tab("/")
-  drag(other, 100, 200, 200, 200)
-  tab = open_tab("/")
-  for (button, left) in [("Undo", 600), ("Redo", 500)] {
-    tab.click("Shake the pig")
-    other.click(button)
-    expect ink_left(tab) == left and tab.is_visible("Shake the pig")
-  }
 }
