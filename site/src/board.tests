@@ -1,5 +1,8 @@
 import test_tabs { open_tab }
-import ./helpers { board, click_at, drag, has_rail_at, ink_left }
+import ./helpers {
+  board, click_at, click_with_cut, drag, has_rail_at, ink_left, ink_used, messages, open_level,
+  widths,
+}
 
 with test_tabs
 
@@ -67,4 +70,27 @@ test "a second finger doesn't disturb a stroke, and an interrupted stroke is dro
   expect during != 600 and ink_left(tab) == during
   tab.cancel_touch()
   expect ink_left(tab) == 600
+}
+
+test "a forty-first rail is refused, though there's ink for it" {
+  set_time_limit(120s)
+  tab = open_tab("/")
+  open_level(tab, 5)
+  for y in [150.0, 230.0, 310.0, 390.0, 470.0] {
+    for x in 100..900 by 100 { drag(tab, F64(x), y, F64(x + 20), y) }
+  }
+
+  expect ink_used(tab) == 800 and messages(tab) == []
+  drag(tab, 450, 190, 480, 190)
+  expect ink_used(tab) == 800 and messages(tab) == ["There's only room for 40 rails."]
+}
+
+test "a cut takes a stub of 7 mm with it, and leaves one of 9 mm" {
+  tab = open_tab("/")
+  drag(tab, 100, 200, 400, 200)
+  click_with_cut(tab, 120, 200)
+  expect ink_used(tab) == 267 and widths(tab) == []
+  tab.click("Undo")
+  click_with_cut(tab, 122, 200)
+  expect ink_used(tab) == 274 and widths(tab) == ["22 mm"]
 }

@@ -1,8 +1,8 @@
 import test_tabs { BrowserTab, css, open_tab }
 import ./colors
 import ./helpers {
-  click_with_cut, drag, draw_solution, open_level, point, run_trial, saved_game, shows, totals,
-  widths,
+  click_at, click_with_cut, drag, draw_solution, ink_used, messages, open_level, point, run_trial,
+  saved_game, shows, totals, widths,
 }
 
 with test_tabs
@@ -185,4 +185,56 @@ test "the last tuner stays under the hand when the gap before it loses its tag" 
 
   run_trial(tab)
   expect tab.bounding_box(css(".counts .entry")).x == tab.bounding_box(css(".gap")).x
+}
+
+// The gaps are really 26.4 and 26.6 mm wide, and a penny is 26.
+test "a tuner rounds its gap's width to the nearest millimeter, and says what fits by that" {
+  tab = open_tab("/")
+  open_level(tab, 3)
+  drag(tab, 100, 200, 200, 200)
+  drag(tab, 230, 205, 330, 205)
+  drag(tab, 100, 300, 200, 300)
+  drag(tab, 230, 306, 330, 306)
+  expect tab.texts(css(".gap")) == ["#1 26 mm fits dimes", "#2 27 mm up to pennies"]
+}
+
+test "a Widen that would leave a rail under 8 mm is refused, and is no step for Undo" {
+  tab = open_tab("/")
+  drag(tab, 300, 140, 300, 150)
+  drag(tab, 200, 200, 400, 200)
+  expect widths(tab) == ["46 mm"] and ink_used(tab) == 210
+  for _ in 0..2 { tab.click("Widen gap 1") }
+  expect widths(tab) == ["48 mm"] and ink_used(tab) == 208 and messages(tab) == []
+
+  saved = saved_game(tab)
+  tab.click("Widen gap 1")
+  expect widths(tab) == ["48 mm"] and ink_used(tab) == 208 and saved_game(tab) == saved
+  expect messages(tab) == ["That rail can't get any shorter."]
+  tab.click("Undo")
+  expect widths(tab) == ["47 mm"] and ink_used(tab) == 209
+}
+
+test "a Widen that would take a rail off the paper is refused" {
+  tab = open_tab("/")
+  drag(tab, 300, 140, 400, 140)
+  drag(tab, 100, 174, 500, 174)
+  expect widths(tab) == ["30 mm", "30 mm"] and ink_used(tab) == 500
+
+  saved = saved_game(tab)
+  tab.click("Widen gap 1")
+  expect widths(tab) == ["30 mm", "30 mm"] and ink_used(tab) == 500 and saved_game(tab) == saved
+  expect messages(tab) == ["Rails have to stay on the paper."]
+}
+
+test "a tuner moves the higher of two ends, though both rails were drawn from their lower ends" {
+  tab = open_tab("/")
+  open_level(tab, 2)
+  drag(tab, 350, 322, 120, 290)
+  drag(tab, 600, 357, 380, 326)
+  expect widths(tab) == ["26 mm"] and ink_used(tab) == 454
+  for _ in 0..10 { tab.click("Widen gap 1") }
+  expect widths(tab) == ["36 mm"] and ink_used(tab) == 445
+  tab.click("Erase")
+  click_at(tab, 235, 306)
+  expect ink_used(tab) == 222
 }

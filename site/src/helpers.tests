@@ -65,6 +65,11 @@ pub fn stars(tab: BrowserTab) -> Int { tab.count(css("h3 .earned")) }
 // Each gap's width, in the order of their numbers.
 pub fn widths(tab: BrowserTab) -> List<Text> { tab.texts(css(".gap strong")) }
 
+// The toasts, without the sign on the button that dismisses each.
+pub fn messages(tab: BrowserTab) -> List<Text> {
+  tab.texts(css(".toast")).map(text => text.replace(" ×", ""))
+}
+
 pub fn saved_game(tab: BrowserTab) -> Text? { tab.stored(:local, "piggy-bank") }
 
 // Saves a game with these rails on level 1, as another tab or an earlier visit would have. The JSON

@@ -1,8 +1,8 @@
 import test_tabs { BrowserTab, css, open_tab, wait }
 import ./colors
 import ./helpers {
-  drag, draw_cup, draw_narrow_gap, draw_slope, open_level, results, run_trial, shown_advice,
-  shown_counts, shows, stars, totals, widths,
+  drag, draw_cup, draw_narrow_gap, draw_slope, draw_solution, open_level, results, run_trial,
+  shown_advice, shown_counts, shows, stars, totals, widths,
 }
 
 with test_tabs
@@ -222,4 +222,29 @@ test "of two gaps where a dime jams, the one that it doesn't fit is to be widene
   for _ in 0..5 { tab.click("Widen gap 2") }
   expect widths(tab)[1] == "19 mm"
   expect shown_advice(tab)[1].starts_with("Widen a gap that you've changed to over 18 mm to let")
+}
+
+test "eight coins of twelve earn one star, and no way on to the next level" {
+  tab = open_tab("/")
+  open_level(tab, 3)
+  drag(tab, 800, 300, 600, 328)
+  drag(tab, 572, 332, 240, 378)
+  run_trial(tab)
+  expect totals(tab) == "$0.60 $0.04 $0.00 $0.00"
+  expect tab.texts(css("tbody tr"))
+    == ["dime 18 mm 4/4 0 0", "penny 26 mm 0/4 4 0", "nickel 36 mm 4/4 0 0"]
+  expect stars(tab) == 1 and tab.has_text(css("h3"), "Nearly there")
+  expect not tab.is_visible("Next level")
+  expect tab.texts(css(".story, .remedy")) == [
+    "The first coin to go astray was a penny. It was too big for gap 1, and went in with the nickels.",
+    "Its jar is further right.",
+  ]
+}
+
+test "winning the last level first says how few of the stars have been earned" {
+  tab = open_tab("/")
+  draw_solution(tab, 9)
+  run_trial(tab)
+  expect tab.has_text(css("h3"), "Perfect, and thrifty!")
+  expect tab.is_visible("That was the last pig. You have 3 of the 27 stars.")
 }
