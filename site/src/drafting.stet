@@ -30,7 +30,7 @@ pub live has_guides =
 pub live guides: List<Segment> = if @has_guides { game.level.solution } else { [] }
 
 // The rails as they'd be if the stroke ended now.
-pub live shown = preview(game.drawn, @stroke, @guides, game.fixed)
+pub live shown = preview(game.drawn, @stroke, @guides)
 
 // When a trial's rails return, so do the numbers that its gaps had.
 live trial_gaps: List<Gap> = if playback.is_outdated { [] } else { playback.numbered_gaps }
@@ -49,8 +49,8 @@ task follow_the_stroke {
   playback.make_way_for(@shown.rails)
 }
 
-fn preview(drawn: Layout, unfinished: Gesture?, magnets: [Segment], fixed: [Segment]) -> Layout {
-  (unfinished else return drawn).apply(drawn, magnets, fixed) catch _ { drawn }
+fn preview(drawn: Layout, unfinished: Gesture?, magnets: [Segment]) -> Layout {
+  (unfinished else return drawn).apply(drawn, magnets) catch _ { drawn }
 }
 
 pub fn choose(chosen: Tool) {
@@ -59,7 +59,7 @@ pub fn choose(chosen: Tool) {
 }
 
 pub fn press(place: Vector, reach: F64) {
-  @stroke = Gesture.begin(@tool, game.drawn.rails, place, reach)
+  @stroke = Gesture.begin(@tool, game.drawn.rails, game.fixed, place, reach)
 }
 
 pub fn move_to(place: Vector) {
@@ -68,7 +68,7 @@ pub fn move_to(place: Vector) {
 
 pub fn release() {
   finished = @stroke else return
-  commit(finished.apply(game.drawn, @guides, game.fixed)) catch refusal {
+  commit(finished.apply(game.drawn, @guides)) catch refusal {
     cancel()
 
     // A click that draws nothing isn't worth a message.

@@ -3,8 +3,9 @@ import icons
 import ./drafting
 import ./game
 import ./rules/coins { Kind }
+import ./rules/cutting { clicked_gap }
 import ./rules/gaps { Gap }
-import ./rules/gesture { Tool, clicked_gap }
+import ./rules/gesture { Tool }
 import ./toolbar { IconButton }
 
 // The places of the tuners that have the pointer and the focus.

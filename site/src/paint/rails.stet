@@ -26,7 +26,7 @@ pub fn paint_handles(pen: Pen, rail: Segment) {
 pub fn paint_slope(pen: Pen, rail: Segment) {
   if rail.length() < shortest_labeled { return }
 
-  side = (rail.to.place() - rail.from.place()).direction().turned()
+  side = rail.direction().turned()
   down = side * 17.0.copysign(side.y)
   offset = if fits_on_paper(rail.middle().y + down.y) { down } else { down * -1.0 }
   write(pen, "{rail.degrees()}°", rail.middle() + offset, 14, pencil)

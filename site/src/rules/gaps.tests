@@ -112,44 +112,3 @@ test "a gap keeps its line when the rails change order, and loses it when a side
   expect not find([line(100, 200, 200, 210.0625), right], [])[0].has_line_of(gap)
   expect not find([left, line(230.0625, 213, 400, 230)], [])[0].has_line_of(gap)
 }
-
-test "a gap above a slope keeps its line when that slope is cut further along" {
-  slope = line(100, 300, 700, 300.0 + F64(each(0..20)) * 7.0)
-  before = Layout([line(200, 200, 200, 280), slope], 900)
-  place = slope.closest_to(Vector(each(450.0, 533.0, 600.0), 300))
-  gap = find(before.rails, [])[0]
-  expect find(click_with_cut(before, place).rails, []).map(other => other.has_line_of(gap))
-    == [true, false]
-}
-
-type Overlap = Int where -4 <= it <= 12
-type Drop = Int where 10 <= it <= 70
-type Fall = Int where -60 <= it <= 60
-
-// A step can be measured from either rail's end, often with the same width.
-fn outlasts_far_cuts(overlap: Overlap, drop: Drop, falls: (Fall, Fall)) -> Bool {
-  (x, y) = (F64(450 - overlap), F64(280 + drop))
-  rails = [line(50, 280.0 - F64(falls.0), 450, 280), line(x, y, x + 400.0, y + F64(falls.1))]
-  before = Layout(rails, 900)
-  places =
-    rails.flat_map(rail => [0.3, 0.7].map(at => rail.from.place().toward(rail.to.place(), at)))
-  places.all(place => {
-    left = find(click_with_cut(before, place).rails, [])
-    find(before.rails, []).all(gap => gap.position_among(left) is not none)
-  })
-}
-
-test "any step keeps its line, whichever of its rails is cut far from it" (
-  overlap: Overlap,
-  drop: Drop,
-  falls: (Fall, Fall),
-) {
-  expect outlasts_far_cuts(overlap, drop, falls)
-}
-
-// In each, one reading is so nearly blocked that tilting a rail by a hair decides it.
-test "a step keeps its line even if a cut's rounding could tip it" {
-  expect outlasts_far_cuts(0, 25, (-20, -4))
-  expect outlasts_far_cuts(7, 52, (9, 20))
-  expect outlasts_far_cuts(8, 47, (-47, -59))
-}

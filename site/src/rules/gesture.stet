@@ -1,41 +1,39 @@
 // What a drag on the board does to the rails. A gesture is always applied to the layout that it
 // began on, so one that's called off leaves nothing behind.
-import ./clearance { thickness }
-import ./gaps
+import ./cutting
 import ./grid { Point, Segment }
 import ./layout { Layout, Refusal, ink_for, onto_paper, shortest_rail }
 import ./vector { Vector }
 
-// These are in millimeters.
+// This is in millimeters.
 const snap_distance = 8.0
-const shortest_drag = 6.0
-const least_cut = 0.5
-pub const clicked_gap = 22
-
-// Each is under half a step of the grid, so it only sways which way a cut's new ends are rounded.
-const nudges = [
-  Vector(0, 0), Vector(0.03, 0.03), Vector(0.03, -0.03), Vector(-0.03, 0.03), Vector(-0.03, -0.03),
-]
 
 pub type Tool = draw | move | cut | erase
 
-// Each index is that of a rail. When one end is stretched, the other is its anchor.
+// Each index is that of a rail. When one end is stretched, the other is its anchor. A cut has the
+// level's fixed solids, so that it can leave the gaps beside them where they are.
 type Grip =
   | new_rail
   | stretch(index: Int, anchor: Point, end: Point)
   | slide(Int)
-  | cut(Int)
+  | cut(index: Int, fixed: List<Segment>)
   | erase(Int)
 
 pub type Gesture { grip: Grip, start: Vector, pub pointer: Vector }
 
 // Returns none if the tool needs a rail, and there isn't one within reach.
-pub fn Gesture.begin(tool: Tool, rails: [Segment], place: Vector, reach: F64) -> Gesture? {
+pub fn Gesture.begin(
+  tool: Tool,
+  rails: [Segment],
+  fixed: [Segment],
+  place: Vector,
+  reach: F64,
+) -> Gesture? {
   index = rail_near(rails, place, reach)
   grip: Grip = match tool {
     :draw => :new_rail
     :move => grab(rails, try index, place, reach)
-    :cut => :cut(try index)
+    :cut => :cut(try index, fixed)
     :erase => :erase(try index)
   }
 
@@ -61,7 +59,7 @@ fn grab(rails: [Segment], index: Int, place: Vector, reach: F64) -> Grip {
 
 // Returns the layout as it would be if the gesture ended now. A rail's end snaps to the ends of the
 // other rails, and to those of the guides.
-pub fn Gesture.apply(self, before: Layout, guides: [Segment], fixed: [Segment]) -> Layout {
+pub fn Gesture.apply(self, before: Layout, guides: [Segment]) -> Layout {
   var rails = copy before.rails
   shift = @pointer - @start
   match @grip {
@@ -76,12 +74,7 @@ pub fn Gesture.apply(self, before: Layout, guides: [Segment], fixed: [Segment]) 
       rails.push(reach_for(anchor, snap(end.place() + shift, rails + guides), ink))
     }
     :slide(index) => rails[index] = slid(rails[index], shift)
-    :cut(index) => {
-      rail = rails.remove(index)
-      choices =
-        nudges.map(nudge => Layout(copy rails + cut(rail, @start, @pointer, nudge), before.ink))
-      return steadiest(choices, before, fixed)
-    }
+    :cut(index, fixed) => return cutting.cut(before, index, @start, @pointer, fixed)
     :erase(index) => _ = rails.remove(index)
   }
 
@@ -107,38 +100,4 @@ fn slid(rail: Segment, shift: Vector) -> Segment {
   from = onto_paper(rail.from.place() + shift)
   to = Point.nearest(onto_paper(from + span)).place()
   Segment.between(to - span, to)
-}
-
-// Returns what's left on either side of a gap that's a whole number of millimeters wide.
-fn cut(rail: Segment, start: Vector, pointer: Vector, nudge: Vector) -> List<Segment> {
-  origin = rail.from.place()
-  direction = (rail.to.place() - origin).direction()
-  dragged = (pointer - start).dot(direction).round()
-  is_click = dragged.abs() < shortest_drag
-  middle = (start - origin).dot(direction) + if is_click { 0.0 } else { dragged / 2.0 }
-  width = if is_click { F64(clicked_gap) } else { dragged.abs() }
-
-  // The rails' rounded tips reach into the gap, so a little more than its width is taken out.
-  half = (width + F64(thickness)) / 2.0
-  if min(middle + half, rail.length()) - max(middle - half, 0.0) < least_cut { return [rail] }
-  [(0.0, middle - half), (middle + half, rail.length())]
-    .filter(((from, to)) => to - from >= shortest_rail)
-    .map(((from, to)) => {
-      Segment.between(origin + direction * from + nudge, origin + direction * to + nudge)
-    })
-}
-
-// Rounding a cut's ends tilts the rest of the rail by a hair, which can tip a gap that's far from
-// the cut into being measured somewhere else. This takes the first choice that moves the fewest
-// gaps.
-fn steadiest(choices: [Layout], before: Layout, fixed: [Segment]) -> Layout {
-  earlier = gaps.find(before.rails, fixed)
-  var moved = List<Int>()
-  for choice in choices {
-    found = gaps.find(choice.rails, fixed)
-    moved.push(earlier.count(gap => gap.position_among(found) is none))
-    if moved.last() == 0 { break }
-  }
-
-  choices[moved.find_min_by(count => count) else panic("there's a choice")]
 }

@@ -1,12 +1,7 @@
 import ./grid { line }
-import ./helpers { stroke }
+import ./helpers { dragged, stroke }
 
 const level_rail = line(100, 200, 300, 200)
-
-fn dragged(tool: Tool, rails: [Segment], drag: Segment, ink: Size = 500) -> List<Segment> {
-  before = Layout(rails, ink)
-  (stroke(tool, before, drag.from.place(), drag.to.place(), 10.0) else before).rails
-}
 
 test "a new rail stops at the paper's edge, or where the ink runs out" {
   expect dragged(:draw, [], line(100, 20, 200, 600)) == [line(100, 140, 200, 490)]
@@ -23,18 +18,6 @@ test "a new rail joins an end that it comes close to" {
 test "dragging an end stretches a rail, and dragging its middle slides it" {
   expect dragged(:move, [level_rail], line(303, 200, 353, 240)) == [line(100, 200, 350, 240)]
   expect dragged(:move, [level_rail], line(200, 200, 20, 250)) == [line(0, 250, 200, 250)]
-}
-
-test "a cut leaves a gap as wide as the drag, in either direction" {
-  pieces = [line(100, 200, 178, 200), line(212, 200, 300, 200)]
-  expect dragged(:cut, [level_rail], line(180, 203, 210, 230)) == pieces
-  expect dragged(:cut, [level_rail], line(210, 200, 180, 200)) == pieces
-}
-
-test "a click cuts 22 mm, and a cut past the end shortens the rail" {
-  expect dragged(:cut, [level_rail], line(200, 200, 200, 200))
-    == [line(100, 200, 187, 200), line(213, 200, 300, 200)]
-  expect dragged(:cut, [level_rail], line(250, 200, 400, 200)) == [line(100, 200, 248, 200)]
 }
 
 test "the eraser takes only a rail within reach" {
@@ -104,33 +87,5 @@ test "a gesture that changes nothing to the eye leaves the rails just as they we
         expect look_alike(left, rails) == (left == rails)
       }
     }
-  }
-}
-
-// A finger picks up a rail from as far as 36 mm, and one that finds none changes nothing.
-fn tapped(rails: [Segment], place: Vector) -> List<Segment> {
-  before = Layout(rails, 900)
-  (stroke(:cut, before, place, place, 36.0) else before).rails
-}
-
-// A click's cut reaches 13 mm to either side.
-test "a cut has to take half a millimeter off a rail, however short that is" {
-  rail = each(level_rail, line(292.25, 200, 300, 200))
-  expect tapped([rail], Vector(312.6, 200)) == [rail]
-  expect tapped([level_rail], Vector(312.5, 200)) == [line(100, 200, 299.5, 200)]
-}
-
-type Span = Int where -150 <= it <= 150
-
-test "a second click with Cut changes nothing, wherever the first was, and on any rail" (
-  span: (Span, Span),
-  miss: (Offset, Offset),
-) {
-  rail = line(400, 320, F64(400 + span.0), F64(320 + span.1))
-  if rail.length() < 7.5 { return }
-  for target in [rail.from.place(), rail.middle(), rail.to.place()] {
-    place = target + Vector(F64(miss.0), F64(miss.1)) * 0.7
-    once = tapped([rail], place)
-    expect tapped(once, place) == once
   }
 }

@@ -42,6 +42,8 @@ pub fn Segment.between(from: Vector, to: Vector) -> Segment {
 // This is in millimeters.
 pub fn Segment.length(self) -> F64 { @from.place().distance(@to.place()) }
 
+pub fn Segment.direction(self) -> Vector { (@to.place() - @from.place()).direction() }
+
 pub fn Segment.middle(self) -> Vector { @from.place().toward(@to.place(), 0.5) }
 
 // This is from 0 for a level segment to 90 for an upright one.
