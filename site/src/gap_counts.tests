@@ -205,3 +205,14 @@ test "a step keeps its counts, under its new number, when its upper rail is cut 
   expect shown_counts(tab) == ["#2 {skipped_dimes}"] and tab.is_visible(css(".verdict .outdated"))
   expect shown_advice(tab)[1] == "Slow it down, or widen gap 2."
 }
+
+// Rounding the cut's ends to the nearest would shift the line from the jar's rim to the rail.
+test "a gap at a jar's rim keeps its counts when its rail is cut" {
+  tab = open_tab("/")
+  drag(tab, 70, 480, 630, 420)
+  run_trial(tab)
+  expect widths(tab) == ["66 mm", "66 mm"] and shown_counts(tab).size == 2
+  click_with_cut(tab, 518, 432)
+  expect widths(tab) == ["66 mm", "22 mm", "66 mm"]
+  expect shown_counts(tab).map(entry => entry.first_bytes(2)) == ["#1", "#3"]
+}

@@ -1,6 +1,6 @@
 // What a click or a drag with Cut takes out of a rail.
 import ./clearance { thickness }
-import ./gaps
+import ./gaps { Gap }
 import ./grid { Segment }
 import ./layout { Layout, shortest_rail }
 import ./vector { Vector }
@@ -52,16 +52,22 @@ fn spans_left(rail: Segment, removed: Span) -> List<Span> {
 // the cut into being measured somewhere else. This takes the first rounding that moves the fewest
 // gaps.
 fn steadiest(before: Layout, index: Int, left: [Span], fixed: [Segment]) -> Layout {
-  choices = nudges.map(nudge => with_pieces(before, index, left, nudge))
+  var best = with_pieces(before, index, left, nudges[0])
   earlier = gaps.find(before.rails, fixed)
-  var moved = List<Int>()
-  for choice in choices {
-    found = gaps.find(choice.rails, fixed)
-    moved.push(earlier.count(gap => gap.position_among(found) is none))
-    if moved.last() == 0 { break }
+  var fewest = count_moved(earlier, best, fixed)
+  for nudge in nudges[1..] {
+    if fewest == 0 { break }
+    choice = with_pieces(before, index, left, nudge)
+    moved = count_moved(earlier, choice, fixed)
+    if moved < fewest { (best, fewest) = (choice, moved) }
   }
 
-  choices[moved.find_min_by(count => count) else panic("there's a choice")]
+  best
+}
+
+fn count_moved(earlier: [Gap], after: Layout, fixed: [Segment]) -> Int {
+  found = gaps.find(after.rails, fixed)
+  earlier.count(gap => gap.position_among(found) is none)
 }
 
 // Replaces the rail at this index with these spans of it.
