@@ -8,7 +8,7 @@ import ./rules/gesture { Gesture, Tool }
 import ./rules/grid { Segment }
 import ./rules/layout { Layout, Refusal, max_rails }
 import ./rules/levels
-import ./rules/tuning { Tuned }
+import ./rules/tuning { Held, LosesItsTag }
 import ./rules/vector { Vector }
 
 pub var tool = Tool.draw
@@ -19,7 +19,7 @@ var histories = List.filled(levels.all.size, History<Layout>.new())
 pub live can_undo = @histories[game.level_index].can_undo()
 pub live can_redo = @histories[game.level_index].can_redo()
 
-var tuned: Tuned? = none
+var held: Held? = none
 
 // The solution is offered unasked only to someone who has yet to pass the first level.
 var wants_guides: Bool? = none
@@ -35,7 +35,7 @@ pub live shown = preview(game.drawn, @stroke, @guides)
 // When a trial's rails return, so do the numbers that its gaps had.
 live trial_gaps: List<Gap> = if playback.is_outdated { [] } else { playback.numbered_gaps }
 
-pub live tuners = tuning.arrange(@shown, game.fixed, @trial_gaps, @tuned)
+pub live tuners = tuning.arrange(@shown, game.fixed, @trial_gaps, @held)
 pub live openings = @tuners.filter_map(gap => gap)
 
 // A gap is numbered by its position among the gaps, which leaves out any blanks before its tuner.
@@ -78,16 +78,20 @@ pub fn release() {
 
 pub fn cancel() { @stroke = none }
 
-pub fn widen(place: Size, mm: Int) {
+// Widens the gap by this many millimeters, or narrows it if that's negative.
+pub fn tune(place: Size, mm: Int) {
   // During a stroke, the listed gaps are those of rails that haven't been drawn yet.
   if @stroke is not none { return }
   gap = @tuners[place] else panic("a blank has no buttons")
-  next = tuning.press(gap, place, mm, game.drawn, game.fixed) catch refusal {
-    return explain(refusal)
+  tuned = tuning.press(gap, mm, game.drawn, game.fixed) catch failure {
+    return match failure {
+      Refusal(refusal) => explain(refusal)
+      LosesItsTag(_) => toasts.show("That would take away this gap's tag. Use Move to go further.")
+    }
   }
 
-  commit(next.layout)
-  @tuned = next
+  commit(tuned.layout)
+  @held = Held { tuned, place }
 }
 
 pub fn clear() { commit(Layout.blank(game.level.ink)) }
@@ -105,7 +109,6 @@ fn explain(refusal: Refusal) {
     :off_the_paper => "Rails have to stay on the paper."
     :too_short => "That rail can't get any shorter."
     :too_many => "There's only room for {max_rails} rails."
-    :loses_its_tag => "That would take away this gap's tag. Use Move to go further."
   })
 }
 

@@ -48,7 +48,7 @@ view GapTuner(gap: Gap, place: Size, position: Int) {
       label="Narrow gap {position + 1}"
       icon={icons.minus}
       disabled={gap.width() <= 1}
-      on.click={drafting.widen(place, -1)}
+      on.click={drafting.tune(place, -1)}
     />
     <span>
       <span><GapNumber position={position}/>" " <strong>"{gap.width()} mm"</strong></span>
@@ -59,7 +59,7 @@ view GapTuner(gap: Gap, place: Size, position: Int) {
       label="Widen gap {position + 1}"
       icon={icons.plus}
       disabled={gap.width() >= gaps.widest_gap}
-      on.click={drafting.widen(place, 1)}
+      on.click={drafting.tune(place, 1)}
     />
   </div>
 }

@@ -3,7 +3,6 @@
 import ./clearance { thickness }
 import ./coins { Kind }
 import ./grid { Point, Segment, units_per_mm }
-import ./layout { Layout }
 import ./vector { Vector }
 
 // A wider opening than this many millimeters is just open space.
@@ -19,7 +18,7 @@ pub data Gap {
   far_side: Vector,
 }
 
-fn Gap.span(self) -> F64 { @near_side.distance(@far_side) }
+pub fn Gap.span(self) -> F64 { @near_side.distance(@far_side) }
 
 // The clear space between the two sides, to the nearest millimeter.
 pub fn Gap.width(self) -> Int { @span().round().to_int_clamped() - thickness }
@@ -120,21 +119,4 @@ fn Gap.precedence(self, rail: Segment) -> (Bool, Int, F64) {
   tip = if is_beside_rail { @far_side } else { @near_side }
   across = @far_side - @near_side
   (is_beside_rail, Point.nearest(tip).rank(), across.y.atan2(across.x))
-}
-
-// Moves the near side away from the far one by this many millimeters, or toward it if negative. An
-// end takes along any that are joined to it. If the gap is beside a rail, all of that rail moves.
-pub fn Gap.widened(self, layout: Layout, mm: Int) -> Layout {
-  shift = (@near_side - @far_side).direction() * (F64(@width() + mm + thickness) - @span())
-  ends = [layout.rails[@rail].from.place(), layout.rails[@rail].to.place()]
-  moving = ends.filter(end => end == @near_side or not ends.has(@near_side))
-  rails = layout.rails.map(rail => {
-    Segment { from: shifted(rail.from, moving, shift), to: shifted(rail.to, moving, shift) }
-  })
-
-  Layout(rails, layout.ink)
-}
-
-fn shifted(end: Point, moving: [Vector], shift: Vector) -> Point {
-  if moving.has(end.place()) { Point.nearest(end.place() + shift) } else { end }
 }

@@ -1,7 +1,5 @@
 import ./clearance { has_room }
 import ./grid { line }
-import ./helpers { click_with_cut }
-import ./layout { Refusal }
 import ./levels
 
 fn widths(rails: [Segment], fixed: [Segment] = []) -> List<Int> {
@@ -28,33 +26,10 @@ test "a coin fits only a gap that's wider than it is" {
   expect gap.width() == 26 and gap.fits(:dime) and not gap.fits(:penny)
 }
 
-test "on any slope, a clicked gap is 22 mm and changes a millimeter at a time" {
-  whole = Layout([line(100, 150, 500, 150.0 + F64(each(0..30)) * 11.0)], 600)
-  var parted = click_with_cut(whole, whole.rails[0].middle())
-  for (change, width) in [(0, 22), (1, 23), (1, 24), (-1, 23)] {
-    parted = find(parted.rails, [])[0].widened(parted, change)
-    expect widths(parted.rails) == [width]
-  }
-}
-
-test "narrowing a gap takes ink" {
-  dry = Layout([line(100, 200, 200, 200), line(230, 200, 330, 200)], 200)
-  expect find(dry.rails, [])[0].widened(dry, -1) fails Refusal.out_of_ink
-}
-
 test "there's a gap under a bar's tip, and under a bend in the rails" {
   level = line(100, 330, 600, 330)
   expect widths([level], fixed: [line(500, 150, 500, 290)]) == [36]
   expect widths([level, line(200, 200, 300, 300), line(300, 300, 400, 200)]) == [26]
-}
-
-test "tuning keeps a bend joined, and slides a rail that passes a bar's tip" {
-  level = line(100, 330, 600, 330)
-  bent = Layout([level, line(200, 200, 300, 300), line(300, 300, 400, 200)], 900)
-  expect find(bent.rails, [])[0].widened(bent, 1).rails
-    == [line(200, 200, 300, 299), line(400, 200, 300, 299), level]
-  expect find([level], [line(500, 150, 500, 290)])[0].widened(Layout([level], 500), 1).rails
-    == [line(100, 331, 600, 331)]
 }
 
 test "a gap isn't measured through a rail that's in the way" {

@@ -21,7 +21,7 @@ pub type Layout { pub readonly rails: List<Segment>, pub readonly ink: Size }
   claim every rail in @rails { rail == downhill(rail) }
   claim @rails.sorted(comes_before)
 
-pub type Refusal = out_of_ink | off_the_paper | too_short | too_many | loses_its_tag
+pub type Refusal = out_of_ink | off_the_paper | too_short | too_many
 
 pub fn Layout.new(rails: [Segment], ink: Size) -> Layout {
   claim if succeeds {

@@ -1,15 +1,22 @@
 // What pressing a gap's tuner does, and the order that the tuners are in.
+import ./clearance { thickness }
 import ./gaps { Gap }
-import ./grid { Segment }
-import ./layout { Layout, Refusal }
+import ./grid { Point, Segment }
+import ./layout { Layout }
+import ./vector { Vector }
 
-// The gap that was tuned last, as it is now, its tuner's place, and the rails that resulted.
-pub data Tuned { gap: Gap, place: Size, layout: Layout }
+// A gap as a press has left it, and the rails that resulted.
+pub data Tuned { gap: Gap, layout: Layout }
+
+// The latest press, and the place of its tuner.
+pub data Held { tuned: Tuned, place: Size }
+
+pub data LosesItsTag {}
 
 // Changes the gap's width by this many millimeters, and is refused if the gap would lose its tag. A
 // tag is still its own if it's in about the same spot, and isn't measured to anything new.
-pub fn press(gap: Gap, place: Size, mm: Int, layout: Layout, fixed: [Segment]) -> Tuned {
-  next = gap.widened(layout, mm)
+pub fn press(gap: Gap, mm: Int, layout: Layout, fixed: [Segment]) -> Tuned {
+  next = resize(gap, mm, layout)
   strangers = (layout.rails + fixed).filter(solid => not is_a_side(solid, gap))
   same = gaps.find(next.rails, fixed).first_where(other => {
     other.width() == gap.width() + mm
@@ -17,7 +24,25 @@ pub fn press(gap: Gap, place: Size, mm: Int, layout: Layout, fixed: [Segment]) -
       and not strangers.any(solid => is_a_side(solid, other))
   })
 
-  Tuned { gap: same else fail Refusal.loses_its_tag, place, layout: next }
+  Tuned { gap: same else fail LosesItsTag {}, layout: next }
+}
+
+// Moves the near side away from the far one by this many millimeters, or toward it if negative. An
+// end takes along any that are joined to it. If the gap is beside a rail, all of that rail moves.
+fn resize(gap: Gap, mm: Int, layout: Layout) -> Layout {
+  shift =
+    (gap.near_side - gap.far_side).direction() * (F64(gap.width() + mm + thickness) - gap.span())
+  ends = [layout.rails[gap.rail].from.place(), layout.rails[gap.rail].to.place()]
+  moving = ends.filter(end => end == gap.near_side or not ends.has(gap.near_side))
+  rails = layout.rails.map(rail => {
+    Segment { from: shifted(rail.from, moving, shift), to: shifted(rail.to, moving, shift) }
+  })
+
+  Layout(rails, layout.ink)
+}
+
+fn shifted(end: Point, moving: [Vector], shift: Vector) -> Point {
+  if moving.has(end.place()) { Point.nearest(end.place() + shift) } else { end }
 }
 
 fn is_a_side(solid: Segment, gap: Gap) -> Bool {
@@ -27,14 +52,14 @@ fn is_a_side(solid: Segment, gap: Gap) -> Bool {
 // Gives the gap at each tuner's place. The one that was tuned last keeps its place until the rails
 // change in some other way, so that its buttons stay under the player's hand. That holds if it
 // passes another gap, and if so many others lose their tags that there are blanks before it.
-pub fn arrange(layout: Layout, fixed: [Segment], order: [Gap], latest: Tuned?) -> List<Gap?> {
+pub fn arrange(layout: Layout, fixed: [Segment], order: [Gap], latest: Held?) -> List<Gap?> {
   var found = gaps.find(layout.rails, fixed)
   found.sort_by(gap => gap.position_among(order) else order.size)
   var places = found.map(gap => some(gap))
-  if latest is some(held) and held.layout == layout and found.has(held.gap) {
-    places.retain(other => other != held.gap)
+  if latest is some(held) and held.tuned.layout == layout and found.has(held.tuned.gap) {
+    places.retain(other => other != held.tuned.gap)
     while places.size < held.place { places.push(none) }
-    places.insert(held.place, held.gap)
+    places.insert(held.place, held.tuned.gap)
   }
 
   places

@@ -1,5 +1,30 @@
 import ./grid { line }
+import ./helpers { click_with_cut }
+import ./layout { Refusal }
 import ./levels
+
+test "on any slope, a clicked gap is 22 mm and changes a millimeter at a time" {
+  whole = Layout([line(100, 150, 500, 150.0 + F64(each(0..30)) * 11.0)], 600)
+  var parted = click_with_cut(whole, whole.rails[0].middle())
+  for (change, width) in [(0, 22), (1, 23), (1, 24), (-1, 23)] {
+    parted = resize(gaps.find(parted.rails, [])[0], change, parted)
+    expect gaps.find(parted.rails, []).map(gap => gap.width()) == [width]
+  }
+}
+
+test "narrowing a gap takes ink" {
+  dry = Layout([line(100, 200, 200, 200), line(230, 200, 330, 200)], 200)
+  expect resize(gaps.find(dry.rails, [])[0], -1, dry) fails Refusal.out_of_ink
+}
+
+test "tuning keeps a bend joined, and slides a rail that passes a bar's tip" {
+  level = line(100, 330, 600, 330)
+  bent = Layout([level, line(200, 200, 300, 300), line(300, 300, 400, 200)], 900)
+  expect resize(gaps.find(bent.rails, [])[0], 1, bent).rails
+    == [line(200, 200, 300, 299), line(400, 200, 300, 299), level]
+  expect resize(gaps.find([level], [line(500, 150, 500, 290)])[0], 1, Layout([level], 500)).rails
+    == [line(100, 331, 600, 331)]
+}
 
 type Offset = Int where 0 <= it <= 150
 type Tangle = List<(Offset, Offset, Offset, Offset)> where 2 <= it.size <= 5
@@ -31,9 +56,9 @@ fn keep_pressing(start: Layout, fixed: [Segment], place: Size, mm: Int) {
   var layout = copy start, gap = gaps.find(start.rails, fixed)[place]
   for _ in 0..12 {
     others = bystanders(gap, layout.rails)
-    tuned = press(gap, place, mm, layout, fixed) catch _ { return }
+    tuned = press(gap, mm, layout, fixed) catch _ { return }
     layout = tuned.layout
-    next = arrange(layout, fixed, [], tuned)[place] else panic("the tuner has gone")
+    next = arrange(layout, fixed, [], Held { tuned, place })[place] else panic("the tuner has gone")
     expect gaps.find(layout.rails, fixed).has(next)
     expect next.width() == gap.width() + mm and next.middle().distance(gap.middle()) < 10.0
     expect others.all(rail => layout.rails.has(rail) and clearance(next, rail) >= 0.01)
@@ -57,17 +82,17 @@ test "a press is refused if another rail's end would take over the gap" {
   wall = [line(500, 150, 500, 290)]
   layout = Layout([line(400, 270, 438, 270), line(400, 271, 437, 270)], 500)
   [gap] = gaps.find(layout.rails, wall) else panic("one gap")
-  expect press(gap, 0, 1, layout, wall) fails Refusal.loses_its_tag
-  expect press(gap, 0, -1, layout, wall).gap.width() == 57
+  expect press(gap, 1, layout, wall) fails LosesItsTag {}
+  expect press(gap, -1, layout, wall).gap.width() == 57
 }
 
 test "every gap of every solution can be tuned by 3 mm either way" {
   level = levels.all[each(0..levels.all.size)]
   (start, fixed) = (Layout(level.solution, 5000), level.scene.solids())
-  for place, gap in gaps.find(start.rails, fixed) {
+  for gap in gaps.find(start.rails, fixed) {
     for mm in [1, -1] {
-      var tuned = Tuned { gap, place, layout: start }
-      for _ in 0..3 { tuned = press(tuned.gap, place, mm, tuned.layout, fixed) }
+      var tuned = Tuned { gap, layout: start }
+      for _ in 0..3 { tuned = press(tuned.gap, mm, tuned.layout, fixed) }
       expect tuned.gap.width() == gap.width() + 3 * mm
     }
   }
