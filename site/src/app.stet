@@ -6,11 +6,11 @@ import widgets/tooltips
 import ./board { Board }
 import ./coin_table { CoinTable }
 import ./commands { Help }
-import ./drafting
 import ./fast_play { FastButton }
 import ./game
 import ./gap_counts { GapCounts }
 import ./gap_list { GapList }
+import ./guides { GuideButton }
 import ./ledger { Totals }
 import ./level_tabs { LevelTabs }
 import ./paint/pen { CanvasLettering, Lettering }
@@ -92,13 +92,6 @@ view ShakeButton() {
     } else {
       <Icon name={icons.piggy_bank}/>"Shake the pig"
     }
-  </button>
-}
-
-view GuideButton() {
-  <button class="ghost" on.click={drafting.toggle_guides()}>
-    <Icon name={icons.lightbulb}/>
-    if drafting.has_guides { "Hide the solution" } else { "Show a solution to trace" }
   </button>
 }
 

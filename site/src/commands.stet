@@ -31,8 +31,8 @@ pub fn hear(key: KeyEvent) {
     :choose(tool) => drafting.choose(tool)
     :shake => if not key.repeat { playback.shake_or_skip() }
     :fast => if not key.repeat { fast_play.toggle() }
-    :undo => drafting.step_back()
-    :redo => drafting.step_forward()
+    :undo => drafting.step(:back)
+    :redo => drafting.step(:forward)
     :help => open_help()
   }
 }

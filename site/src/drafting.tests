@@ -168,3 +168,26 @@ test "a second click with Cut 5 mm further on widens the gap" {
   click_at(tab, 231, 309)
   expect widths(tab) == ["27 mm"] and ink_used(tab) == 190
 }
+
+test "each level's Undo and Redo outlast a look at another level" {
+  tab = open_tab("/")
+  draw_slope(tab)
+  tab.click("Clear the paper")
+  open_level(tab, 2)
+  drag(tab, 100, 300, 200, 300)
+  open_level(tab, 1)
+  tab.click("Undo")
+  expect ink_used(tab) == 326
+
+  open_level(tab, 2)
+  expect ink_used(tab) == 100
+  tab.click("Undo")
+  expect ink_used(tab) == 0
+  open_level(tab, 1)
+  open_level(tab, 2)
+  tab.click("Redo")
+  expect ink_used(tab) == 100
+
+  tab.reload()
+  expect ink_used(tab) == 100 and tab.is_disabled("Undo")
+}

@@ -2,6 +2,7 @@
 import json { Json }
 import storage
 import ./drafting
+import ./guides
 import ./playback
 import ./rules/coins { Kind }
 import ./rules/grid { Segment }
@@ -78,8 +79,10 @@ fn hear_another_tab() {
   }
 }
 
-// Drops the stroke and the trial, which belong to the rails that were on the board.
+// Drops the stroke, the choice of tool and of guides, and the trial, which belong to the rails that
+// were on the board.
 fn clear_the_desk() {
-  drafting.reset()
+  drafting.choose(:draw)
+  guides.reset()
   playback.reset()
 }

@@ -1,32 +1,7 @@
 import test_tabs { css, open_blank_tab, open_tab }
-import ./helpers {
-  click_at, drag, draw_slope, has_rail_at, ink_left, ink_used, open_level, save_game, totals,
-}
+import ./helpers { click_at, drag, has_rail_at, ink_left, open_level, save_game, totals }
 
 with test_tabs
-
-test "each level's Undo and Redo outlast a look at another level" {
-  tab = open_tab("/")
-  draw_slope(tab)
-  tab.click("Clear the paper")
-  open_level(tab, 2)
-  drag(tab, 100, 300, 200, 300)
-  open_level(tab, 1)
-  tab.click("Undo")
-  expect ink_used(tab) == 326
-
-  open_level(tab, 2)
-  expect ink_used(tab) == 100
-  tab.click("Undo")
-  expect ink_used(tab) == 0
-  open_level(tab, 1)
-  open_level(tab, 2)
-  tab.click("Redo")
-  expect ink_used(tab) == 100
-
-  tab.reload()
-  expect ink_used(tab) == 100 and tab.is_disabled("Undo")
-}
 
 test "each level has its own rails, and no trial or Undo carries over to another" {
   tab = open_tab("/")

@@ -1,12 +1,12 @@
 // What the latest trial's coins did at each gap. It's a list of its own, below all of the tuners,
 // so that it never moves one.
-import ./drafting
 import ./gap_list { GapNumber }
 import ./playback
 import ./rules/counts
+import ./tuners
 
 pub view GapCounts() {
-  live kept = drafting.tuners.map(gap => counts.kept_by(try gap, playback.gap_counts))
+  live kept = tuners.all.map(gap => counts.kept_by(try gap, playback.gap_counts))
 
   if @kept.any(found => found is not none) {
     <section class="counts" aria-label="What happened at each gap">
@@ -14,7 +14,7 @@ pub view GapCounts() {
       <ul role="list">
         for place, found in @kept key place {
           match found {
-            some(own) => <Entry position={drafting.position_at(place)} lines={own.lines()}/>
+            some(own) => <Entry position={tuners.position_at(place)} lines={own.lines()}/>
             // A blank keeps the later gaps' counts under their tuners.
             none => <li aria-hidden="true"></li>
           }

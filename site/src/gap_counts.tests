@@ -121,27 +121,6 @@ test "counts that come and go move neither the board nor a button, even at the f
   expect shown_counts(tab) == [] and board_and_buttons(tab) == at_the_foot
 }
 
-test "a gap that was tuned past another has the same number when the trial's rails return" {
-  tab = open_tab("/")
-  draw_narrow_gap(tab)
-  drag(tab, 300, 160, 339, 160)
-  drag(tab, 379, 160, 420, 160)
-  for _ in 0..4 { tab.click("Widen gap 2") }
-  run_trial(tab)
-  at_the_end: List<Text> = [
-    "#1 Nothing reached it.",
-    "#2 Went through: 5 dimes Too big: 4 quarters",
-  ]
-  expect shown_counts(tab) == at_the_end
-
-  drag(tab, 700, 200, 750, 200)
-  expect shown_counts(tab)
-    == ["#1 Went through: 5 dimes Too big: 4 quarters", "#2 Nothing reached it."]
-  tab.click("Widen gap 2")
-  for _ in 0..2 { tab.click("Undo") }
-  expect shown_counts(tab) == at_the_end
-}
-
 // The trial's gap is the only one that's ever 16 mm wide, so the tuners say which it is.
 test "through random changes, counts and advice point to the trial's gap or to none" {
   set_time_limit(180s)

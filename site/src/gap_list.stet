@@ -7,6 +7,7 @@ import ./rules/cutting { clicked_gap }
 import ./rules/gaps { Gap }
 import ./rules/gesture { Tool }
 import ./toolbar { IconButton }
+import ./tuners
 
 // The places of the tuners that have the pointer and the focus.
 var pointed: Int? = none
@@ -14,11 +15,11 @@ var focused: Int? = none
 
 pub live lit = [@pointed, @focused].filter_map(gap_at)
 
-fn gap_at(place: Int?) -> Gap? { try drafting.tuners.get(try place) }
+fn gap_at(place: Int?) -> Gap? { try tuners.all.get(try place) }
 
 // A tuner that's removed doesn't hear the pointer or the focus leave.
 task forget_removed_tuners {
-  restart on drafting.tuners
+  restart on tuners.all
 
   if gap_at(@pointed) is none { @pointed = none }
   if gap_at(@focused) is none { @focused = none }
@@ -26,13 +27,13 @@ task forget_removed_tuners {
 
 pub view GapList() {
   <div class="gaps" tabindex="-1">
-    for place, tuner in drafting.tuners key place {
+    for place, tuner in tuners.all key place {
       match tuner {
-        some(gap) => <GapTuner gap={gap} place={place} position={drafting.position_at(place)}/>
+        some(gap) => <GapTuner gap={gap} place={place} position={tuners.position_at(place)}/>
         none => <div class="blank"></div>
       }
     }
-    if drafting.openings.is_empty() { <p class="muted">{instructions(drafting.tool)}</p> }
+    if tuners.openings.is_empty() { <p class="muted">{instructions(drafting.tool)}</p> }
   </div>
 }
 
@@ -48,7 +49,7 @@ view GapTuner(gap: Gap, place: Size, position: Int) {
       label="Narrow gap {position + 1}"
       icon={icons.minus}
       disabled={gap.width() <= 1}
-      on.click={drafting.tune(place, -1)}
+      on.click={tuners.tune(place, -1)}
     />
     <span>
       <span><GapNumber position={position}/>" " <strong>"{gap.width()} mm"</strong></span>
@@ -59,7 +60,7 @@ view GapTuner(gap: Gap, place: Size, position: Int) {
       label="Widen gap {position + 1}"
       icon={icons.plus}
       disabled={gap.width() >= gaps.widest_gap}
-      on.click={drafting.tune(place, 1)}
+      on.click={tuners.tune(place, 1)}
     />
   </div>
 }

@@ -4,6 +4,7 @@ import math { tau }
 import ./drafting
 import ./game
 import ./gap_list
+import ./guides
 import ./hands
 import ./paint/cabinet { paint_bar, paint_cabinet, paint_jar }
 import ./paint/pen { Pen, faded, ribbon, write }
@@ -16,6 +17,7 @@ import ./paint/shower { paint_bold_path, paint_coins, paint_countdowns, paint_cr
 import ./playback
 import ./rules/trial { ticks_between_coins }
 import ./rules/vector { Vector }
+import ./tuners
 
 // Paints the canvas again whenever anything that it shows has changed.
 pub view Painter(pixels_per_mm: F64) {
@@ -23,9 +25,9 @@ pub view Painter(pixels_per_mm: F64) {
     restart on pixels_per_mm,
       game.level,
       drafting.shown,
-      drafting.openings,
+      tuners.openings,
       gap_list.lit,
-      drafting.guides,
+      guides.lines,
       playback.latest?.trial.ticks,
       playback.spotlight,
       drafting.tool,
@@ -76,8 +78,8 @@ fn paint_stuck_marks(pen: Pen) {
 }
 
 fn paint_guides(pen: Pen) {
-  for guide in drafting.guides { paint_guide(pen, guide) }
-  if drafting.guides is [only] and drafting.shown.rails.is_empty() {
+  for guide in guides.lines { paint_guide(pen, guide) }
+  if guides.lines is [only] and drafting.shown.rails.is_empty() {
     write(pen, "Drag from dot to dot to draw a rail", only.middle() + Vector(0, 62), 22, ribbon)
   }
 }
@@ -90,7 +92,7 @@ fn paint_drawing(pen: Pen) {
     paint_rail(pen, rail)
   }
 
-  paint_gaps(pen, drafting.openings, game.kinds)
+  paint_gaps(pen, tuners.openings, game.kinds)
 }
 
 // The pig shakes hardest just before each coin, and stops once it's empty.

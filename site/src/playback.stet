@@ -13,6 +13,7 @@ import ./rules/physics { ticks_per_second }
 import ./rules/recording { Recording }
 import ./rules/tally { Outcome, Stars }
 import ./sound
+import ./tuners
 
 // A hidden tab gets no frames. The trial waits for it, so that nothing happens unseen.
 const longest_frame_ms = 250.0
@@ -74,7 +75,7 @@ fn shake() {
   sound.wake()
 
   // The gaps' numbers depend on the last trial, so they're read before any of that is replaced.
-  @numbered_gaps = drafting.openings
+  @numbered_gaps = tuners.openings
   @latest = Recording(game.level.scene, game.drawn.rails, gaps.find(game.drawn.rails, game.fixed))
   @tried = game.drawn
 }

@@ -16,13 +16,13 @@ pub view Toolbar() {
         label="Undo"
         icon={icons.undo_2}
         disabled={not drafting.can_undo}
-        on.click={drafting.step_back()}
+        on.click={drafting.step(:back)}
       />
       <IconButton
         label="Redo"
         icon={icons.redo_2}
         disabled={not drafting.can_redo}
-        on.click={drafting.step_forward()}
+        on.click={drafting.step(:forward)}
       />
       <IconButton
         label="Clear the paper"

@@ -1,11 +1,11 @@
 // The stars that a trial earned, and what to try next.
 import icons { Icon }
-import ./drafting
 import ./game
 import ./gap_counts { OutdatedMark }
 import ./playback
 import ./rules/levels
 import ./rules/tally { Stars }
+import ./tuners
 
 table headline(stars: Stars) -> Str {
   0 => "Not yet"
@@ -40,8 +40,8 @@ view Advice() {
   story = playback.story else return
 
   <OutdatedMark/>
-  <p class="story">{story.told(drafting.openings)}</p>
-  <p class="remedy">{story.remedy(drafting.openings)}</p>
+  <p class="story">{story.told(tuners.openings)}</p>
+  <p class="remedy">{story.remedy(tuners.openings)}</p>
 }
 
 view Onward() {
