@@ -6,7 +6,7 @@ import ./rules/counts
 import ./tuners
 
 pub view GapCounts() {
-  live kept = tuners.all.map(gap => counts.kept_by(try gap, playback.gap_counts))
+  live kept = tuners.all.map(gap => counts.kept_by(try gap, try playback.results?.counts))
 
   if @kept.any(found => found is not none) {
     <section class="counts" aria-label="What happened at each gap">

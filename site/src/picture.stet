@@ -28,7 +28,7 @@ pub view Painter(pixels_per_mm: F64) {
       tuners.openings,
       gap_list.lit,
       guides.lines,
-      playback.latest?.trial.ticks,
+      playback.latest?.recording.trial.ticks,
       playback.spotlight,
       drafting.tool,
       hands.crosshair
@@ -48,7 +48,7 @@ fn paint(pen: Pen) {
   paint_latest_paths(pen)
   for bar in game.level.scene.bars { paint_bar(pen, bar) }
   paint_drawing(pen)
-  if playback.latest is some(recording) { paint_coins(pen, recording) }
+  if playback.latest is some(latest) { paint_coins(pen, latest.recording) }
   for jar in game.level.scene.jars { paint_jar(pen, jar) }
   paint_shaken_pig(pen)
   paint_stuck_marks(pen)
@@ -61,10 +61,10 @@ fn path_opacity() -> F64 {
 }
 
 fn paint_latest_paths(pen: Pen) {
-  recording = playback.latest else return
+  recording = playback.latest?.recording else return
   faded(pen, path_opacity(), () => {
     paint_paths(pen, recording, playback.spotlight)
-    if playback.story is some(story) {
+    if playback.results?.story is some(story) {
       paint_bold_path(pen, recording, story.landing, playback.spotlight)
     }
   })
@@ -72,7 +72,7 @@ fn paint_latest_paths(pen: Pen) {
 
 // These go over everything else, since a coin can get stuck behind the pig.
 fn paint_stuck_marks(pen: Pen) {
-  coins = (playback.latest else return).trial.coins
+  coins = (playback.latest else return).recording.trial.coins
   faded(pen, path_opacity(), () => paint_crosses(pen, coins, playback.spotlight))
   paint_countdowns(pen, coins)
 }
@@ -98,12 +98,12 @@ fn paint_drawing(pen: Pen) {
 // The pig shakes hardest just before each coin, and stops once it's empty.
 fn paint_shaken_pig(pen: Pen) {
   scene = game.level.scene
-  tick = min(playback.latest?.trial.ticks else 0, scene.purse.size * ticks_between_coins)
+  tick = min(playback.latest?.recording.trial.ticks else 0, scene.purse.size * ticks_between_coins)
   phase = F64(tick % ticks_between_coins) / F64(ticks_between_coins)
   paint_pig(
     pen,
     scene.slot_at(tick),
     (phase * tau * 2.0).sin() * phase,
-    (playback.stars else 0) >= 2,
+    (playback.results?.stars else 0) >= 2,
   )
 }

@@ -2,67 +2,42 @@
 import ./drafting
 import ./fast_play
 import ./game
-import ./rules/advice { Story }
+import ./rules/attempt { Attempt, Results }
 import ./rules/coins { Kind }
-import ./rules/counts { Counts }
-import ./rules/gaps { Gap }
+import ./rules/gaps
 import ./rules/grid { Segment }
-import ./rules/layout { Layout }
 import ./rules/pace
 import ./rules/physics { ticks_per_second }
 import ./rules/recording { Recording }
-import ./rules/tally { Outcome, Stars }
+import ./rules/tally { Outcome }
 import ./sound
 import ./tuners
 
 // A hidden tab gets no frames. The trial waits for it, so that nothing happens unseen.
 const longest_frame_ms = 250.0
 
-pub var latest: Recording? = none
-
-// The rails that the trial ran on, which may have been changed since.
-pub var tried = Layout.blank(0)
-
-// The trial's gaps, in the order that they were numbered. Its results don't depend on that.
-pub var numbered_gaps: List<Gap> = []
+pub var latest: Attempt? = none
 
 // If this is set, only the paths of that kind of coin are shown.
 pub var spotlight: Kind? = none
 
-pub live is_playing = @latest is some(latest) and not latest.is_finished()
+pub live is_playing = @latest is some(latest) and not latest.recording.is_finished()
 
 // Coins never roll among rails that aren't theirs.
-tested claim if @is_playing { drafting.shown == @tried }
+tested claim if @is_playing { drafting.shown == @latest?.layout }
+
+pub live results: Results? = @latest?.results(game.level.par)
+
+// Whether there's a trial, and the rails on show differ from its own.
+pub live is_outdated = @latest is some(latest) and drafting.shown.rails != latest.layout.rails
 
 pub live outcomes = match @latest {
-  some(latest) => tally.outcomes(latest.trial)
+  some(latest) => tally.outcomes(latest.recording.trial)
   none => game.level.scene.purse.map(kind => Outcome { kind, fate: none })
 }
 
-pub live stars: Stars? = if @latest is none or @is_playing {
-  none
-} else {
-  tally.stars(@outcomes, @tried.ink_used(), game.level.par)
-}
-
-// There's one for each of the trial's gaps, once it has ended.
-pub live gap_counts: List<Counts> = if @latest is some(latest) and not @is_playing {
-  List.filled_by(latest.gaps.size, position => Counts(latest, position))
-} else {
-  []
-}
-
-pub live story: Story? = if @latest is some(latest) and not @is_playing {
-  advice.first_astray(latest)
-} else {
-  none
-}
-
-// Whether the rails on show differ from the trial's.
-pub live is_outdated = drafting.shown.rails != @tried.rails
-
 pub fn still_in_the_pig() -> List<Kind> {
-  coins = (@latest else return game.level.scene.purse).trial.coins
+  coins = (@latest else return game.level.scene.purse).recording.trial.coins
   coins.filter(coin => coin.delay > 0).map(coin => coin.kind)
 }
 
@@ -73,11 +48,12 @@ pub fn shake_or_skip() {
 fn shake() {
   drafting.cancel()
   sound.wake()
-
-  // The gaps' numbers depend on the last trial, so they're read before any of that is replaced.
-  @numbered_gaps = tuners.openings
-  @latest = Recording(game.level.scene, game.drawn.rails, gaps.find(game.drawn.rails, game.fixed))
-  @tried = game.drawn
+  rails = game.drawn.rails
+  @latest = Attempt {
+    recording: Recording(game.level.scene, rails, gaps.find(rails, game.fixed)),
+    layout: game.drawn,
+    numbered_gaps: tuners.openings,
+  }
 }
 
 // With Fast on, the longest frame would skip a second of play, so hiding the tab resets the clock.
@@ -114,28 +90,28 @@ task play {
 // How much of a tick's usual time the next one takes. A countdown can begin in the middle of a
 // frame, so this is asked before every tick.
 fn next_tick_cost() -> F64 {
-  trial = (@latest else panic("a trial is playing")).trial
+  trial = (@latest else panic("a trial is playing")).recording.trial
   1.0 / F64(pace.speed(trial, fast_play.is_on))
 }
 
 fn tick() {
-  if edit @latest is some(latest) { latest.tick() }
-  if @latest is some(latest) { sound.play_latest_tick(latest) }
+  if edit @latest is some(latest) { latest.recording.tick() }
+  if @latest is some(latest) { sound.play_latest_tick(latest.recording) }
 }
 
 pub fn skip_to_the_end() {
   if not @is_playing { return }
-  if edit @latest is some(latest) { latest.finish() }
+  if edit @latest is some(latest) { latest.recording.finish() }
   award_if_finished()
 }
 
 // Plays the trial out if the rails that are about to show aren't its own.
 pub fn make_way_for(rails: [Segment]) {
-  if rails != @tried.rails { skip_to_the_end() }
+  if @latest is some(latest) and rails != latest.layout.rails { skip_to_the_end() }
 }
 
 fn award_if_finished() {
-  earned = @stars else return
+  earned = @results?.stars else return
   game.award(earned)
   sound.play_stars(earned)
 }
@@ -146,6 +122,5 @@ pub fn toggle_spotlight(kind: Kind) {
 
 pub fn reset() {
   @latest = none
-  @numbered_gaps = []
   @spotlight = none
 }

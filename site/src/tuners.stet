@@ -10,7 +10,11 @@ import ./rules/tuning { Held, LosesItsTag }
 var held: Held? = none
 
 // When a trial's rails return, so do the numbers that its gaps had.
-live trial_gaps: List<Gap> = if playback.is_outdated { [] } else { playback.numbered_gaps }
+live trial_gaps: List<Gap> = if playback.latest is some(latest) and not playback.is_outdated {
+  latest.numbered_gaps
+} else {
+  []
+}
 
 pub live all = tuning.arrange(drafting.shown, game.fixed, @trial_gaps, @held)
 pub live openings = @all.filter_map(gap => gap)

@@ -16,12 +16,13 @@ table headline(stars: Stars) -> Str {
 
 pub view Verdict() {
   <div class="verdict" role="status">
-    if playback.stars is some(stars) {
+    if playback.results is some(results) {
+      stars = results.stars
       <h3><StarRow stars={stars}/>{headline(stars)}</h3>
       <Advice/>
       if stars == 2 {
         <p>
-          "That took {playback.tried.ink_used()} mm of ink. "
+          "That took {results.ink_used} mm of ink. "
           "Do it with {game.level.par} mm for the third star."
         </p>
       }
@@ -37,7 +38,7 @@ pub view Verdict() {
 }
 
 view Advice() {
-  story = playback.story else return
+  story = playback.results?.story else return
 
   <OutdatedMark/>
   <p class="story">{story.told(tuners.openings)}</p>
