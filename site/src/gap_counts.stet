@@ -2,19 +2,20 @@
 // so that it never moves one.
 import ./gap_list { GapNumber }
 import ./playback
-import ./rules/counts
+import ./rules/counts { Counts }
+import ./rules/numbering { Numbered }
 import ./tuners
 
 pub view GapCounts() {
-  live kept = tuners.all.map(gap => counts.kept_by(try gap, try playback.results?.counts))
+  live kept = tuners.seats.map(seated => with_counts(try seated))
 
   if @kept.any(found => found is not none) {
     <section class="counts" aria-label="What happened at each gap">
       <OutdatedMark/>
       <ul role="list">
-        for place, found in @kept key place {
+        for seat, found in @kept key seat {
           match found {
-            some(own) => <Entry position={tuners.position_at(place)} lines={own.lines()}/>
+            some((number, own)) => <Entry number={number} lines={own.lines()}/>
             // A blank keeps the later gaps' counts under their tuners.
             none => <li aria-hidden="true"></li>
           }
@@ -24,9 +25,14 @@ pub view GapCounts() {
   }
 }
 
-view Entry(position: Int, lines: List<Text>) {
+// Gives a gap's number and its counts, if it has any.
+fn with_counts(shown: Numbered) -> (Int, Counts)? {
+  (shown.number, try counts.kept_by(shown.gap, try playback.results?.counts))
+}
+
+view Entry(number: Int, lines: List<Text>) {
   <li class="entry">
-    <GapNumber position={position}/>
+    <GapNumber number={number}/>
     <div>
       for line in lines { <p>{line}</p> }
     </div>

@@ -140,7 +140,7 @@ test "through random changes, counts and advice point to the trial's gap or to n
       else => tab.press("ctrl+z")
     }
 
-    number = widths(tab).find("16 mm").map(position => position + 1)
+    number = widths(tab).find("16 mm").map(index => index + 1)
     _ = numbers.add(number)
     (counts, name): (List<Text>, Text) = match number {
       some(present) => (["#{present} {all_too_big}"], "gap {present}")

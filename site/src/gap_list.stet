@@ -1,4 +1,4 @@
-// Lists the gaps from left to right, with buttons to tune each one.
+// Lists the gaps in the order of their numbers, with buttons to tune each one.
 import icons
 import ./drafting
 import ./game
@@ -6,20 +6,21 @@ import ./rules/coins { Kind }
 import ./rules/cutting { clicked_gap }
 import ./rules/gaps { Gap }
 import ./rules/gesture { Tool }
+import ./rules/numbering
 import ./toolbar { IconButton }
 import ./tuners
 
-// The places of the tuners that have the pointer and the focus.
+// The seats of the tuners that have the pointer and the focus.
 var pointed: Int? = none
 var focused: Int? = none
 
 pub live lit = [@pointed, @focused].filter_map(gap_at)
 
-fn gap_at(place: Int?) -> Gap? { try tuners.all.get(try place) }
+fn gap_at(seat: Int?) -> Gap? { (try tuners.seats.get(try seat))?.gap }
 
 // A tuner that's removed doesn't hear the pointer or the focus leave.
 task forget_removed_tuners {
-  restart on tuners.all
+  restart on tuners.seats
 
   if gap_at(@pointed) is none { @pointed = none }
   if gap_at(@focused) is none { @focused = none }
@@ -27,46 +28,46 @@ task forget_removed_tuners {
 
 pub view GapList() {
   <div class="gaps" tabindex="-1">
-    for place, tuner in tuners.all key place {
-      match tuner {
-        some(gap) => <GapTuner gap={gap} place={place} position={tuners.position_at(place)}/>
+    for seat, seated in tuners.seats key seat {
+      match seated {
+        some(shown) => <GapTuner gap={shown.gap} number={shown.number} seat={seat}/>
         none => <div class="blank"></div>
       }
     }
-    if tuners.openings.is_empty() { <p class="muted">{instructions(drafting.tool)}</p> }
+    if tuners.numbered_gaps.is_empty() { <p class="muted">{instructions(drafting.tool)}</p> }
   </div>
 }
 
-view GapTuner(gap: Gap, place: Size, position: Int) {
+view GapTuner(gap: Gap, number: Int, seat: Size) {
   <div
     class="gap"
-    on.pointerenter={@pointed = place}
+    on.pointerenter={@pointed = seat}
     on.pointerleave={@pointed = none}
-    on.focusin={@focused = place}
+    on.focusin={@focused = seat}
     on.focusout={@focused = none}
   >
     <IconButton
-      label="Narrow gap {position + 1}"
+      label="Narrow gap {number}"
       icon={icons.minus}
       disabled={gap.width() <= 1}
-      on.click={tuners.tune(place, -1)}
+      on.click={tuners.tune(seat, -1)}
     />
     <span>
-      <span><GapNumber position={position}/>" " <strong>"{gap.width()} mm"</strong></span>
+      <span><GapNumber number={number}/>" " <strong>"{gap.width()} mm"</strong></span>
       " "
       <small>{what_fits(gap, game.kinds)}</small>
     </span>
     <IconButton
-      label="Widen gap {position + 1}"
+      label="Widen gap {number}"
       icon={icons.plus}
       disabled={gap.width() >= gaps.widest_gap}
-      on.click={tuners.tune(place, 1)}
+      on.click={tuners.tune(seat, 1)}
     />
   </div>
 }
 
-pub view GapNumber(position: Int) {
-  <b class="gap-number" role="img" aria-label="Gap {position + 1}">{gaps.mark(position)}</b>
+pub view GapNumber(number: Int) {
+  <b class="gap-number" role="img" aria-label="Gap {number}">{numbering.mark(number)}</b>
 }
 
 fn what_fits(gap: Gap, kinds: [Kind]) -> Text {

@@ -25,7 +25,7 @@ pub view Painter(pixels_per_mm: F64) {
     restart on pixels_per_mm,
       game.level,
       drafting.shown,
-      tuners.openings,
+      tuners.numbered_gaps,
       gap_list.lit,
       guides.lines,
       playback.latest?.recording.trial.ticks,
@@ -92,7 +92,7 @@ fn paint_drawing(pen: Pen) {
     paint_rail(pen, rail)
   }
 
-  paint_gaps(pen, tuners.openings, game.kinds)
+  paint_gaps(pen, tuners.numbered_gaps, game.kinds)
 }
 
 // The pig shakes hardest just before each coin, and stops once it's empty.

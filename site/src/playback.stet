@@ -52,7 +52,7 @@ fn shake() {
   @latest = Attempt {
     recording: Recording(game.level.scene, rails, gaps.find(rails, game.fixed)),
     layout: game.drawn,
-    numbered_gaps: tuners.openings,
+    numbered_gaps: tuners.numbered_gaps,
   }
 }
 

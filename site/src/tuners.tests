@@ -18,8 +18,8 @@ test "pressing Widen again widens the same gap, even with another just below it"
   expect widths(tab) == ["40 mm", "28 mm"]
 }
 
-fn listed_width(tab: BrowserTab, position: Int) -> Int {
-  widths(tab)[position].cut(' ').0.to_int() else panic("a width")
+fn listed_width(tab: BrowserTab, number: Int) -> Int {
+  widths(tab)[number - 1].cut(' ').0.to_int() else panic("a width")
 }
 
 test "however three gaps are stacked, each press of a button changes its own gap by 1 mm" {
@@ -35,11 +35,11 @@ test "however three gaps are stacked, each press of a button changes its own gap
   }
 
   for (button, change) in [("Widen", 1), ("Narrow", -1)] {
-    for position in 0..3 {
-      start = listed_width(tab, position)
+    for number in 1..=3 {
+      start = listed_width(tab, number)
       for presses in 1..=3 {
-        tab.click("{button} gap {position + 1}")
-        expect listed_width(tab, position) == start + presses * change
+        tab.click("{button} gap {number}")
+        expect listed_width(tab, number) == start + presses * change
       }
     }
   }
@@ -116,11 +116,11 @@ test "the last tuner stays under the hand when the gap before it loses its tag" 
   drag(tab, 300, 200, 400, 200)
   drag(tab, 100, 234, 500, 234)
   expect widths(tab) == ["30 mm", "30 mm"]
-  place = tab.bounding_box("Narrow gap 2")
+  box = tab.bounding_box("Narrow gap 2")
   tab.focus("Narrow gap 2")
   for _ in 0..8 { tab.press("enter") }
   expect tab.texts(css(".gap")) == ["#1 22 mm fits nothing"]
-  expect tab.bounding_box("Narrow gap 1") == place and shows(tab, 406, 222, colors.glow)
+  expect tab.bounding_box("Narrow gap 1") == box and shows(tab, 406, 222, colors.glow)
 
   run_trial(tab)
   expect tab.bounding_box(css(".counts .entry")).x == tab.bounding_box(css(".gap")).x

@@ -41,8 +41,8 @@ view Advice() {
   story = playback.results?.story else return
 
   <OutdatedMark/>
-  <p class="story">{story.told(tuners.openings)}</p>
-  <p class="remedy">{story.remedy(tuners.openings)}</p>
+  <p class="story">{story.told(tuners.numbered_gaps)}</p>
+  <p class="remedy">{story.remedy(tuners.numbered_gaps)}</p>
 }
 
 view Onward() {
@@ -60,6 +60,6 @@ view Onward() {
 
 pub view StarRow(stars: Stars) {
   <span class="stars" role="img" aria-label={stars.with_noun("star")}>
-    for place in 1..=3 { <span class.earned={place <= stars}>"★"</span> }
+    for star in 1..=3 { <span class.earned={star <= stars}>"★"</span> }
   </span>
 }

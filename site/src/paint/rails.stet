@@ -2,9 +2,10 @@
 import browser
 import ../rules/clearance { thickness }
 import ../rules/coins { Kind }
-import ../rules/gaps { Gap, mark }
+import ../rules/gaps { Gap }
 import ../rules/grid { Segment }
 import ../rules/layout { paper_bottom, paper_top }
+import ../rules/numbering { Numbered, mark }
 import ../rules/scene
 import ../rules/vector { Vector }
 import ./mint { metal }
@@ -33,18 +34,19 @@ pub fn paint_slope(pen: Pen, rail: Segment) {
 }
 
 // A gap's tag has its number on a dark badge, its width, and a dot for each kind of coin that fits.
-data Tag { gap: Gap, position: Int, fitting: List<Kind>, left: F64, width: F64, y: F64 }
+data Tag { gap: Gap, number: Int, fitting: List<Kind>, left: F64, width: F64, y: F64 }
 
-fn badge_width(position: Int) -> F64 { 12.0 + F64(mark(position).size) * 8.0 }
+fn badge_width(number: Int) -> F64 { 12.0 + F64(mark(number).size) * 8.0 }
 
-fn place_tags(gaps: [Gap], kinds: [Kind]) -> List<Tag> {
+fn place_tags(gaps: [Numbered], kinds: [Kind]) -> List<Tag> {
   var tags = List<Tag>()
-  for position, gap in gaps {
+  for shown in gaps {
+    Numbered { gap, number } = shown
     fitting = kinds.filter(kind => gap.fits(kind))
-    width = badge_width(position) + 34.0 + F64(fitting.size) * 12.0
+    width = badge_width(number) + 34.0 + F64(fitting.size) * 12.0
     left = (gap.middle().x - width / 2.0).clamp(2.0, scene.width - width - 2.0)
     neighbors = tags.filter(other => other.left < left + width and left < other.left + other.width)
-    tags.push(Tag { gap, position, fitting, left, width, y: free_height(gap, neighbors) })
+    tags.push(Tag { gap, number, fitting, left, width, y: free_height(gap, neighbors) })
   }
 
   tags
@@ -71,7 +73,7 @@ pub fn paint_light(pen: Pen, gap: Gap) {
 }
 
 // The lines come first, so that none crosses a tag.
-pub fn paint_gaps(pen: Pen, gaps: [Gap], kinds: [Kind]) {
+pub fn paint_gaps(pen: Pen, gaps: [Numbered], kinds: [Kind]) {
   tags = place_tags(gaps, kinds)
   for tag in tags {
     join(pen, [tag.gap.near_side, tag.gap.far_side], 1, pencil)
@@ -85,16 +87,14 @@ fn paint_tag(pen: Pen, tag: Tag) {
   // It writes the width in ink and the number in white, and nothing else.
   claim write.calls.size == 2
   claim any write(_, text, _, _, color) returned _ { text == "{tag.gap.width()}" and color == ink }
-  claim any write(_, text, _, _, color) returned _ {
-    text == "#{tag.position + 1}" and color == "white"
-  }
+  claim any write(_, text, _, _, color) returned _ { text == "#{tag.number}" and color == "white" }
 
-  Tag { gap, position, fitting, left, width, y } = tag
-  badge = badge_width(position)
+  Tag { gap, number, fitting, left, width, y } = tag
+  badge = badge_width(number)
   box(pen, left, y - 12.0, width, 24, "white", corner: 12)
   outline(pen, 1, pencil)
   box(pen, left, y - 12.0, badge, 24, ink, corner: 12)
-  write(pen, mark(position), Vector(left + badge / 2.0, y), 14, "white")
+  write(pen, mark(number), Vector(left + badge / 2.0, y), 14, "white")
   write(pen, "{gap.width()}", Vector(left + badge + 17.0, y), 15, ink)
   for i, kind in fitting {
     disc(pen, Vector(left + badge + 35.0 + F64(i) * 12.0, y), 5, metal(kind).tint)

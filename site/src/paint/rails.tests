@@ -1,3 +1,5 @@
+import ../rules/helpers { numbered }
+
 type Across = Int where 0 <= it <= 120
 type Down = Int where 140 <= it <= 500
 type Span = Int where 5 <= it <= 74
@@ -10,7 +12,7 @@ test "wherever gaps are, each one's tag is on the paper and clear of the others"
     Gap { rail: 0, near_side: Vector(F64(x), F64(y)), far_side: Vector(F64(x + span), F64(y)) }
   })
 
-  tags = place_tags(gaps, Kind.all)
+  tags = place_tags(numbered(gaps), Kind.all)
   expect tags.map(tag => tag.gap) == gaps
   for i, tag in tags {
     expect tag.left >= 0.0 and 140.0 <= tag.y - 12.0 and tag.y + 12.0 <= 490.0

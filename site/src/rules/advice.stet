@@ -2,6 +2,7 @@
 import ./counts { Passage, passage_of }
 import ./gaps { Gap }
 import ./grid { Point }
+import ./numbering { Numbered, number_of }
 import ./recording { Landing, Recording }
 import ./scene { Fate, Jar }
 
@@ -25,16 +26,16 @@ pub fn first_astray(recording: Recording) -> Story? {
   }
 
   landing = try recording.landings.first_where(other => other.fate != :jar(other.kind))
-  visits = recording.journeys[landing.coin].reached.keys().map(position => Visit {
-    gap: recording.gaps[position],
-    passage: passage_of(recording, landing.coin, position) else panic("it reached the gap"),
+  visits = recording.journeys[landing.coin].reached.keys().map(gap_index => Visit {
+    gap: recording.gaps[gap_index],
+    passage: passage_of(recording, landing.coin, gap_index) else panic("it reached the gap"),
   })
 
   Story { landing, visits, jars: recording.trial.scene.jars }
 }
 
 // Says what the coin did. Gaps go by their numbers among those that are on show now.
-pub fn Story.told(self, shown: [Gap]) -> Text {
+pub fn Story.told(self, shown: [Numbered]) -> Text {
   untold = max(@visits.size - most_gaps_told, 0)
   opening = if untold == 0 { "It" } else { "After {untold.with_noun("earlier gap")}, it" }
   deeds = @visits[untold..].map(visit => "{visit.passage.deed} {name(visit.gap, shown)}")
@@ -50,15 +51,15 @@ fn ending(fate: Fate) -> Text {
   }
 }
 
-fn name(gap: Gap, shown: [Gap]) -> Text {
-  match gap.position_among(shown) {
-    some(position) => "gap {position + 1}"
+fn name(gap: Gap, shown: [Numbered]) -> Text {
+  match number_of(gap, shown) {
+    some(number) => "gap {number}"
     none => "a gap that you've changed"
   }
 }
 
 // Gives the first remedy that applies.
-pub fn Story.remedy(self, shown: [Gap]) -> Text {
+pub fn Story.remedy(self, shown: [Numbered]) -> Text {
   size = @landing.kind.diameter
   own = @jars.first_where(jar => jar.kind == @landing.kind) else panic("each kind has a jar")
   if @last_tight_jam() is some(gap) {

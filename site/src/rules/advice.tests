@@ -1,4 +1,5 @@
 import ./grid { line }
+import ./helpers { numbered }
 import ./scene { Scene }
 import ./vector { Vector }
 
@@ -14,12 +15,12 @@ fn gap_at(x: F64) -> Gap {
 
 // Gaps 1 and 2 are above the dimes, 3 over the pennies' rim, 4 and 5 above the pennies, and 6 above
 // the quarters.
-const six: List<Gap> = [150.0, 200.0, 300.0, 350.0, 400.0, 550.0].map(gap_at)
+const six = numbered([150.0, 200.0, 300.0, 350.0, 400.0, 550.0].map(gap_at))
 
 fn penny(deeds: [(Int, Passage)], fate: Fate, x: F64 = 560.0) -> Story {
   Story {
     landing: Landing { coin: 0, kind: :penny, fate, place: Vector(x, 520), tick: 0 },
-    visits: deeds.map(((number, passage)) => Visit { gap: six[number - 1], passage }),
+    visits: deeds.map(((number, passage)) => Visit { gap: six[number - 1].gap, passage }),
     jars,
   }
 }
@@ -62,7 +63,7 @@ test "a jam calls for widening only at a gap whose tag didn't say that the coin 
   ]
   for (jams, remedy) in cases {
     story = Story { ..penny([], :stuck), visits: jams.map(gap => Visit { gap, passage: :jammed }) }
-    expect story.remedy([tight, roomy]).starts_with(remedy)
+    expect story.remedy(numbered([tight, roomy])).starts_with(remedy)
   }
 }
 
@@ -76,7 +77,7 @@ test "a gap is blamed only above the jar in question, and narrowed only above a 
 
 test "a gap goes by its present number, and by none once it's changed" {
   story = penny([(2, :skipped), (4, :too_big)], :jar(:quarter))
-  shown = [gap_at(350), gap_at(201)]
+  shown = numbered([gap_at(350), gap_at(201)])
   expect story.told(shown).ends_with(
     "It skipped a gap that you've changed, was too big for gap 1, and went in with the quarters."
   )
@@ -98,6 +99,6 @@ test "the story is of the first coin to end astray, and not the first out of the
   expect recording.trial.coins[0].fate == :jar(:dime)
   story = first_astray(recording) else panic("two go astray")
   expect story.landing.coin == 2
-  expect story.told(recording.gaps)
+  expect story.told(numbered(recording.gaps))
     .ends_with("was too big for gap 1, went through gap 2, and fell on the floor.")
 }

@@ -1,15 +1,15 @@
 // One shake of the pig: its trial, the rails that it was for, and what came of it.
 import ./advice { Story }
 import ./counts { Counts }
-import ./gaps { Gap }
 import ./layout { Layout }
+import ./numbering { Numbered }
 import ./recording { Recording }
 import ./tally { Stars }
 
 pub data Attempt {
   recording: Recording,
-  layout: Layout,            // The rails that it ran on, which may have been changed since.
-  numbered_gaps: List<Gap>,  // In the order of their numbers, which no result depends on.
+  layout: Layout,                 // The rails that it ran on, which may have been changed since.
+  numbered_gaps: List<Numbered>,  // No result depends on the numbers.
 }
 
 pub data Results {
@@ -28,7 +28,7 @@ pub fn Attempt.results(self, par: Int) -> Results? {
   Results {
     stars: tally.stars(tally.outcomes(@recording.trial), ink_used, par),
     ink_used,
-    counts: List.filled_by(@recording.gaps.size, position => Counts(@recording, position)),
+    counts: List.filled_by(@recording.gaps.size, gap_index => Counts(@recording, gap_index)),
     story: advice.first_astray(@recording),
   }
 }

@@ -10,16 +10,16 @@ pub table Passage | label: Str     | deed: Str {
   too_big         | "Too big"      | "was too big for"
 }
 
-// What the coin with this index did at the gap in this position, or none if it never reached it.
-pub fn passage_of(recording: Recording, index: Size, position: Size) -> Passage? {
-  spec journey = recording.journeys[index]
-  claim (result is not none) == journey.reached.has(position)
-  claim if result == :went_through { journey.has_crossed(position) }
-  claim if result == :jammed { recording.trial.coins[index].fate == :stuck }
+// What one of the recording's coins did at one of its gaps, or none if it never reached it.
+pub fn passage_of(recording: Recording, coin_index: Size, gap_index: Size) -> Passage? {
+  spec journey = recording.journeys[coin_index]
+  claim (result is not none) == journey.reached.has(gap_index)
+  claim if result == :went_through { journey.has_crossed(gap_index) }
+  claim if result == :jammed { recording.trial.coins[coin_index].fate == :stuck }
 
-  coin = recording.trial.coins[index]
-  gap = recording.gaps[position]
-  has_crossed = try recording.journeys[index].reached.get(position)
+  coin = recording.trial.coins[coin_index]
+  gap = recording.gaps[gap_index]
+  has_crossed = try recording.journeys[coin_index].reached.get(gap_index)
   if coin.fate == :stuck and gap.is_reached_by(coin.kind, coin.center.place()) { return :jammed }
   if has_crossed { return :went_through }
   if gap.fits(coin.kind) { :skipped } else { :too_big }
@@ -30,20 +30,23 @@ data Meeting { kind: Kind, passage: Passage? }
 // There's a meeting for each of the trial's coins.
 pub type Counts { pub readonly gap: Gap, meetings: List<Meeting> }
 
-pub fn Counts.new(recording: Recording, position: Size) -> Counts {
-  claim identical(result.gap, recording.gaps[position])
+pub fn Counts.new(recording: Recording, gap_index: Size) -> Counts {
+  claim identical(result.gap, recording.gaps[gap_index])
   claim result.meetings.size == recording.trial.coins.size
   claim every i, meeting in result.meetings {
     meeting.kind == recording.trial.coins[i].kind
-      and meeting.passage == passage_of(recording, i, position)
+      and meeting.passage == passage_of(recording, i, gap_index)
   }
 
   var meetings = List<Meeting>()
-  for index, coin in recording.trial.coins {
-    meetings.push(Meeting { kind: coin.kind, passage: passage_of(recording, index, position) })
+  for coin_index, coin in recording.trial.coins {
+    meetings.push(Meeting {
+      kind: coin.kind,
+      passage: passage_of(recording, coin_index, gap_index),
+    })
   }
 
-  Counts { gap: recording.gaps[position], meetings }
+  Counts { gap: recording.gaps[gap_index], meetings }
 }
 
 pub fn Counts.of(self, kind: Kind, passage: Passage) -> Int {

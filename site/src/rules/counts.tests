@@ -13,7 +13,7 @@ fn played(scene: Scene, rails: [Segment]) -> Recording {
 fn counted(level: Int, rails: [Segment]) -> List<Text> {
   recording = played(levels.all[level - 1].scene, rails)
   List
-    .filled_by(recording.gaps.size, position => Counts(recording, position))
+    .filled_by(recording.gaps.size, gap_index => Counts(recording, gap_index))
     .map(counts => "{counts.gap.width()} mm. " + counts.lines().join(". "))
 }
 
@@ -100,12 +100,12 @@ test "on any broken slope, each gap counts just what a plain model does" (
   scene = Scene { ..levels.all[8].scene, purse }
   recording = played(scene, broken_slope(pieces))
   (trial, places) = every_place(scene, broken_slope(pieces))
-  for position, gap in recording.gaps {
+  for gap_index, gap in recording.gaps {
     expected = List.filled_by(purse.size, i => {
       (purse[i], model(gap, purse[i], trial.coins[i].fate == :stuck, places[i]))
     })
 
-    counts = Counts(recording, position)
+    counts = Counts(recording, gap_index)
     for kind in Kind.all {
       for passage in Passage.all {
         expect counts.of(kind, passage) == expected.count(coin => coin == (kind, some(passage)))

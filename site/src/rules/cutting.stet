@@ -67,7 +67,7 @@ fn steadiest(before: Layout, index: Int, left: [Span], fixed: [Segment]) -> Layo
 
 fn count_moved(earlier: [Gap], after: Layout, fixed: [Segment]) -> Int {
   found = gaps.find(after.rails, fixed)
-  earlier.count(gap => gap.position_among(found) is none)
+  earlier.count(gap => not found.any(other => other.has_line_of(gap)))
 }
 
 // Replaces the rail at this index with these spans of it.

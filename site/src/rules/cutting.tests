@@ -67,7 +67,7 @@ fn outlasts_far_cuts(overlap: Overlap, drop: Drop, falls: (Fall, Fall)) -> Bool 
     rails.flat_map(rail => [0.3, 0.7].map(at => rail.from.place().toward(rail.to.place(), at)))
   places.all(place => {
     left = find(click_with_cut(before, place).rails, [])
-    find(before.rails, []).all(gap => gap.position_among(left) is not none)
+    find(before.rails, []).all(gap => left.any(other => other.has_line_of(gap)))
   })
 }
 

@@ -48,21 +48,9 @@ pub fn Gap.has_line_of(self, other: Gap) -> Bool {
     or (is_at(@near_side, other.far_side) and is_at(@far_side, other.near_side))
 }
 
-pub fn Gap.position_among(self, gaps: [Gap]) -> Int? {
-  claim match result {
-    some(position) => gaps[position].has_line_of(self)
-    none => every other in gaps { not other.has_line_of(self) }
-  }
-
-  try gaps.find_where(other => other.has_line_of(self))
-}
-
 // Cutting a rail rounds its new ends, which shifts the rest of it by a hair. An end that's really
 // been moved has gone at least a whole step of the grid.
 fn is_at(place: Vector, other: Vector) -> Bool { place.distance(other) < 1.0 / F64(units_per_mm) }
-
-// What the gap at this position in the list is marked with. The sign tells it from a width.
-pub fn mark(position: Int) -> Text { "#{position + 1}" }
 
 // Lists the gaps from left to right. Of two in a column, the narrower is first, or else the lower.
 pub fn find(rails: [Segment], fixed: [Segment]) -> List<Gap> {

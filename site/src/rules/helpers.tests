@@ -1,7 +1,9 @@
 // Steps that the rules' tests share. Places are in the board's millimeters.
+import ./gaps { Gap }
 import ./gesture { Gesture, Tool }
 import ./grid { Segment }
 import ./layout { Layout }
+import ./numbering { Numbered }
 import ./vector { Vector }
 
 // Makes one whole gesture. It gives none if the tool needs a rail, and finds none in range.
@@ -20,4 +22,9 @@ pub fn click_with_cut(before: Layout, place: Vector) -> Layout {
 pub fn dragged(tool: Tool, rails: [Segment], drag: Segment, ink: Size = 500) -> List<Segment> {
   before = Layout(rails, ink)
   (stroke(tool, before, drag.from.place(), drag.to.place(), 10.0) else before).rails
+}
+
+// Numbers the gaps in the order given.
+pub fn numbered(gaps: [Gap]) -> List<Numbered> {
+  List.filled_by(gaps.size, index => Numbered { gap: gaps[index], number: index + 1 })
 }

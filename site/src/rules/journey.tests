@@ -14,7 +14,7 @@ fn dime_along(corners: [(F64, F64)], gaps: [Gap]) -> List<(Int, Bool)> {
     }
   }
 
-  journey.reached.map((position, has_crossed) => (position, has_crossed))
+  journey.reached.map((index, has_crossed) => (index, has_crossed))
 }
 
 const one_gap: List<Gap> = [level_gap(100, 140, 200)]
@@ -40,7 +40,7 @@ test "a coin that dips into a gap, or goes round to its other side, hasn't cross
   expect dime_along([(120, 188), (152, 188), (152, 212), (120, 212)], one_gap) == [(0, false)]
 }
 
-test "gaps stay in the order first reached, and on a tie go by number" {
+test "gaps stay in the order first reached, and on a tie stay in the order given" {
   gaps = [level_gap(100, 140, 300), level_gap(80, 110, 200), level_gap(130, 160, 200)]
   expect dime_along([(120, 150), (120, 290), (95, 290), (95, 150)], gaps)
     == [(1, true), (2, false), (0, false)]

@@ -1,4 +1,4 @@
-// What pressing a gap's tuner does, and the order that the tuners are in.
+// What pressing a gap's tuner does to the rails.
 import ./clearance { thickness }
 import ./gaps { Gap }
 import ./grid { Point, Segment }
@@ -7,9 +7,6 @@ import ./vector { Vector }
 
 // A gap as a press has left it, and the rails that resulted.
 pub data Tuned { gap: Gap, layout: Layout }
-
-// The latest press, and the place of its tuner.
-pub data Held { tuned: Tuned, place: Size }
 
 pub data LosesItsTag {}
 
@@ -47,20 +44,4 @@ fn shifted(end: Point, moving: [Vector], shift: Vector) -> Point {
 
 fn is_a_side(solid: Segment, gap: Gap) -> Bool {
   min(solid.distance(gap.near_side), solid.distance(gap.far_side)) < 0.01
-}
-
-// Gives the gap at each tuner's place. The one that was tuned last keeps its place until the rails
-// change in some other way, so that its buttons stay under the player's hand. That holds if it
-// passes another gap, and if so many others lose their tags that there are blanks before it.
-pub fn arrange(layout: Layout, fixed: [Segment], order: [Gap], latest: Held?) -> List<Gap?> {
-  var found = gaps.find(layout.rails, fixed)
-  found.sort_by(gap => gap.position_among(order) else order.size)
-  var places = found.map(gap => some(gap))
-  if latest is some(held) and held.tuned.layout == layout and found.has(held.tuned.gap) {
-    places.retain(other => other != held.tuned.gap)
-    while places.size < held.place { places.push(none) }
-    places.insert(held.place, held.tuned.gap)
-  }
-
-  places
 }

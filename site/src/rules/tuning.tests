@@ -2,6 +2,7 @@ import ./grid { line }
 import ./helpers { click_with_cut }
 import ./layout { Refusal }
 import ./levels
+import ./numbering { Held, arrange }
 
 test "on any slope, a clicked gap is 22 mm and changes a millimeter at a time" {
   whole = Layout([line(100, 150, 500, 150.0 + F64(each(0..30)) * 11.0)], 600)
@@ -52,13 +53,14 @@ fn bystanders(gap: Gap, rails: [Segment]) -> List<Segment> {
 }
 
 // Presses one button 12 times, as the page would.
-fn keep_pressing(start: Layout, fixed: [Segment], place: Size, mm: Int) {
-  var layout = copy start, gap = gaps.find(start.rails, fixed)[place]
+fn keep_pressing(start: Layout, fixed: [Segment], seat: Size, mm: Int) {
+  var layout = copy start, gap = gaps.find(start.rails, fixed)[seat]
   for _ in 0..12 {
     others = bystanders(gap, layout.rails)
     tuned = press(gap, mm, layout, fixed) catch _ { return }
     layout = tuned.layout
-    next = arrange(layout, fixed, [], Held { tuned, place })[place] else panic("the tuner has gone")
+    next =
+      arrange(layout, fixed, [], Held { tuned, seat })[seat]?.gap else panic("the tuner has gone")
     expect gaps.find(layout.rails, fixed).has(next)
     expect next.width() == gap.width() + mm and next.middle().distance(gap.middle()) < 10.0
     expect others.all(rail => layout.rails.has(rail) and clearance(next, rail) >= 0.01)
@@ -72,9 +74,9 @@ test "among any rails, a tuner stays with its own gap, and moves no rail of anot
 ) {
   set_time_limit(120s)
   (layout, fixed) = (tangled(ends, has_joints), levels.all[7].scene.solids())
-  for place, gap in gaps.find(layout.rails, fixed) {
-    if gap.width() <= gaps.widest_gap - 12 { keep_pressing(layout, fixed, place, 1) }
-    if gap.width() > 12 { keep_pressing(layout, fixed, place, -1) }
+  for seat, gap in gaps.find(layout.rails, fixed) {
+    if gap.width() <= gaps.widest_gap - 12 { keep_pressing(layout, fixed, seat, 1) }
+    if gap.width() > 12 { keep_pressing(layout, fixed, seat, -1) }
   }
 }
 
