@@ -1,5 +1,14 @@
 // Measures the gaps beside rails, so that the player can see and tune them. Coins don't go by these
 // figures, but by the rails themselves.
+//
+// To ask whether two gaps are the same one, choose by where they came from:
+//
+// - If both were found among the very same rails, use `==`. It compares the index of a rail too,
+//   which any change to the rails may shift.
+// - If the rails may have changed, `has_line_of` says whether the gap was left alone. Its counts,
+//   its number and the advice go by that.
+// - If the gap may itself have moved a little, or been measured from another end, use
+//   `shares_opening_with`. That's for dropping repeats, and for finding a gap that's been tuned.
 import ./clearance { thickness }
 import ./coins { Kind }
 import ./grid { Point, Segment, units_per_mm }
@@ -10,6 +19,9 @@ pub const widest_gap = 70
 
 // A coin reaches a gap when any part of it is within this many millimeters of the gap's line.
 pub const reach = 5
+
+// Two readings are of one opening if their middles are within this many millimeters.
+const opening_spread = 8.0
 
 // Its line joins its two sides.
 pub data Gap {
@@ -52,6 +64,10 @@ pub fn Gap.has_line_of(self, other: Gap) -> Bool {
 // been moved has gone at least a whole step of the grid.
 fn is_at(place: Vector, other: Vector) -> Bool { place.distance(other) < 1.0 / F64(units_per_mm) }
 
+pub fn Gap.shares_opening_with(self, other: Gap) -> Bool {
+  @middle().distance(other.middle()) <= opening_spread
+}
+
 // Lists the gaps from left to right. Of two in a column, the narrower is first, or else the lower.
 pub fn find(rails: [Segment], fixed: [Segment]) -> List<Gap> {
   solids = rails + fixed
@@ -92,13 +108,11 @@ fn Gap.is_open(self, solids: [Segment]) -> Bool {
 fn without_repeats(gaps: [Gap], rails: [Segment]) -> List<Gap> {
   var kept = List<Gap>()
   for gap in gaps.sorted_by(gap => (gap.width(), gap.precedence(rails[gap.rail]))) {
-    if not kept.any(other => other.repeats(gap)) { kept.push(gap) }
+    if not kept.any(other => other.shares_opening_with(gap)) { kept.push(gap) }
   }
 
   kept
 }
-
-pub fn Gap.repeats(self, other: Gap) -> Bool { @middle().distance(other.middle()) <= 8.0 }
 
 // Of readings that are as wide, one from a rail's end comes first, and then the higher. This goes
 // by the reading alone, and not by the order of the rails, which a cut far away can change.

@@ -17,7 +17,7 @@ pub fn press(gap: Gap, mm: Int, layout: Layout, fixed: [Segment]) -> Tuned {
   strangers = (layout.rails + fixed).filter(solid => not is_a_side(solid, gap))
   same = gaps.find(next.rails, fixed).first_where(other => {
     other.width() == gap.width() + mm
-      and other.repeats(gap)
+      and other.shares_opening_with(gap)
       and not strangers.any(solid => is_a_side(solid, other))
   })
 
