@@ -40,8 +40,8 @@ pub fn choose(chosen: Tool) {
   @tool = chosen
 }
 
-pub fn press(place: Vector, reach: F64) {
-  @stroke = Gesture.begin(@tool, game.drawn.rails, game.fixed, place, reach)
+pub fn press(place: Vector, range: F64) {
+  @stroke = Gesture.begin(@tool, game.drawn.rails, game.fixed, place, range)
 }
 
 pub fn move_to(place: Vector) {

@@ -31,7 +31,7 @@ pub live drawn = restore(@saved.value.rails_on(@level), @level.ink)
 // For each level, the rails that this tab's Undo belongs with, as do its stroke and trial.
 var known_rails = levels.all.map(other => @saved.value.rails_on(other))
 
-// Saved rails may have been edited by hand, or drawn when the level had more ink.
+// A save may have been edited by hand. If its rails break a rule, the paper is blank.
 fn restore(rails: [Segment], ink: Size) -> Layout {
   Layout(rails, ink) catch _ { Layout.blank(ink) }
 }

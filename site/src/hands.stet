@@ -4,9 +4,10 @@ import ./rules/layout { onto_paper }
 import ./rules/scene
 import ./rules/vector { Vector }
 
-// These say how near, in millimeters, a press has to be to pick up a rail.
-const pen_reach = 14.0
-const finger_reach = 36.0
+// These say how near, in millimeters, a press has to be to pick up a rail. A finger is less exact
+// than a mouse or the keyboard.
+const pick_range = 14.0
+const finger_pick_range = 36.0
 
 const first_crosshair = Vector(450, 300)
 
@@ -25,7 +26,7 @@ pub fn pointer_down(event: PointerEvent) {
   if event.button != 0 or is_second_finger { return }
   @owner = event.id
   @crosshair = none
-  drafting.press(place_of(event), if event.touch { finger_reach } else { pen_reach })
+  drafting.press(place_of(event), if event.touch { finger_pick_range } else { pick_range })
 }
 
 pub fn pointer_move(event: PointerEvent) {
@@ -67,7 +68,7 @@ pub fn key_down(event: KeyEvent) {
 
 fn start_or_end_stroke(place: Vector) {
   @owner = none
-  if drafting.stroke is none { drafting.press(place, pen_reach) } else { drafting.release() }
+  if drafting.stroke is none { drafting.press(place, pick_range) } else { drafting.release() }
 }
 
 pub fn show_crosshair() { @crosshair = first_crosshair }

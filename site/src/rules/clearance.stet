@@ -16,7 +16,9 @@ pub const extra_room = 3
 pub type Distance = Int where 0 <= it <= 1000
 
 // How far a coin's center is from the middle line of a rail that it touches, in grid units.
-pub fn reach(diameter: Diameter) -> Distance { (diameter + thickness) * (units_per_mm / 2) }
+pub fn touching_distance(diameter: Diameter) -> Distance {
+  (diameter + thickness) * (units_per_mm / 2)
+}
 
 pub fn may_move(diameter: Diameter, from: Point, to: Point, solids: [Segment]) -> Bool {
   from.squared_distance(to) <= longest_move * longest_move
@@ -25,7 +27,7 @@ pub fn may_move(diameter: Diameter, from: Point, to: Point, solids: [Segment]) -
 }
 
 pub fn has_room(diameter: Diameter, center: Point, solids: [Segment]) -> Bool {
-  solids.all(solid => is_clear(center, solid, reach(diameter) + extra_room))
+  solids.all(solid => is_clear(center, solid, touching_distance(diameter) + extra_room))
 }
 
 // Whether every part of the segment is at least this far from the center.

@@ -1,6 +1,6 @@
 // Proves that a move which `may_move` allows never takes a coin through a gap narrower than itself.
 // None of this file runs.
-import ./clearance { extra_room, is_clear, longest_move, may_move, reach, thickness }
+import ./clearance { extra_room, is_clear, longest_move, may_move, touching_distance, thickness }
 import ./coins { Diameter }
 import ./grid { Point, Segment, units_per_mm }
 
@@ -58,7 +58,7 @@ pub proof fn never_through_a_narrow_gap(
 
   move_stays_clear(diameter, from, to, one, on_one, on_move, whole)
   move_stays_clear(diameter, from, to, other, on_other, on_move, whole)
-  near_one_side(left, right, reach(diameter) * whole, on_gap, whole)
+  near_one_side(left, right, touching_distance(diameter) * whole, on_gap, whole)
 }
 
 // All through a move, the coin stays out of every part of a solid.
@@ -72,20 +72,20 @@ proof fn move_stays_clear(
   whole: Int,
 ) {
   require from.squared_distance(to) <= square(longest_move)
-  require is_clear(from, solid, reach(diameter) + extra_room)
-  require is_clear(to, solid, reach(diameter) + extra_room)
+  require is_clear(from, solid, touching_distance(diameter) + extra_room)
+  require is_clear(to, solid, touching_distance(diameter) + extra_room)
   require 0 <= on_solid <= whole and 0 <= on_move <= whole
 
   spec center = between(magnified(from, whole), magnified(to, whole), on_move, whole)
   spec spot = along(solid, on_solid, whole)
   claim squared_distance(center, times(spot, whole))
-    >= square(reach(diameter) * whole) * square(whole)
+    >= square(touching_distance(diameter) * whole) * square(whole)
 
-  spec room = reach(diameter) + extra_room
+  spec room = touching_distance(diameter) + extra_room
   clear_of_every_part(from, solid, room, on_solid, whole)
   clear_of_every_part(to, solid, room, on_solid, whole)
   mul_monotonic(
-    4 * square(reach(diameter)) + from.squared_distance(to),
+    4 * square(touching_distance(diameter)) + from.squared_distance(to),
     4 * square(room),
     square(whole),
   )
@@ -95,7 +95,7 @@ proof fn move_stays_clear(
     magnified(from, whole),
     magnified(to, whole),
     spot,
-    square(reach(diameter) * whole),
+    square(touching_distance(diameter) * whole),
     on_move,
     whole,
   )

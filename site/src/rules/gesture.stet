@@ -21,18 +21,18 @@ type Grip =
 
 pub type Gesture { grip: Grip, start: Vector, pub pointer: Vector }
 
-// Returns none if the tool needs a rail, and there isn't one within reach.
+// Returns none if the tool needs a rail, and there isn't one in range.
 pub fn Gesture.begin(
   tool: Tool,
   rails: [Segment],
   fixed: [Segment],
   place: Vector,
-  reach: F64,
+  range: F64,
 ) -> Gesture? {
-  index = rail_near(rails, place, reach)
+  index = rail_near(rails, place, range)
   grip: Grip = match tool {
     :draw => :new_rail
-    :move => grab(rails, try index, place, reach)
+    :move => grab(rails, try index, place, range)
     :cut => :cut(try index, fixed)
     :erase => :erase(try index)
   }
@@ -40,19 +40,19 @@ pub fn Gesture.begin(
   Gesture { grip, start: place, pointer: place }
 }
 
-pub fn rail_near(rails: [Segment], place: Vector, reach: F64) -> Int? {
+pub fn rail_near(rails: [Segment], place: Vector, range: F64) -> Int? {
   nearest = try rails.min_by(rail => rail.distance(place))
-  if nearest.distance(place) > reach { return none }
+  if nearest.distance(place) > range { return none }
   try rails.find(nearest)
 }
 
-fn grab(rails: [Segment], index: Int, place: Vector, reach: F64) -> Grip {
+fn grab(rails: [Segment], index: Int, place: Vector, range: F64) -> Grip {
   rail = rails[index]
   is_nearer_start = rail.from.place().distance(place) < rail.to.place().distance(place)
   (end, anchor) = if is_nearer_start { (rail.from, rail.to) } else { (rail.to, rail.from) }
 
-  // All of a short rail is within reach of an end, so its middle third is kept for sliding it.
-  is_at_end = end.place().distance(place) <= reach
+  // All of a short rail is in range of an end, so its middle third is kept for sliding it.
+  is_at_end = end.place().distance(place) <= range
     and end.place().distance(rail.closest_to(place)) <= rail.length() / 3.0
   if is_at_end { :stretch(index, anchor, end) } else { :slide(index) }
 }
@@ -66,12 +66,12 @@ pub fn Gesture.apply(self, before: Layout, guides: [Segment]) -> Layout {
     :new_rail => {
       if before.ink_left() < shortest_rail { fail Refusal.out_of_ink }
       magnets = rails + guides
-      rails.push(reach_for(snap(@start, magnets), snap(@pointer, magnets), before.ink_left()))
+      rails.push(rail_toward(snap(@start, magnets), snap(@pointer, magnets), before.ink_left()))
     }
     :stretch(index, anchor, end) => {
       if shift == Vector {} { return before }
       ink = before.ink_left() + ink_for(rails.remove(index))
-      rails.push(reach_for(anchor, snap(end.place() + shift, rails + guides), ink))
+      rails.push(rail_toward(anchor, snap(end.place() + shift, rails + guides), ink))
     }
     :slide(index) => rails[index] = slid(rails[index], shift)
     :cut(index, fixed) => return cutting.cut(before, index, @start, @pointer, fixed)
@@ -88,7 +88,7 @@ fn snap(place: Vector, magnets: [Segment]) -> Point {
 }
 
 // The rail stops short if the ink runs out.
-fn reach_for(from: Point, to: Point, ink: Int) -> Segment {
+fn rail_toward(from: Point, to: Point, ink: Int) -> Segment {
   whole = Segment { from, to }
   if ink_for(whole) <= ink { return whole }
   Segment.between(from.place(), from.place().toward(to.place(), F64(ink) / whole.length()))

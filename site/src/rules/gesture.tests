@@ -20,7 +20,7 @@ test "dragging an end stretches a rail, and dragging its middle slides it" {
   expect dragged(:move, [level_rail], line(200, 200, 20, 250)) == [line(0, 250, 200, 250)]
 }
 
-test "the eraser takes only a rail within reach" {
+test "the eraser takes only a rail in range" {
   expect dragged(:erase, [level_rail], line(200, 209, 200, 209)) == []
   expect dragged(:erase, [level_rail], line(200, 211, 200, 211)) == [level_rail]
 }
@@ -48,16 +48,16 @@ test "a short rail slides by its middle too" {
     == [line(200, 300, 216, 300)]
 }
 
-type Reach = Int where 1 <= it <= 60
+type PickRange = Int where 1 <= it <= 60
 
-test "at any reach, a rail's middle moves both of its ends, and an end moves alone" (
+test "at any range, a rail's middle moves both of its ends, and an end moves alone" (
   length: Ink,
-  reach: Reach,
+  range: PickRange,
 ) {
   rail = line(100, 200, F64(100 + length), 200)
   (along, heights) = each((0.0, (250.0, 200.0)), (0.5, (250.0, 250.0)), (1.0, (200.0, 250.0)))
-  place = rail.from.place().toward(rail.to.place(), along) + Vector(0, F64(reach) / 2.0)
-  after = stroke(:move, Layout([rail], 900), place, place + Vector(0, 50), F64(reach))
+  place = rail.from.place().toward(rail.to.place(), along) + Vector(0, F64(range) / 2.0)
+  after = stroke(:move, Layout([rail], 900), place, place + Vector(0, 50), F64(range))
   moved = (after else panic("missed")).rails[0]
   wanted = line(100, heights.0, F64(100 + length), heights.1)
   expect moved == wanted or moved == Segment { from: wanted.to, to: wanted.from }

@@ -116,20 +116,21 @@ fn Body.shove(edit self, direction: Vector, speed: F64, solids: [Segment]) {
   @meet(solids, has_drag: false)
 }
 
-fn Body.reach(self) -> F64 { @radius + F64(thickness) / 2.0 + cushion }
+// How far its center is from the middle line of a rail that it's rolling on.
+fn Body.riding_distance(self) -> F64 { @radius + F64(thickness) / 2.0 + cushion }
 
 // Leaving one rail can push a coin into another, so this takes several rounds.
 fn Body.meet(edit self, solids: [Segment], has_drag: Bool) {
   for round in 0..8 {
     solid = solids.min_by(solid => solid.distance(@place)) else return
     touch = solid.closest_to(@place)
-    if touch.distance(@place) > @reach() - 0.001 {
+    if touch.distance(@place) > @riding_distance() - 0.001 {
       @last_clear_place = @place
       return
     }
 
     normal = (@place - touch).direction()
-    @place = touch + normal * @reach()
+    @place = touch + normal * @riding_distance()
     if @is_bridging(solid, touch) and normal.y < -least_lift { @ride_over(normal) }
     @rebound(normal)
     if has_drag and round == 0 { @drag() }
@@ -144,7 +145,7 @@ fn Body.meet(edit self, solids: [Segment], has_drag: Bool) {
 fn Body.is_bridging(self, solid: Segment, touch: Vector) -> Bool {
   span = (@last_touch else return false).distance(touch)
   to_end = min(touch.distance(solid.from.place()), touch.distance(solid.to.place()))
-  to_end < 0.01 and F64(thickness) < span < 2.0 * @reach()
+  to_end < 0.01 and F64(thickness) < span < 2.0 * @riding_distance()
 }
 
 // A real coin would jam in any gap that's over half its width, which leaves almost no width that

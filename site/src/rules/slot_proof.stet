@@ -1,6 +1,6 @@
 // Proves that a coin has room where it leaves the pig, whatever has been drawn on the paper. None
 // of this file runs.
-import ./clearance { Distance, extra_room, has_room, is_clear, reach }
+import ./clearance { Distance, extra_room, has_room, is_clear, touching_distance }
 import ./coins { Kind }
 import ./gap_proof { square }
 import ./grid { Point, Segment, line }
@@ -15,7 +15,7 @@ pub proof fn starts_with_room(scene: Scene, solids: [Segment], kind: Kind, cente
 
   claim has_room(kind.diameter, center, solids)
 
-  spec room = reach(kind.diameter) + extra_room
+  spec room = touching_distance(kind.diameter) + extra_room
   spec left = line(0, 0, 0, height)
   spec right = line(width, 0, width, height)
   prove every solid in solids { is_clear(center, solid, room) } by {
