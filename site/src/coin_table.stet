@@ -4,7 +4,7 @@ import extra/data_table { column }
 import ./game
 import ./paint/mint { metal }
 import ./playback
-import ./rules/coins { Kind }
+import ./rules/currency { Kind }
 import ./rules/tally { Outcome }
 
 data Line { kind: Kind, right: Text, wrong: Int, spilled: Int }

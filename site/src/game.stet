@@ -4,7 +4,7 @@ import storage
 import ./drafting
 import ./guides
 import ./playback
-import ./rules/coins { Kind }
+import ./rules/currency { Kind }
 import ./rules/grid { Segment }
 import ./rules/layout { Layout }
 import ./rules/levels { Level }

@@ -2,7 +2,7 @@
 import icons
 import ./drafting
 import ./game
-import ./rules/coins { Kind }
+import ./rules/currency { Kind }
 import ./rules/cutting { clicked_gap }
 import ./rules/gaps { Gap }
 import ./rules/gesture { Tool }

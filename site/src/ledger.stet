@@ -1,7 +1,7 @@
 // Where the money went.
 import ./game
 import ./playback
-import ./rules/coins { money }
+import ./rules/currency { money }
 import ./rules/tally
 
 live totals = tally.add_up(playback.outcomes)

@@ -2,7 +2,7 @@
 import test_tabs { css, open_tab, wait }
 import ./helpers { click_with_cut, drag, draw_steep_gap, open_level, run_trial, widths }
 import ./paint/pen { Lettering }
-import ./rules/coins { Kind }
+import ./rules/currency { Kind }
 import ./rules/grid { line }
 import ./rules/levels
 import ./rules/recording { Recording }

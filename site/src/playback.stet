@@ -3,7 +3,7 @@ import ./drafting
 import ./fast_play
 import ./game
 import ./rules/attempt { Attempt, Results }
-import ./rules/coins { Kind }
+import ./rules/currency { Kind }
 import ./rules/gaps
 import ./rules/grid { Segment }
 import ./rules/pace

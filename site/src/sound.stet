@@ -1,7 +1,7 @@
 // The clink of coins. A smaller coin rings higher.
 import browser
 import storage
-import ./rules/coins { Kind }
+import ./rules/currency { Kind }
 import ./rules/recording { Recording }
 import ./rules/tally { Stars }
 

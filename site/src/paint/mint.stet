@@ -1,7 +1,7 @@
 // How each kind of coin looks.
 import browser
 import math { tau }
-import ../rules/coins { Kind }
+import ../rules/currency { Kind }
 import ../rules/vector { Vector }
 import ./pen { Pen, disc, oval, placed, ring, write }
 

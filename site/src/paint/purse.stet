@@ -1,6 +1,6 @@
 // What's still in the pig, and where it will fall.
 import browser
-import ../rules/coins { Kind }
+import ../rules/currency { Kind }
 import ../rules/layout { paper_bottom, paper_top }
 import ../rules/scene { Scene, width }
 import ../rules/vector { Vector }

@@ -1,7 +1,7 @@
 // The player's rails, and the marks that help to draw them.
 import browser
 import ../rules/clearance { thickness }
-import ../rules/coins { Kind }
+import ../rules/currency { Kind }
 import ../rules/gaps { Gap }
 import ../rules/grid { Segment }
 import ../rules/layout { paper_bottom, paper_top }

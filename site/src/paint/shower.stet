@@ -1,7 +1,7 @@
 // The coins of a trial: their paths, the ones on their way, and the ones that have landed.
 import browser
 import ../rules/coin { Coin }
-import ../rules/coins { Kind }
+import ../rules/currency { Kind }
 import ../rules/recording { Landing, Recording, settling_ticks }
 import ../rules/scene { Jar, floor_y, width }
 import ../rules/vector { Vector }

@@ -2,7 +2,7 @@
 // goes wrong, it can't push a coin through a rail or a narrow gap. gap_proof.stet proves that.
 must only panic explicitly
 
-import ./coins { Diameter }
+import ./currency { Diameter }
 import ./grid { Point, Segment, units_per_mm }
 
 // Rails, walls and the sides of jars are all this many millimeters thick.

@@ -2,7 +2,7 @@
 must only panic explicitly
 
 import ./clearance { has_room, may_move }
-import ./coins { Kind }
+import ./currency { Kind }
 import ./grid { Point, Segment }
 import ./physics { Body }
 import ./scene { Fate, Scene }

@@ -1,5 +1,5 @@
 // What the coins of a trial did at each gap.
-import ./coins { Kind }
+import ./currency { Kind }
 import ./gaps { Gap }
 import ./recording { Recording }
 

@@ -1,7 +1,7 @@
 // Proves that a move which `may_move` allows never takes a coin through a gap narrower than itself.
 // None of this file runs.
 import ./clearance { extra_room, is_clear, longest_move, may_move, touching_distance, thickness }
-import ./coins { Diameter }
+import ./currency { Diameter }
 import ./grid { Point, Segment, units_per_mm }
 
 // Most places on a rail lie between the grid's points. To keep to whole numbers, the proof

@@ -10,7 +10,7 @@
 // - If the gap may itself have moved a little, or been measured from another end, use
 //   `shares_opening_with`. That's for dropping repeats, and for finding a gap that's been tuned.
 import ./clearance { thickness }
-import ./coins { Kind }
+import ./currency { Kind }
 import ./grid { Point, Segment, units_per_mm }
 import ./vector { Vector }
 

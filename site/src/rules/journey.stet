@@ -1,7 +1,7 @@
 // The gaps that one coin reaches on its way.
 must only panic explicitly
 
-import ./coins { Kind }
+import ./currency { Kind }
 import ./gaps { Gap }
 import ./vector { Vector }
 

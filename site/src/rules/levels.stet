@@ -1,5 +1,5 @@
 import random
-import ./coins { Kind }
+import ./currency { Kind }
 import ./grid { Segment, line }
 import ./scene { Jar, Scene }
 

@@ -2,7 +2,7 @@
 must only panic explicitly
 
 import ./clearance { thickness }
-import ./coins { Kind }
+import ./currency { Kind }
 import ./grid { Segment }
 import ./vector { Vector }
 

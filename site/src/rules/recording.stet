@@ -2,7 +2,7 @@
 must only panic explicitly
 
 import ./coin { Coin, follows }
-import ./coins { Kind }
+import ./currency { Kind }
 import ./gaps { Gap }
 import ./grid { Segment }
 import ./journey { Journey }

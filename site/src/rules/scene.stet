@@ -1,6 +1,6 @@
 // The cabinet and what stands in it: the pig, the jars, and any fixed bars. Lengths are in
 // millimeters from its top left corner.
-import ./coins { Kind }
+import ./currency { Kind }
 import ./grid { Point, Segment, line, units_per_mm }
 import ./layout { paper_top }
 import ./physics { ticks_per_second }

@@ -1,7 +1,7 @@
 // Proves that a coin has room where it leaves the pig, whatever has been drawn on the paper. None
 // of this file runs.
 import ./clearance { Distance, extra_room, has_room, is_clear, touching_distance }
-import ./coins { Kind }
+import ./currency { Kind }
 import ./gap_proof { square }
 import ./grid { Point, Segment, line }
 import ./layout { is_on_paper }

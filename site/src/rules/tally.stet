@@ -1,5 +1,5 @@
 // Adds up where the money went.
-import ./coins { Kind }
+import ./currency { Kind }
 import ./scene { Fate }
 import ./trial { Trial }
 

@@ -1,4 +1,4 @@
-import ./coins { Kind }
+import ./currency { Kind }
 import ./gaps
 import ./grid { line }
 import ./levels
