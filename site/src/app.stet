@@ -13,7 +13,7 @@ import ./gap_list { GapList }
 import ./guides { GuideButton }
 import ./ledger { Totals }
 import ./level_tabs { LevelTabs }
-import ./paint/pen { CanvasLettering, Lettering }
+import ./paint/brush { CanvasLettering, Lettering }
 import ./playback
 import ./rules/recording
 import ./sound { Speaker }

@@ -33,7 +33,7 @@ pub view Board() {
     on.pointerup={hands.pointer_up(event)}
     on.pointercancel={hands.pointer_cancel(event)}
     on.keydown={hands.key_down(event)}
-    on.focus={if has_keyboard_focus() { hands.show_crosshair() }}
+    on.focus={if has_keyboard_focus() { hands.show_pen() }}
     on.blur={hands.leave()}
     on.mount={watch_size(element)}
   ></canvas>

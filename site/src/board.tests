@@ -45,7 +45,7 @@ test "Move stretches a rail by its end, and draws nothing on blank paper" {
   expect ink_left(tab) == 190 and has_rail_at(tab, 300, 245)
 }
 
-test "the pen runs dry, and says so" {
+test "the ink runs out, and the page says so" {
   tab = open_tab("/")
   drag(tab, 100, 200, 800, 200)
   expect ink_left(tab) == 0 and has_rail_at(tab, 695, 200) and not has_rail_at(tab, 710, 200)

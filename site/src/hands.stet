@@ -9,13 +9,13 @@ import ./rules/vector { Vector }
 const pick_range = 14.0
 const finger_pick_range = 36.0
 
-const first_crosshair = Vector(450, 300)
+const pen_start = Vector(450, 300)
 
 // The pointer that began the stroke, or none if the keyboard did. Nothing else can move or end it.
 var owner: Int? = none
 
 // Where the keyboard's pen is, while it shows.
-pub var crosshair: Vector? = none
+pub var pen: Vector? = none
 
 fn place_of(event: PointerEvent) -> Vector {
   Vector(event.x, event.y) * (scene.width / event.width)
@@ -25,7 +25,7 @@ pub fn pointer_down(event: PointerEvent) {
   is_second_finger = drafting.stroke is not none and @owner is some(id) and id != event.id
   if event.button != 0 or is_second_finger { return }
   @owner = event.id
-  @crosshair = none
+  @pen = none
   drafting.press(place_of(event), if event.touch { finger_pick_range } else { pick_range })
 }
 
@@ -51,18 +51,18 @@ table heading(key: Str) -> Vector? {
 
 pub fn key_down(event: KeyEvent) {
   if drafting.stroke is not none and @owner is not none { return }
-  var place = @crosshair else first_crosshair
+  var place = @pen else pen_start
   if heading(event.key) is some(direction) {
     place = onto_paper(place + direction * if event.shift { 1.0 } else { 10.0 })
     drafting.move_to(place)
   } else if event.key == "Enter" and not event.repeat {
     // If the pen is hidden, Enter only shows it.
-    if @crosshair is some(pen) { start_or_end_stroke(pen) }
+    if @pen is some(tip) { start_or_end_stroke(tip) }
   } else {
     return
   }
 
-  @crosshair = place
+  @pen = place
   event.prevent_default()
 }
 
@@ -71,9 +71,9 @@ fn start_or_end_stroke(place: Vector) {
   if drafting.stroke is none { drafting.press(place, pick_range) } else { drafting.release() }
 }
 
-pub fn show_crosshair() { @crosshair = first_crosshair }
+pub fn show_pen() { @pen = pen_start }
 
 pub fn leave() {
   if @owner is none { drafting.cancel() }
-  @crosshair = none
+  @pen = none
 }

@@ -1,7 +1,7 @@
 // Reads the words that are painted on the board.
 import test_tabs { css, open_tab, wait }
 import ./helpers { click_with_cut, drag, draw_steep_gap, open_level, run_trial, widths }
-import ./paint/pen { Lettering }
+import ./paint/brush { Lettering }
 import ./rules/currency { Kind }
 import ./rules/grid { line }
 import ./rules/levels
@@ -12,7 +12,7 @@ data Word { text: Text, center: Vector }
 shared type Reader { words: List<Word> = [] }
 
 Reader is Lettering {
-  fn write(edit self, _pen: Pen, text: Str, center: Vector, _size: F64, _color: Str) {
+  fn write(edit self, _brush: Brush, text: Str, center: Vector, _size: F64, _color: Str) {
     @words.push(Word { text, center })
   }
 }

@@ -3,7 +3,7 @@ import browser
 import math { tau }
 import ../rules/currency { Kind }
 import ../rules/vector { Vector }
-import ./pen { Pen, disc, oval, placed, ring, write }
+import ./brush { Brush, disc, oval, placed, ring, write }
 
 // `tint` stands for the kind wherever it's shown.
 pub data Metal { shine: Literal, tint: Literal, shade: Literal }
@@ -16,13 +16,13 @@ pub table metal(kind: Kind) -> Metal {
   :dollar  => Metal { shine: "#fff4c2", tint: "#dca513", shade: "#6e4e00" }
 }
 
-pub fn paint_coin(pen: Pen, kind: Kind, center: Vector, angle: F64) {
+pub fn paint_coin(brush: Brush, kind: Kind, center: Vector, angle: F64) {
   radius = F64(kind.diameter) / 2.0
   Metal { shine, tint, shade } = metal(kind)
-  disc(pen, center, radius, shade)
+  disc(brush, center, radius, shade)
 
   // The light stays at the top left, while the stamp turns with the coin.
-  face = pen.create_linear_gradient(
+  face = brush.create_linear_gradient(
     center.x - radius,
     center.y - radius,
     center.x + radius,
@@ -30,25 +30,25 @@ pub fn paint_coin(pen: Pen, kind: Kind, center: Vector, angle: F64) {
   )
   face.add_color_stop(0.25, shine)
   face.add_color_stop(1, tint)
-  pen.fill_style = face
-  pen.begin_path()
-  pen.arc(center.x, center.y, radius - 1.0, 0, tau)
-  pen.fill()
+  brush.fill_style = face
+  brush.begin_path()
+  brush.arc(center.x, center.y, radius - 1.0, 0, tau)
+  brush.fill()
 
-  placed(pen, center, angle, () => {
-    pen.set_line_dash([0.1, 3.0])
-    ring(pen, Vector {}, radius * 0.8, 0.6 + radius / 24.0, tint)
+  placed(brush, center, angle, () => {
+    brush.set_line_dash([0.1, 3.0])
+    ring(brush, Vector {}, radius * 0.8, 0.6 + radius / 24.0, tint)
     stamp = if kind == :dollar { "$1" } else { "{kind.cents}" }
-    write(pen, stamp, Vector {}, radius * 0.8 + 2.0, shade)
+    write(brush, stamp, Vector {}, radius * 0.8 + 2.0, shade)
   })
 }
 
 // A coin that's lying down, seen from a little above.
-pub fn paint_flat_coin(pen: Pen, kind: Kind, center: Vector) {
+pub fn paint_flat_coin(brush: Brush, kind: Kind, center: Vector) {
   radius = F64(kind.diameter) / 2.0
   Metal { shine, tint, shade } = metal(kind)
   depth = 2.0 + radius * 0.18
-  oval(pen, center + Vector(0, 4.5), radius, depth, shade)
-  for edge in [3.0, 1.5, 0.0] { oval(pen, center + Vector(0, edge), radius, depth, tint) }
-  oval(pen, center, radius - 1.5, depth - 1.0, shine)
+  oval(brush, center + Vector(0, 4.5), radius, depth, shade)
+  for edge in [3.0, 1.5, 0.0] { oval(brush, center + Vector(0, edge), radius, depth, tint) }
+  oval(brush, center, radius - 1.5, depth - 1.0, shine)
 }

@@ -8,8 +8,8 @@ import ../rules/layout { paper_bottom, paper_top }
 import ../rules/numbering { Numbered, mark }
 import ../rules/scene
 import ../rules/vector { Vector }
+import ./brush { Brush, box, disc, ink, join, outline, ribbon, rule, write }
 import ./mint { metal }
-import ./pen { Pen, box, disc, ink, join, outline, ribbon, rule, write }
 
 const pencil = "#66708f"
 const glow = "#ffd23f"
@@ -18,19 +18,19 @@ const tag_spacing = 26.0
 // A shorter rail has no room for its slope to be written under it.
 const shortest_labeled = 60.0
 
-pub fn paint_rail(pen: Pen, rail: Segment) { rule(pen, rail, thickness, ink) }
+pub fn paint_rail(brush: Brush, rail: Segment) { rule(brush, rail, thickness, ink) }
 
-pub fn paint_handles(pen: Pen, rail: Segment) {
-  for end in [rail.from, rail.to] { disc(pen, end.place(), 9, "rgb(35 48 92 / 0.22)") }
+pub fn paint_handles(brush: Brush, rail: Segment) {
+  for end in [rail.from, rail.to] { disc(brush, end.place(), 9, "rgb(35 48 92 / 0.22)") }
 }
 
-pub fn paint_slope(pen: Pen, rail: Segment) {
+pub fn paint_slope(brush: Brush, rail: Segment) {
   if rail.length() < shortest_labeled { return }
 
   side = rail.direction().turned()
   down = side * 17.0.copysign(side.y)
   offset = if fits_on_paper(rail.middle().y + down.y) { down } else { down * -1.0 }
-  write(pen, "{rail.degrees()}°", rail.middle() + offset, 14, pencil)
+  write(brush, "{rail.degrees()}°", rail.middle() + offset, 14, pencil)
 }
 
 // A gap's tag has its number on a dark badge, its width, and a dot for each kind of coin that fits.
@@ -67,23 +67,23 @@ fn free_height(gap: Gap, neighbors: [Tag]) -> F64 {
 fn fits_on_paper(y: F64) -> Bool { F64(paper_top + 12) <= y <= F64(paper_bottom - 12) }
 
 // This goes under the rails, and is wide enough to show round the narrowest gap.
-pub fn paint_light(pen: Pen, gap: Gap) {
-  join(pen, [gap.near_side, gap.far_side], 32, ribbon)
-  join(pen, [gap.near_side, gap.far_side], 28, glow)
+pub fn paint_light(brush: Brush, gap: Gap) {
+  join(brush, [gap.near_side, gap.far_side], 32, ribbon)
+  join(brush, [gap.near_side, gap.far_side], 28, glow)
 }
 
 // The lines come first, so that none crosses a tag.
-pub fn paint_gaps(pen: Pen, gaps: [Numbered], kinds: [Kind]) {
+pub fn paint_gaps(brush: Brush, gaps: [Numbered], kinds: [Kind]) {
   tags = place_tags(gaps, kinds)
   for tag in tags {
-    join(pen, [tag.gap.near_side, tag.gap.far_side], 1, pencil)
-    join(pen, [tag.gap.middle(), Vector(tag.gap.middle().x, tag.y)], 1, pencil)
+    join(brush, [tag.gap.near_side, tag.gap.far_side], 1, pencil)
+    join(brush, [tag.gap.middle(), Vector(tag.gap.middle().x, tag.y)], 1, pencil)
   }
 
-  for tag in tags { paint_tag(pen, tag) }
+  for tag in tags { paint_tag(brush, tag) }
 }
 
-fn paint_tag(pen: Pen, tag: Tag) {
+fn paint_tag(brush: Brush, tag: Tag) {
   // It writes the width in ink and the number in white, and nothing else.
   claim write.calls.size == 2
   claim any write(_, text, _, _, color) returned _ { text == "{tag.gap.width()}" and color == ink }
@@ -91,25 +91,26 @@ fn paint_tag(pen: Pen, tag: Tag) {
 
   Tag { gap, number, fitting, left, width, y } = tag
   badge = badge_width(number)
-  box(pen, left, y - 12.0, width, 24, "white", corner: 12)
-  outline(pen, 1, pencil)
-  box(pen, left, y - 12.0, badge, 24, ink, corner: 12)
-  write(pen, mark(number), Vector(left + badge / 2.0, y), 14, "white")
-  write(pen, "{gap.width()}", Vector(left + badge + 17.0, y), 15, ink)
+  box(brush, left, y - 12.0, width, 24, "white", corner: 12)
+  outline(brush, 1, pencil)
+  box(brush, left, y - 12.0, badge, 24, ink, corner: 12)
+  write(brush, mark(number), Vector(left + badge / 2.0, y), 14, "white")
+  write(brush, "{gap.width()}", Vector(left + badge + 17.0, y), 15, ink)
   for i, kind in fitting {
-    disc(pen, Vector(left + badge + 35.0 + F64(i) * 12.0, y), 5, metal(kind).tint)
+    disc(brush, Vector(left + badge + 35.0 + F64(i) * 12.0, y), 5, metal(kind).tint)
   }
 }
 
 // A dashed line to trace over.
-pub fn paint_guide(pen: Pen, guide: Segment) {
-  pen.save()
-  pen.set_line_dash([7.0, 8.0])
-  rule(pen, guide, 2.5, ribbon)
-  pen.restore()
-  for end in [guide.from, guide.to] { disc(pen, end.place(), 5, ribbon) }
+pub fn paint_guide(brush: Brush, guide: Segment) {
+  brush.save()
+  brush.set_line_dash([7.0, 8.0])
+  rule(brush, guide, 2.5, ribbon)
+  brush.restore()
+  for end in [guide.from, guide.to] { disc(brush, end.place(), 5, ribbon) }
 }
 
-pub fn paint_crosshair(pen: Pen, place: Vector) {
-  for arm in [Vector(12, 0), Vector(0, 12)] { join(pen, [place - arm, place + arm], 2, ribbon) }
+// The keyboard's pen shows as a cross.
+pub fn paint_pen(brush: Brush, place: Vector) {
+  for arm in [Vector(12, 0), Vector(0, 12)] { join(brush, [place - arm, place + arm], 2, ribbon) }
 }
