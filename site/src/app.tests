@@ -1,6 +1,6 @@
-import test_tabs { open_tab }
+import test_tabs { css, open_tab, wait }
 import ./colors
-import ./helpers { drag, has_rail_at, open_level, shows }
+import ./helpers { drag, has_rail_at, open_level, shown_counts, shows, stars }
 
 with test_tabs
 
@@ -33,4 +33,24 @@ test "coins and rails are painted at the sizes that they're judged by" {
 test "pressing things at random breaks nothing" {
   set_time_limit(120s)
   open_tab("/").run_random_steps(60)
+}
+
+test "README.md's example wins level 2, with the figures that it gives" {
+  set_time_limit(120s)
+  tab = open_tab("/")
+  tab.set_frame_rate(4)
+  open_level(tab, 2)
+  tab.click("Show a solution to trace")
+
+  // A hand misses the dots by a little.
+  drag(tab, 123, 287, 348, 325)
+  drag(tab, 383, 323, 598, 360)
+  expect tab.texts(css(".ink, .gap")) == ["Ink: 454 mm used, 246 left", "#1 26 mm fits dimes"]
+
+  tab.click("Shake the pig")
+  wait(15s)
+  expect shown_counts(tab) == ["#1 Went through: 5 dimes Too big: 4 quarters"]
+  expect tab.texts(css(".takings, .totals div"))
+    == ["$1.50 of $1.50 in the right jars", "Wrong jar $0.00", "Spilled $0.00", "To come $0.00"]
+  expect stars(tab) == 3 and tab.has_text(css("h3"), "Perfect, and thrifty!")
 }
