@@ -10,11 +10,10 @@ import ./rules/tuning { LosesItsTag }
 var held: Held? = none
 
 // When a trial's rails return, so do the numbers that its gaps had.
-live in_the_trial: List<Numbered> = if playback.latest is some(latest)
-    and not playback.is_outdated {
-  latest.numbered_gaps
-} else {
+live in_the_trial: List<Numbered> = if playback.is_outdated {
   []
+} else {
+  playback.latest?.numbered_gaps else []
 }
 
 // A blank seat is none.
